@@ -1,0 +1,3 @@
+// Writes a contact as a vCard for a described recipient, and lists what that recipient will lose.
+
+pub module
