@@ -5,6 +5,10 @@ pub fn text_value(text: Str) -> Text { escape(writable(text)) }
 // A value with several parts, such as a name or an address.
 pub fn structured_value(parts: [Text]) -> Text { parts.map(part => text_value(part)).join(";") }
 
+// A URL is written without escapes, though some readers undo them anyway. So a backslash is
+// percent-encoded, like a line break, and both kinds of reader get the same link.
+pub fn url_value(url: Str) -> Text { writable(url).replace(`\`, "%5C").replace("\n", "%0A") }
+
 // Returns as much of a text as a card can hold. The format has just one kind of line break, and no
 // way to write any other control character but a tab.
 pub fn writable(text: Str) -> Text {

@@ -15,3 +15,8 @@ test "a part can't spill into the next one" {
 test "a value has no control characters but tabs" (text: Text) {
   expect text_value(text).bytes.all(byte => byte == '\t' or (byte >= ' ' and byte != 0x7f))
 }
+
+test url_value {
+  "https://example.org/a,b;c?d=%20"  => "https://example.org/a,b;c?d=%20"
+  "https://example.org/\\n\r\nTEL:1" => "https://example.org/%5Cn%0ATEL:1"
+}

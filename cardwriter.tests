@@ -1,0 +1,63 @@
+fn ada_with_every_kind() -> Contact {
+  var ada = Contact.new("Ada Lovelace")
+  ada.add(:name(Name {
+    prefix: "Lady",
+    given: "Augusta",
+    middle: "Ada",
+    family: "King",
+    suffix: "I",
+  }))
+
+  ada.add(:nickname("Bird, Enchantress"))
+  ada.add(:organization(Organization { name: "Engines; Ltd", units: ["Research", "Notes"] }))
+  ada.add(:job_title("Analyst"))
+  ada.add(:phone("+44 20 7946 0001"))
+  ada.add(:email("ada@example.org"))
+  ada.add(:address(Address {
+    po_box: "Box 1",
+    apartment: "Flat 2",
+    street: "12 Mill Lane",
+    city: "Ockham",
+    region: "Surrey",
+    postal_code: "GU23",
+    country: "UK",
+  }))
+
+  ada.add(:url("https://example.org/a,b"))
+  ada.add(:birthday(Date { year: 1815, month: 12, day: 10 }))
+  ada.add(:anniversary(Date { month: 7, day: 8 }))
+  ada.add(:note("Met in 1833.\nLikes horses."))
+  ada
+}
+
+test "every kind of value is written as vCard 4.0" {
+  expect write(ada_with_every_kind(), :v4).split_text("\r\n") == [
+    "BEGIN:VCARD",
+    "VERSION:4.0",
+    "FN:Ada Lovelace",
+    "N:King;Augusta;Ada;Lady;I",
+    `NICKNAME:Bird\, Enchantress`,
+    `ORG:Engines\; Ltd;Research;Notes`,
+    "TITLE:Analyst",
+    "TEL:+44 20 7946 0001",
+    "EMAIL:ada@example.org",
+    "ADR:Box 1;Flat 2;12 Mill Lane;Ockham;Surrey;GU23;UK",
+    "URL:https://example.org/a,b",
+    "BDAY:18151210",
+    "ANNIVERSARY:--0708",
+    `NOTE:Met in 1833.\nLikes horses.`,
+    "END:VCARD",
+    "",
+  ]
+}
+
+test "vCard 3.0 has dashes in its dates, and an extension for an anniversary" {
+  lines = write(ada_with_every_kind(), :v3).lines()
+  expect lines.has("BDAY:1815-12-10") and lines.has("X-ANNIVERSARY:--07-08")
+}
+
+test "a card has the fields that its version requires, even if they're empty" {
+  nobody = Contact { details: [] }
+  expect write(nobody, :v3) == "BEGIN:VCARD\r\nVERSION:3.0\r\nFN:\r\nN:;;;;\r\nEND:VCARD\r\n"
+  expect write(nobody, :v4) == "BEGIN:VCARD\r\nVERSION:4.0\r\nFN:\r\nEND:VCARD\r\n"
+}
