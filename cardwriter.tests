@@ -31,7 +31,9 @@ fn ada_with_every_kind() -> Contact {
 }
 
 test "every kind of value is written as vCard 4.0" {
-  expect write(ada_with_every_kind(), :v4).split_text("\r\n") == [
+  card = write(ada_with_every_kind(), Profile.standard(:v4))
+  expect card.losses.is_empty()
+  expect card.text.split_text("\r\n") == [
     "BEGIN:VCARD",
     "VERSION:4.0",
     "FN:Ada Lovelace",
@@ -52,12 +54,15 @@ test "every kind of value is written as vCard 4.0" {
 }
 
 test "vCard 3.0 has dashes in its dates, and an extension for an anniversary" {
-  lines = write(ada_with_every_kind(), :v3).lines()
+  lines =
+    write(ada_with_every_kind(), Profile { ..Profile.standard(:v4), version: :v3 }).text.lines()
   expect lines.has("BDAY:1815-12-10") and lines.has("X-ANNIVERSARY:--07-08")
 }
 
 test "a card has the fields that its version requires, even if they're empty" {
   nobody = Contact { details: [] }
-  expect write(nobody, :v3) == "BEGIN:VCARD\r\nVERSION:3.0\r\nFN:\r\nN:;;;;\r\nEND:VCARD\r\n"
-  expect write(nobody, :v4) == "BEGIN:VCARD\r\nVERSION:4.0\r\nFN:\r\nEND:VCARD\r\n"
+  expect write(nobody, Profile { version: :v3 }).text
+    == "BEGIN:VCARD\r\nVERSION:3.0\r\nFN:\r\nN:;;;;\r\nEND:VCARD\r\n"
+  expect write(nobody, Profile { version: :v4 }).text
+    == "BEGIN:VCARD\r\nVERSION:4.0\r\nFN:\r\nEND:VCARD\r\n"
 }

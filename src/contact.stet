@@ -1,10 +1,15 @@
 // A contact as the caller describes it, whoever will receive it.
 
 import time
+import unicode
+import ./escaping
 
 pub data Contact { details: List<Detail> }
 
-pub data Detail { value: Value }
+pub data Detail { value: Value, preference: Preference? = none }
+
+// As in vCard 4.0, 1 is the most preferred.
+pub type Preference = Int where 1 <= it <= 100
 
 pub type Value =
   | display_name(Text)
@@ -64,6 +69,19 @@ internal fn Address.parts(self) -> List<Text> {
 // A day of the calendar, whose year may be unknown.
 pub data Date { year: Int? = none, month: Int, day: Int } where is_real_day(year, month, day)
 
+const month_names: List<Text> = [
+  "January", "February", "March", "April", "May", "June", "July", "August", "September", "October",
+  "November", "December",
+]
+
+// The month is spelled out, since people disagree about whether it comes before the day.
+pub Date is Shown {
+  fn text(self) -> Text {
+    day_and_month = "{@day} {month_names[@month - 1]}"
+    if @year is some(year) { "{day_and_month} {year}" } else { day_and_month }
+  }
+}
+
 // Returns none if there's no such day, or the year is outside 0 to 9999.
 pub fn Date.checked(year: Int?, month: Int, day: Int) -> Date? {
   if is_real_day(year, month, day) { Date { year, month, day } } else { none }
@@ -79,7 +97,9 @@ pub fn Contact.new(take display_name: Text) -> Contact {
   Contact { details: [Detail { value: :display_name(display_name) }] }
 }
 
-pub fn Contact.add(edit self, take value: Value) { @details.push(Detail { value }) }
+pub fn Contact.add(edit self, take value: Value, preference: Preference? = none) {
+  @details.push(Detail { value, preference })
+}
 
 pub fn Value.kind(self) -> Kind {
   match self {
@@ -96,4 +116,25 @@ pub fn Value.kind(self) -> Kind {
     :anniversary(_) => :anniversary
     :note(_) => :note
   }
+}
+
+// A value's texts, in the order that a person reads them.
+internal fn Value.parts(self) -> List<Text> {
+  match self {
+    :display_name(text) | :nickname(text) | :job_title(text) | :note(text) => [text]
+    :phone(text) | :email(text) | :url(text) => [text]
+    :name(name) => [name.prefix, name.given, name.middle, name.family, name.suffix]
+    :organization(organization) => [organization.name] + organization.units
+    :address(address) => address.parts()
+    :birthday(date) | :anniversary(date) => ["{date}"]
+  }
+}
+
+internal fn Value.is_blank(self) -> Bool { @parts().all(part => is_blank(part)) }
+
+// Whether a card would show nothing of a text but whitespace.
+internal fn is_blank(text: Str) -> Bool { unicode.trim(escaping.writable(text)).is_empty() }
+
+internal fn Value.lacks_year(self) -> Bool {
+  self is :birthday(date) | :anniversary(date) and date.year is none
 }

@@ -1,0 +1,19 @@
+// The report of what a recipient won't get.
+
+import ./contact { Detail }
+
+pub data Loss {
+  position: Size,  // This is the detail's index in the contact's `details`.
+  detail: Detail,
+  lost: Lost,
+}
+
+pub type Lost =
+  | value(Reason)  // The detail has no field of its own in the card.
+
+pub table Reason | explanation: Str {
+  blank          | "it is blank"
+  unsupported    | "the recipient has no such field"
+  needs_year     | "the recipient needs a year"
+  outranked      | "the recipient has no room for another"
+}

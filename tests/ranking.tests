@@ -1,0 +1,57 @@
+import cardwriter { Contact, Date, Field, Name, Profile, write }
+import ./helpers { body, lost, taking }
+
+fn ada_with_phones() -> Contact {
+  var ada = Contact.new("Ada")
+  ada.add(:phone("111"))
+  ada.add(:phone("222"), preference: 100)
+  ada.add(:phone("333"), preference: 2)
+  ada.add(:phone("444"), preference: 2)
+  ada
+}
+
+test "the most preferred value survives, and the earlier wins a tie" {
+  card = write(ada_with_phones(), taking(:phone, Field { max_values: 1 }))
+  expect body(card) == ["TEL:333"]
+  expect lost(card) == [(1, :value(:outranked)), (2, :value(:outranked)), (4, :value(:outranked))]
+}
+
+test "values are written from the most preferred to those with no preference" {
+  card = write(ada_with_phones(), taking(:phone, Field {}))
+  expect body(card) == ["TEL:333", "TEL:444", "TEL:222", "TEL:111"]
+}
+
+test "a recipient that supports nothing still gets one display name" {
+  var ada = Contact.new("Lady Lovelace")
+  ada.add(:display_name("Ada"), preference: 1)
+  ada.add(:email("ada@example.org"))
+  card = write(ada, Profile { version: :v4 })
+  expect card.text == "BEGIN:VCARD\r\nVERSION:4.0\r\nFN:Ada\r\nEND:VCARD\r\n"
+  expect lost(card) == [(0, :value(:outranked)), (2, :value(:unsupported))]
+}
+
+test "a blank value doesn't push out a real one" {
+  var ada = Contact.new("Ada")
+  ada.add(:phone(each("", " \n", "\u{a0}\u{0}")), preference: 1)
+  ada.add(:phone("111"))
+  card = write(ada, taking(:phone, Field { max_values: 1 }))
+  expect body(card) == ["TEL:111"]
+  expect lost(card) == [(1, :value(:blank))]
+}
+
+test "a card has one structured name, whatever the profile says" {
+  var ada = Contact.new("Ada")
+  ada.add(:name(Name { family: "Byron" }))
+  ada.add(:name(Name { family: "King" }), preference: 1)
+  card = write(ada, taking(:name, Field { max_values: 5 }))
+  expect body(card) == ["N:King;;;;"]
+  expect lost(card) == [(1, :value(:outranked))]
+}
+
+test "no year is made up for a recipient that needs one" {
+  var ada = Contact.new("Ada")
+  ada.add(:birthday(Date { month: 12, day: 10 }))
+  card = write(ada, Profile.standard(:v3))
+  expect body(card).is_empty()
+  expect lost(card) == [(1, :value(:needs_year))]
+}
