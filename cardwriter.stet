@@ -3,6 +3,7 @@
 pub module
 
 import ./src/contact as contacts
+import ./src/labels
 import ./src/losses
 import ./src/planning
 import ./src/profile
@@ -21,6 +22,7 @@ pub type Date = contacts.Date
 pub type Profile = profile.Profile
 pub type Field = profile.Field
 pub type MaxValues = profile.MaxValues
+pub type Label = labels.Label
 pub type Version = syntax.Version
 
 pub type Loss = losses.Loss

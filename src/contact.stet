@@ -6,7 +6,8 @@ import ./escaping
 
 pub data Contact { details: List<Detail> }
 
-pub data Detail { value: Value, preference: Preference? = none }
+// The label is any text, such as "Work fax" or "Boat". A blank one means that there is none.
+pub data Detail { value: Value, label: Text = "", preference: Preference? = none }
 
 // As in vCard 4.0, 1 is the most preferred.
 pub type Preference = Int where 1 <= it <= 100
@@ -97,9 +98,16 @@ pub fn Contact.new(take display_name: Text) -> Contact {
   Contact { details: [Detail { value: :display_name(display_name) }] }
 }
 
-pub fn Contact.add(edit self, take value: Value, preference: Preference? = none) {
-  @details.push(Detail { value, preference })
+pub fn Contact.add(
+  edit self,
+  take value: Value,
+  take label: Text = "",
+  preference: Preference? = none,
+) {
+  @details.push(Detail { value, label, preference })
 }
+
+internal fn Detail.has_label(self) -> Bool { not is_blank(@label) }
 
 pub fn Value.kind(self) -> Kind {
   match self {

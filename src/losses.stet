@@ -1,6 +1,7 @@
 // The report of what a recipient won't get.
 
 import ./contact { Detail }
+import ./labels { Label }
 
 pub data Loss {
   position: Size,  // This is the detail's index in the contact's `details`.
@@ -9,7 +10,8 @@ pub data Loss {
 }
 
 pub type Lost =
-  | value(Reason)  // The detail has no field of its own in the card.
+  | value(Reason)       // The detail has no field of its own in the card.
+  | label(List<Label>)  // Its label was replaced by these, or dropped if there are none.
 
 pub table Reason | explanation: Str {
   blank          | "it is blank"

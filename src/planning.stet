@@ -1,6 +1,8 @@
 // Decides which of a contact's details get a field in the card, and reports the rest.
 
 import ./contact { Detail, Kind, Value }
+import ./fitting { fit }
+import ./labels { Glossary }
 import ./losses { Loss, Reason }
 import ./profile { Profile }
 import ./ranking { Entry, most_preferred }
@@ -10,19 +12,27 @@ pub data Plan { properties: List<Property>, losses: List<Loss> }
 
 pub fn plan_card(details: [Detail], recipient: Profile) -> Plan {
   entries = List.filled_by(details.size, position => Entry { position, detail: details[position] })
-  var properties = List<Property>(), is_written = List.filled(details.size, false)
+  glossary = Glossary.new(recipient.broader_labels)
+  var properties = List<Property>(), report = List<Loss>()
+  var is_written = List.filled(details.size, false)
   for kind in Kind.all {
     field = recipient.field(kind) else continue
     candidates = entries.filter(
       entry => entry.detail.value.kind() == kind and obstacle(entry.detail.value, recipient) is none
     )
     for entry in most_preferred(candidates, field.limit(kind)) {
-      properties.push(Property { value: entry.detail.value })
+      fitted = fit(entry.detail, field, glossary)
+      report.append(fitted.lost.map(lost => Loss {
+        position: entry.position,
+        detail: entry.detail,
+        lost,
+      }))
+
+      properties.push(fitted.property)
       is_written[entry.position] = true
     }
   }
 
-  var report = List<Loss>()
   for position, detail in details {
     if is_written[position] { continue }
     report.push(Loss {
@@ -32,6 +42,7 @@ pub fn plan_card(details: [Detail], recipient: Profile) -> Plan {
     })
   }
 
+  report.sort_by(loss => loss.position)
   Plan { properties, losses: report }
 }
 

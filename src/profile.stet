@@ -1,6 +1,7 @@
 // What a receiving program understands.
 
 import ./contact { Kind }
+import ./labels { Label }
 import ./syntax { Version }
 
 pub data Profile {
@@ -8,6 +9,8 @@ pub data Profile {
   // A kind that isn't here is unsupported, apart from the one display name that every card has.
   fields: Map<Kind, Field> = Map(),
   takes_dates_without_year: Bool = false,
+  // What the caller's own labels fall under, as "Büro" does under `:work`.
+  broader_labels: Map<Text, List<Label>> = Map(),
 }
 
 pub type MaxValues = Int where it >= 1
@@ -15,9 +18,11 @@ pub type MaxValues = Int where it >= 1
 // What a recipient can keep of one kind of detail.
 pub data Field {
   max_values: MaxValues? = none,  // With none, it takes any number.
+  labels: List<Label> = [],
+  takes_custom_labels: Bool = false,  // Whether it reads any text in an X-ABLabel line.
 }
 
-// A recipient that understands all that a version's RFC defines, and no extensions.
+// A recipient that follows a version's RFC, and understands no extensions.
 pub fn Profile.standard(version: Version) -> Profile {
   var profile = Profile { version, takes_dates_without_year: version is :v4 }
   for kind in Kind.all {
@@ -31,7 +36,14 @@ fn standard_field(version: Version, kind: Kind) -> Field? {
   match (version, kind) {
     (:v3, :anniversary) => none
     (:v3, :display_name) => Field { max_values: 1 }
-    else => Field {}
+    (:v3, :phone) => Field { labels: [:home, :work, :voice, :cell, :fax, :pager, :video, :car] }
+    (:v3, :address) => Field { labels: [:home, :work, :postal, :parcel] }
+    (:v3, _) => Field {}
+    (:v4, :name | :birthday | :anniversary) => Field {}
+    (:v4, :phone) => Field {
+      labels: [:home, :work, :voice, :cell, :fax, :pager, :text, :video, :textphone],
+    }
+    (:v4, _) => Field { labels: [:home, :work] }
   }
 }
 

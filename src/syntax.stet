@@ -3,6 +3,7 @@
 import ./contact { Date, Kind, Name, Value }
 import ./escaping { structured_value, text_value, url_value }
 import ./folding { Line, fold_lines }
+import ./labels { Label }
 
 pub table Version | number: Str {
   v3              | "3.0"
@@ -10,7 +11,7 @@ pub table Version | number: Str {
 }
 
 // One field of a card.
-pub data Property { value: Value }
+pub data Property { value: Value, labels: List<Label> = [], custom_label: Text? = none }
 
 pub fn card_text(properties: [Property], version: Version) -> Text {
   var lines: List<Line> = ["BEGIN:VCARD", "VERSION:{version.number}"]
@@ -20,7 +21,18 @@ pub fn card_text(properties: [Property], version: Version) -> Text {
     }
   }
 
-  for property in properties { lines.push(property_line(property, version)) }
+  var groups = 0
+  for property in properties {
+    line = property_line(property, version)
+    if property.custom_label is some(label) {
+      // A custom label has a line of its own, which a shared group name ties to its field.
+      groups += 1
+      lines.push("item{groups}.{line}")
+      lines.push("item{groups}.X-ABLabel:{text_value(label)}")
+    } else {
+      lines.push(line)
+    }
+  }
 
   lines.push("END:VCARD")
   fold_lines(lines)
@@ -36,7 +48,13 @@ fn required_values(version: Version) -> List<Value> {
 
 fn property_line(property: Property, version: Version) -> Text {
   name = property_name(property.value.kind(), version)
-  "{name}:{value_text(property.value, version)}"
+  "{name}{parameters(property)}:{value_text(property.value, version)}"
+}
+
+// None of the caller's text goes in a parameter, so nothing here needs quoting.
+fn parameters(property: Property) -> Text {
+  types = property.labels.map(label => label.name)
+  if types.is_empty() { "" } else { ";TYPE={types.join(",")}" }
 }
 
 table property_name(kind: Kind, version: Version) -> Str {

@@ -1,0 +1,40 @@
+import cardwriter { Contact, Field, Profile, write }
+import ./helpers { body, lost, taking }
+
+fn ada_with_labels() -> Contact {
+  var ada = Contact.new("Ada")
+  ada.add(:phone("111"), "Work fax")
+  ada.add(:phone("222"), "iPhone")
+  ada.add(:phone("333"), "Boat; aft\ncabin")
+  ada.add(:phone("444"), " ")
+  ada
+}
+
+test "a label that is broadened or dropped is reported" {
+  card = write(ada_with_labels(), Profile.standard(each(:v3, :v4)))
+  expect body(card) == ["TEL;TYPE=work,fax:111", "TEL;TYPE=cell:222", "TEL:333", "TEL:444"]
+  expect lost(card) == [(2, :label([:cell])), (3, :label([]))]
+}
+
+test "a recipient that takes custom labels loses none" {
+  field = Field { labels: [:work, :fax, :cell], takes_custom_labels: true }
+  card = write(ada_with_labels(), taking(:phone, field))
+  expect card.losses.is_empty()
+  expect body(card) == [
+    "TEL;TYPE=work,fax:111",
+    "item1.TEL;TYPE=cell:222",
+    "item1.X-ABLabel:iPhone",
+    "item2.TEL:333",
+    `item2.X-ABLabel:Boat\; aft\ncabin`,
+    "TEL:444",
+  ]
+}
+
+test "a profile can say what the caller's own labels fall under" {
+  var ada = Contact.new("Ada"), recipient = Profile.standard(:v4)
+  ada.add(:email("ada@example.org"), "Büro")
+  recipient.broader_labels["büro"] = [:work]
+  card = write(ada, recipient)
+  expect body(card) == ["EMAIL;TYPE=work:ada@example.org"]
+  expect lost(card) == [(1, :label([:work]))]
+}
