@@ -1,17 +1,34 @@
 // Finds the nearest representation of one detail, in the field that it has been given.
 
-import ./contact { Detail }
+import ./contact { Detail, Preference }
 import ./labels { Glossary }
 import ./losses { Lost }
 import ./profile { Field }
-import ./syntax { Property }
+import ./syntax { Property, Version }
 
 // A property, with whatever it leaves out of its detail.
 pub data Fitted { property: Property, lost: List<Lost> = [] }
 
-pub fn fit(detail: Detail, field: Field, glossary: Glossary) -> Fitted {
+// Where a value stands among those of its kind that are written.
+pub type Place = only | first | later
+
+pub fn place_of(index: Int, count: Int) -> Place {
+  if count == 1 { :only } else if index == 0 { :first } else { :later }
+}
+
+pub fn fit(
+  detail: Detail,
+  place: Place,
+  field: Field,
+  version: Version,
+  glossary: Glossary,
+) -> Fitted {
   var fitted = Fitted { property: Property { value: detail.value } }
   if detail.has_label() { fitted.add_label(detail.label, field, glossary) }
+  if detail.preference is some(preference) {
+    fitted.add_preference(preference, place, field, version)
+  }
+
   fitted
 }
 
@@ -23,5 +40,20 @@ fn Fitted.add_label(edit self, label: Str, field: Field, glossary: Glossary) {
     @property.custom_label = label
   } else {
     @lost.push(:label(nearest.labels))
+  }
+}
+
+fn Fitted.add_preference(
+  edit self,
+  preference: Preference,
+  place: Place,
+  field: Field,
+  version: Version,
+) {
+  // vCard 3.0 has no degrees of preference, so it can only mark the favorite.
+  if field.takes_preference and (version is :v4 or place is not :later) {
+    @property.preference = preference
+  } else if place is not :only {
+    @lost.push(:preference)
   }
 }

@@ -10,8 +10,9 @@ pub data Loss {
 }
 
 pub type Lost =
-  | value(Reason)       // The detail has no field of its own in the card.
+  | value(Reason)  // The detail has no field of its own in the card.
   | label(List<Label>)  // Its label was replaced by these, or dropped if there are none.
+  | preference  // Only its order among the values of its kind shows how much it's preferred.
 
 pub table Reason | explanation: Str {
   blank          | "it is blank"

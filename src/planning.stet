@@ -1,7 +1,7 @@
 // Decides which of a contact's details get a field in the card, and reports the rest.
 
 import ./contact { Detail, Kind, Value }
-import ./fitting { fit }
+import ./fitting { fit, place_of }
 import ./labels { Glossary }
 import ./losses { Loss, Reason }
 import ./profile { Profile }
@@ -20,8 +20,9 @@ pub fn plan_card(details: [Detail], recipient: Profile) -> Plan {
     candidates = entries.filter(
       entry => entry.detail.value.kind() == kind and obstacle(entry.detail.value, recipient) is none
     )
-    for entry in most_preferred(candidates, field.limit(kind)) {
-      fitted = fit(entry.detail, field, glossary)
+    kept = most_preferred(candidates, field.limit(kind))
+    for index, entry in kept {
+      fitted = fit(entry.detail, place_of(index, kept.size), field, recipient.version, glossary)
       report.append(fitted.lost.map(lost => Loss {
         position: entry.position,
         detail: entry.detail,

@@ -20,6 +20,7 @@ pub data Field {
   max_values: MaxValues? = none,  // With none, it takes any number.
   labels: List<Label> = [],
   takes_custom_labels: Bool = false,  // Whether it reads any text in an X-ABLabel line.
+  takes_preference: Bool = false,
 }
 
 // A recipient that follows a version's RFC, and understands no extensions.
@@ -36,16 +37,17 @@ fn standard_field(version: Version, kind: Kind) -> Field? {
   match (version, kind) {
     (:v3, :anniversary) => none
     (:v3, :display_name) => Field { max_values: 1 }
-    (:v3, :phone) => Field { labels: [:home, :work, :voice, :cell, :fax, :pager, :video, :car] }
-    (:v3, :address) => Field { labels: [:home, :work, :postal, :parcel] }
-    (:v3, _) => Field {}
-    (:v4, :name | :birthday | :anniversary) => Field {}
-    (:v4, :phone) => Field {
-      labels: [:home, :work, :voice, :cell, :fax, :pager, :text, :video, :textphone],
-    }
-    (:v4, _) => Field { labels: [:home, :work] }
+    (:v3, :phone) => ranked_field([:home, :work, :voice, :cell, :fax, :pager, :video, :car])
+    (:v3, :address) => ranked_field([:home, :work, :postal, :parcel])
+    (:v3, :email) => ranked_field([])
+    (:v3, _) | (:v4, :name | :birthday | :anniversary) => Field {}
+    (:v4, :phone) =>
+      ranked_field([:home, :work, :voice, :cell, :fax, :pager, :text, :video, :textphone])
+    (:v4, _) => ranked_field([:home, :work])
   }
 }
+
+fn ranked_field(take labels: List<Label>) -> Field { Field { labels, takes_preference: true } }
 
 internal fn Profile.field(self, kind: Kind) -> Field? {
   if @fields.get(kind) is some(field) { return field }

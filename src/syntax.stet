@@ -1,6 +1,6 @@
 // Spells a card as vCard 3.0 (RFC 2426) or 4.0 (RFC 6350). What goes in it is decided elsewhere.
 
-import ./contact { Date, Kind, Name, Value }
+import ./contact { Date, Kind, Name, Preference, Value }
 import ./escaping { structured_value, text_value, url_value }
 import ./folding { Line, fold_lines }
 import ./labels { Label }
@@ -11,7 +11,12 @@ pub table Version | number: Str {
 }
 
 // One field of a card.
-pub data Property { value: Value, labels: List<Label> = [], custom_label: Text? = none }
+pub data Property {
+  value: Value,
+  labels: List<Label> = [],
+  custom_label: Text? = none,
+  preference: Preference? = none,
+}
 
 pub fn card_text(properties: [Property], version: Version) -> Text {
   var lines: List<Line> = ["BEGIN:VCARD", "VERSION:{version.number}"]
@@ -48,13 +53,21 @@ fn required_values(version: Version) -> List<Value> {
 
 fn property_line(property: Property, version: Version) -> Text {
   name = property_name(property.value.kind(), version)
-  "{name}{parameters(property)}:{value_text(property.value, version)}"
+  "{name}{parameters(property, version)}:{value_text(property.value, version)}"
 }
 
 // None of the caller's text goes in a parameter, so nothing here needs quoting.
-fn parameters(property: Property) -> Text {
-  types = property.labels.map(label => label.name)
-  if types.is_empty() { "" } else { ";TYPE={types.join(",")}" }
+fn parameters(property: Property, version: Version) -> Text {
+  var text = "", types = property.labels.map(label => label.name)
+  if property.preference is some(preference) {
+    match version {
+      :v3 => types.push("pref")
+      :v4 => text.add(";PREF={preference}")
+    }
+  }
+
+  if not types.is_empty() { text.add(";TYPE={types.join(",")}") }
+  text
 }
 
 table property_name(kind: Kind, version: Version) -> Str {

@@ -19,6 +19,19 @@ test "the most preferred value survives, and the earlier wins a tie" {
 test "values are written from the most preferred to those with no preference" {
   card = write(ada_with_phones(), taking(:phone, Field {}))
   expect body(card) == ["TEL:333", "TEL:444", "TEL:222", "TEL:111"]
+  expect lost(card) == [(2, :preference), (3, :preference), (4, :preference)]
+}
+
+test "vCard 4.0 keeps every preference" {
+  card = write(ada_with_phones(), Profile.standard(:v4))
+  expect body(card) == ["TEL;PREF=2:333", "TEL;PREF=2:444", "TEL;PREF=100:222", "TEL:111"]
+  expect card.losses.is_empty()
+}
+
+test "vCard 3.0 marks only the favorite" {
+  card = write(ada_with_phones(), Profile.standard(:v3))
+  expect body(card) == ["TEL;TYPE=pref:333", "TEL:444", "TEL:222", "TEL:111"]
+  expect lost(card) == [(2, :preference), (4, :preference)]
 }
 
 test "a recipient that supports nothing still gets one display name" {
