@@ -109,6 +109,16 @@ pub fn Contact.add(
 
 internal fn Detail.has_label(self) -> Bool { not is_blank(@label) }
 
+internal fn Detail.has_unwritable(self) -> Bool {
+  escaping.has_unwritable(@label) or @value.parts().any(part => escaping.has_unwritable(part))
+}
+
+pub Value is Shown {
+  fn text(self) -> Text {
+    @parts().filter(part => not is_blank(part)).join(if self is :name(_) { " " } else { ", " })
+  }
+}
+
 pub fn Value.kind(self) -> Kind {
   match self {
     :display_name(_) => :display_name

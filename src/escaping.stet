@@ -20,6 +20,8 @@ pub fn writable(text: Str) -> Text {
   kept
 }
 
+pub fn has_unwritable(text: Str) -> Bool { text.bytes.any(byte => is_unwritable(Char(byte))) }
+
 fn is_unwritable(c: Char) -> Bool {
   c is '\u{0}'..='\u{1f}' | '\u{7f}' and c is not '\t' | '\n' | '\r'
 }

@@ -1,6 +1,7 @@
 // Finds the nearest representation of one detail, in the field that it has been given.
 
-import ./contact { Detail, Preference }
+import ./contact { Address, Detail, Name, Organization, Preference, Value }
+import ./escaping { url_value, writable }
 import ./labels { Glossary }
 import ./losses { Lost }
 import ./profile { Field }
@@ -24,12 +25,31 @@ pub fn fit(
   glossary: Glossary,
 ) -> Fitted {
   var fitted = Fitted { property: Property { value: detail.value } }
+  if detail.has_unwritable() { fitted.lost.push(:control_characters) }
+  if not field.takes_parts { fitted.join_parts() }
+  if detail.value is :url(url) and url_value(url) != writable(url) {
+    fitted.lost.push(:url_spelling)
+  }
+
   if detail.has_label() { fitted.add_label(detail.label, field, glossary) }
   if detail.preference is some(preference) {
     fitted.add_preference(preference, place, field, version)
   }
 
   fitted
+}
+
+fn Fitted.join_parts(edit self) {
+  text = "{@property.value}"
+  joined: Value = match @property.value {
+    :name(_) => :name(Name { given: text })
+    :organization(_) => :organization(Organization { name: text })
+    :address(_) => :address(Address { street: text })
+    else => return
+  }
+
+  if joined != @property.value { @lost.push(:parts) }
+  @property.value = joined
 }
 
 fn Fitted.add_label(edit self, label: Str, field: Field, glossary: Glossary) {

@@ -21,6 +21,8 @@ pub data Field {
   labels: List<Label> = [],
   takes_custom_labels: Bool = false,  // Whether it reads any text in an X-ABLabel line.
   takes_preference: Bool = false,
+  // If not, a name, an organization or an address is joined into one text.
+  takes_parts: Bool = true,
 }
 
 // A recipient that follows a version's RFC, and understands no extensions.

@@ -1,0 +1,36 @@
+import cardwriter { Address, Contact, Field, Name, Organization, Profile, write }
+import ./helpers { body, lost }
+
+test "parts are joined for a recipient that reads only one" {
+  var ada = Contact.new("Ada"), recipient = Profile.standard(:v4)
+  for _, edit field in recipient.fields { field.takes_parts = false }
+  ada.add(:name(Name { prefix: "Lady", given: "Ada", family: "King" }))
+  ada.add(:organization(Organization { name: "Engines", units: ["Research"] }))
+  ada.add(:address(Address { street: "12 Mill Lane", city: "Ockham" }))
+  ada.add(:address(Address { street: "The old mill" }))
+  card = write(ada, recipient)
+  expect body(card) == [
+    "N:;Lady Ada King;;;",
+    `ORG:Engines\, Research`,
+    `ADR:;;12 Mill Lane\, Ockham;;;;`,
+    "ADR:;;The old mill;;;;",
+  ]
+
+  expect lost(card) == [(1, :parts), (2, :parts), (3, :parts)]
+}
+
+test "a control character is left out and reported, but a line break or a tab is kept" {
+  var ada = Contact.new("A\u{0}da")
+  ada.add(:note("one\r\n\ttwo"))
+  card = write(ada, Profile.standard(:v4))
+  expect body(card) == ["NOTE:one\\n\ttwo"]
+  expect lost(card) == [(0, :control_characters)]
+}
+
+test "a URL can't end the card" {
+  var ada = Contact.new("Ada")
+  ada.add(:url("https://example.org/\r\nEND:VCARD"))
+  card = write(ada, Profile.standard(:v4))
+  expect body(card) == ["URL:https://example.org/%0AEND:VCARD"]
+  expect lost(card) == [(1, :url_spelling)]
+}
