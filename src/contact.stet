@@ -27,19 +27,20 @@ pub type Value =
   | note(Text)
 
 // A card lists its fields in this order.
-pub type Kind =
-  | display_name
-  | name
-  | nickname
-  | organization
-  | job_title
-  | phone
-  | email
-  | address
-  | url
-  | birthday
-  | anniversary
-  | note
+pub table Kind | title: Str {
+  display_name | "Display name"
+  name         | "Name"
+  nickname     | "Nickname"
+  organization | "Organization"
+  job_title    | "Job title"
+  phone        | "Phone"
+  email        | "Email"
+  address      | "Address"
+  url          | "URL"
+  birthday     | "Birthday"
+  anniversary  | "Anniversary"
+  note         | "Note"
+}
 
 pub data Name {
   prefix: Text = "",
@@ -111,6 +112,14 @@ internal fn Detail.has_label(self) -> Bool { not is_blank(@label) }
 
 internal fn Detail.has_unwritable(self) -> Bool {
   escaping.has_unwritable(@label) or @value.parts().any(part => escaping.has_unwritable(part))
+}
+
+// Shows a detail as "Phone (Boat): 555 0100".
+pub Detail is Shown {
+  fn text(self) -> Text {
+    title = @value.kind().title
+    if @has_label() { "{title} ({@label}): {@value}" } else { "{title}: {@value}" }
+  }
 }
 
 pub Value is Shown {

@@ -7,6 +7,7 @@ pub data Loss {
   position: Size,  // This is the detail's index in the contact's `details`.
   detail: Detail,
   lost: Lost,
+  is_in_note: Bool,  // Whether what was lost can still be read in the card's note.
 }
 
 pub type Lost =

@@ -3,7 +3,8 @@
 import ./contact { Detail, Kind, Value }
 import ./fitting { fit, place_of }
 import ./labels { Glossary }
-import ./losses { Loss, Reason }
+import ./losses { Loss, Lost, Reason }
+import ./overflow { add_to_note, goes_in_note }
 import ./profile { Profile }
 import ./ranking { Entry, most_preferred }
 import ./syntax { Property }
@@ -23,28 +24,29 @@ pub fn plan_card(details: [Detail], recipient: Profile) -> Plan {
     kept = most_preferred(candidates, field.limit(kind))
     for index, entry in kept {
       fitted = fit(entry.detail, place_of(index, kept.size), field, recipient.version, glossary)
-      report.append(fitted.lost.map(lost => Loss {
-        position: entry.position,
-        detail: entry.detail,
-        lost,
-      }))
-
+      for lost in fitted.lost { report.push(loss_of(entry, lost, recipient)) }
       properties.push(fitted.property)
       is_written[entry.position] = true
     }
   }
 
-  for position, detail in details {
-    if is_written[position] { continue }
-    report.push(Loss {
-      position,
-      detail,
-      lost: :value(obstacle(detail.value, recipient) else :outranked),
-    })
+  for entry in entries {
+    if is_written[entry.position] { continue }
+    lost = Lost.value(obstacle(entry.detail.value, recipient) else :outranked)
+    report.push(loss_of(entry, lost, recipient))
+    if goes_in_note(lost, recipient) and entry.detail.has_unwritable() {
+      report.push(loss_of(entry, :control_characters, recipient))
+    }
   }
 
   report.sort_by(loss => loss.position)
+  add_to_note(edit properties, report)
   Plan { properties, losses: report }
+}
+
+fn loss_of(entry: Entry, lost: Lost, recipient: Profile) -> Loss {
+  is_in_note = goes_in_note(lost, recipient)
+  Loss { position: entry.position, detail: entry.detail, lost, is_in_note }
 }
 
 // Why a value can't be written at all. Such a value doesn't compete for a place, so that a blank

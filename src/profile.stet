@@ -9,6 +9,8 @@ pub data Profile {
   // A kind that isn't here is unsupported, apart from the one display name that every card has.
   fields: Map<Kind, Field> = Map(),
   takes_dates_without_year: Bool = false,
+  // Whether a value or a label that would be lost may go in the note, if the recipient has one.
+  moves_to_note: Bool = false,
   // What the caller's own labels fall under, as "Büro" does under `:work`.
   broader_labels: Map<Text, List<Label>> = Map(),
 }

@@ -1,0 +1,31 @@
+// Keeps what a recipient has no field for in the card's note, where a person can still read it.
+
+import ./losses { Loss, Lost }
+import ./profile { Profile }
+import ./syntax { Property }
+
+pub fn goes_in_note(lost: Lost, recipient: Profile) -> Bool {
+  is_worth_reading = match lost {
+    :value(reason) => reason is not :blank
+    :label(_) => true
+    :preference | :parts | :url_spelling | :control_characters => false
+  }
+
+  is_worth_reading and recipient.moves_to_note and recipient.fields.has(:note)
+}
+
+// The details go after the most preferred note, since the recipient may not take a second one.
+pub fn add_to_note(edit properties: List<Property>, losses: [Loss]) {
+  lines = losses.filter(loss => loss.is_in_note).map(loss => "{loss.detail}")
+  if lines.is_empty() { return }
+
+  moved = lines.join("\n")
+  for edit property in properties {
+    if edit property.value is :note(text) {
+      text.add("\n\n{moved}")
+      return
+    }
+  }
+
+  properties.push(Property { value: :note(moved) })
+}
