@@ -1,14 +1,22 @@
 // Finds the nearest representation of one detail, in the field that it has been given.
 
-import ./contact { Address, Detail, Name, Organization, Preference, Value }
+import ./contact { Address, Name, Organization, Preference, Value }
 import ./escaping { url_value, writable }
 import ./labels { Glossary }
 import ./losses { Lost }
 import ./profile { Field }
+import ./ranking { Entry }
 import ./syntax { Property, Version }
 
-// A property, with whatever it leaves out of its detail.
-pub data Fitted { property: Property, lost: List<Lost> = [] }
+// An entry, the property that stands for it, and whatever that leaves out.
+pub data Fitted { entry: Entry, property: Property, lost: List<Lost> = [] }
+
+// Whether the property has the entry's value, unless it says that the parts were joined.
+pub spec fn Fitted.is_faithful(self) -> Bool {
+  @property.value.kind() == @entry.kind()
+    and (@property.value == @entry.detail.value or @lost.has(:parts))
+    and every lost in @lost { lost is not :value(_) }
+}
 
 // Where a value stands among those of its kind that are written.
 pub type Place = only | first | later
@@ -18,13 +26,16 @@ pub fn place_of(index: Int, count: Int) -> Place {
 }
 
 pub fn fit(
-  detail: Detail,
+  entry: Entry,
   place: Place,
   field: Field,
   version: Version,
   glossary: Glossary,
 ) -> Fitted {
-  var fitted = Fitted { property: Property { value: detail.value } }
+  claim result.entry == entry and result.is_faithful()
+
+  detail = entry.detail
+  var fitted = Fitted { entry, property: Property { value: detail.value } }
   if detail.has_unwritable() { fitted.lost.push(:control_characters) }
   if not field.takes_parts { fitted.join_parts() }
   if detail.value is :url(url) and url_value(url) != writable(url) {

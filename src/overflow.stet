@@ -1,5 +1,6 @@
 // Keeps what a recipient has no field for in the card's note, where a person can still read it.
 
+import ./contact { Value }
 import ./losses { Loss, Lost }
 import ./profile { Profile }
 import ./syntax { Property }
@@ -16,6 +17,13 @@ pub fn goes_in_note(lost: Lost, recipient: Profile) -> Bool {
 
 // The details go after the most preferred note, since the recipient may not take a second one.
 pub fn add_to_note(edit properties: List<Property>, losses: [Loss]) {
+  // Every value is still there, and the only field that may be added is a note.
+  claim every property in old properties { has_value(properties, property.value) }
+  claim every property in properties {
+    (old properties).has(property)
+      or (property.value is :note(_) and any loss in losses { loss.is_in_note })
+  }
+
   lines = losses.filter(loss => loss.is_in_note).map(loss => "{loss.detail}")
   if lines.is_empty() { return }
 
@@ -28,4 +36,14 @@ pub fn add_to_note(edit properties: List<Property>, losses: [Loss]) {
   }
 
   properties.push(Property { value: :note(moved) })
+}
+
+// Whether some property has this value. A note may have more after it.
+pub spec fn has_value(properties: [Property], value: Value) -> Bool {
+  any property in properties {
+    property.value == value
+      or (value is :note(start)
+        and property.value is :note(whole)
+        and start.bytes.is_prefix_of(whole))
+  }
 }

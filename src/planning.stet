@@ -1,47 +1,185 @@
 // Decides which of a contact's details get a field in the card, and reports the rest.
 
 import ./contact { Detail, Kind, Value }
-import ./fitting { fit, place_of }
+import ./fitting { Fitted, fit, place_of }
 import ./labels { Glossary }
 import ./losses { Loss, Lost, Reason }
-import ./overflow { add_to_note, goes_in_note }
+import ./overflow { add_to_note, goes_in_note, has_value }
 import ./profile { Profile }
-import ./ranking { Entry, most_preferred }
+import ./ranking { Entry, is_preferred, most_preferred }
 import ./syntax { Property }
 
 pub data Plan { properties: List<Property>, losses: List<Loss> }
 
 pub fn plan_card(details: [Detail], recipient: Profile) -> Plan {
+  // Every value is in a field of the card, or is reported as left out or as joined into one text.
+  claim every position, detail in details {
+    has_value(result.properties, detail.value) or any loss in result.losses {
+      loss.position == position and loss.lost is :value(_) | :parts
+    }
+  }
+
+  // The card gets only fields that the recipient supports.
+  claim every property in result.properties { recipient.supports(property.value.kind()) }
+
+  // Each loss names the right detail, and only says that it's in the note if that's allowed.
+  claim every loss in result.losses { details.get(loss.position) == loss.detail }
+  claim every loss in result.losses { recipient.moves_to_note or not loss.is_in_note }
+
+  // A value that could be written is only left out if a more preferred one of its kind survives.
+  claim every loss in result.losses {
+    if loss.lost is :value(_) and obstacle(loss.detail.value, recipient) is none {
+      has_better_survivor(details, result.losses, Entry {
+        position: loss.position,
+        detail: loss.detail,
+      })
+    }
+  }
+
   entries = List.filled_by(details.size, position => Entry { position, detail: details[position] })
-  glossary = Glossary.new(recipient.broader_labels)
-  var properties = List<Property>(), report = List<Loss>()
-  var is_written = List.filled(details.size, false)
-  for kind in Kind.all {
-    field = recipient.field(kind) else continue
-    candidates = entries.filter(
-      entry => entry.detail.value.kind() == kind and obstacle(entry.detail.value, recipient) is none
-    )
-    kept = most_preferred(candidates, field.limit(kind))
-    for index, entry in kept {
-      fitted = fit(entry.detail, place_of(index, kept.size), field, recipient.version, glossary)
-      for lost in fitted.lost { report.push(loss_of(entry, lost, recipient)) }
-      properties.push(fitted.property)
-      is_written[entry.position] = true
+  written = fill_fields(entries, recipient)
+  omitted = left_out(entries, written)
+  report = list_losses(written, omitted, recipient)
+  prove every entry in entries { details.get(entry.position) == entry.detail }
+  prove every fitted in written { details.get(fitted.entry.position) == fitted.entry.detail }
+  prove every loss in report {
+    if loss.lost is :value(_) {
+      omitted.has(Entry { position: loss.position, detail: loss.detail })
     }
   }
 
-  for entry in entries {
-    if is_written[entry.position] { continue }
-    lost = Lost.value(obstacle(entry.detail.value, recipient) else :outranked)
-    report.push(loss_of(entry, lost, recipient))
-    if goes_in_note(lost, recipient) and entry.detail.has_unwritable() {
-      report.push(loss_of(entry, :control_characters, recipient))
-    }
+  prove every fitted in written { not is_left_out(report, fitted.entry.position) }
+  prove every entry in omitted {
+    if is_placed(entry, written) { has_better_survivor(details, report, entry) }
   }
 
-  report.sort_by(loss => loss.position)
+  var properties = written.map(fitted => fitted.property)
   add_to_note(edit properties, report)
   Plan { properties, losses: report }
+}
+
+spec fn has_better_survivor(details: [Detail], report: [Loss], entry: Entry) -> Bool {
+  any position: Size {
+    details.get(position) is some(detail)
+      and detail.value.kind() == entry.kind()
+      and is_preferred(Entry { position, detail }, entry)
+      and not is_left_out(report, position)
+  }
+}
+
+spec fn is_left_out(report: [Loss], position: Int) -> Bool {
+  any loss in report { loss.position == position and loss.lost is :value(_) }
+}
+
+// Whether an entry is written, or else gave way to one of its kind that's at least as preferred.
+spec fn is_placed(entry: Entry, written: [Fitted]) -> Bool {
+  any fitted in written {
+    fitted.entry.kind() == entry.kind() and not is_preferred(entry, fitted.entry)
+  }
+}
+
+spec fn is_sound(fitted: Fitted, entries: [Entry], recipient: Profile) -> Bool {
+  entries.has(fitted.entry) and fitted.is_faithful() and recipient.supports(fitted.entry.kind())
+}
+
+fn fill_fields(entries: [Entry], recipient: Profile) -> List<Fitted> {
+  claim every fitted in result { is_sound(fitted, entries, recipient) }
+  claim every entry in entries {
+    if obstacle(entry.detail.value, recipient) is none { is_placed(entry, result) }
+  }
+
+  glossary = Glossary.new(recipient.broader_labels)
+  var written = List<Fitted>()
+  for at, kind in Kind.all {
+    invariant every fitted in written { is_sound(fitted, entries, recipient) }
+    invariant every entry in entries {
+      if Int(entry.kind()) < at and obstacle(entry.detail.value, recipient) is none {
+        is_placed(entry, written)
+      }
+    }
+
+    written.append(fill_field(entries, kind, recipient, glossary))
+  }
+
+  written
+}
+
+fn fill_field(
+  entries: [Entry],
+  kind: Kind,
+  recipient: Profile,
+  glossary: Glossary,
+) -> List<Fitted> {
+  claim every fitted in result { is_sound(fitted, entries, recipient) }
+  claim every entry in entries {
+    if entry.kind() == kind and obstacle(entry.detail.value, recipient) is none {
+      is_placed(entry, result)
+    }
+  }
+
+  candidates = entries.filter(
+    entry => entry.kind() == kind and obstacle(entry.detail.value, recipient) is none
+  )
+  field = recipient.field(kind) else return []
+  kept = most_preferred(candidates, field.limit(kind))
+  written = List.filled_by(
+    kept.size,
+    at => fit(kept[at], place_of(at, kept.size), field, recipient.version, glossary),
+  )
+  prove every entry in candidates {
+    written.first() is some(best)
+      and best.entry.kind() == kind
+      and not is_preferred(entry, best.entry)
+  }
+
+  written
+}
+
+fn left_out(entries: [Entry], written: [Fitted]) -> List<Entry> {
+  claim every entry in result {
+    entries.has(entry) and every fitted in written { fitted.entry.position != entry.position }
+  }
+
+  claim every entry in entries {
+    result.has(entry) or any fitted in written { fitted.entry.position == entry.position }
+  }
+
+  positions = Set.of(written.map(fitted => fitted.entry.position))
+  entries.filter(entry => not positions.has(entry.position))
+}
+
+fn list_losses(written: [Fitted], omitted: [Entry], recipient: Profile) -> List<Loss> {
+  claim every entry in omitted { is_left_out(result, entry.position) }
+  claim every fitted in written {
+    every lost in fitted.lost {
+      any loss in result { loss.position == fitted.entry.position and loss.lost == lost }
+    }
+  }
+
+  claim every loss in result {
+    if loss.is_in_note { recipient.moves_to_note and recipient.supports(:note) }
+  }
+
+  claim every loss in result {
+    entry = Entry { position: loss.position, detail: loss.detail }
+    omitted.has(entry)
+      or any fitted in written { fitted.entry == entry and fitted.lost.has(loss.lost) }
+  }
+
+  var report =
+    written.flat_map(fitted => fitted.lost.map(lost => loss_of(fitted.entry, lost, recipient)))
+  report.append(omitted.flat_map(entry => losses_of_omitted(entry, recipient)))
+  report.sort_by(loss => loss.position)
+  report
+}
+
+fn losses_of_omitted(entry: Entry, recipient: Profile) -> List<Loss> {
+  loss = loss_of(entry, :value(obstacle(entry.detail.value, recipient) else :outranked), recipient)
+  if loss.is_in_note and entry.detail.has_unwritable() {
+    [loss, loss_of(entry, :control_characters, recipient)]
+  } else {
+    [loss]
+  }
 }
 
 fn loss_of(entry: Entry, lost: Lost, recipient: Profile) -> Loss {

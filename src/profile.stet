@@ -53,6 +53,10 @@ fn standard_field(version: Version, kind: Kind) -> Field? {
 
 fn ranked_field(take labels: List<Label>) -> Field { Field { labels, takes_preference: true } }
 
+internal spec fn Profile.supports(self, kind: Kind) -> Bool {
+  kind is :display_name or @fields.has(kind)
+}
+
 internal fn Profile.field(self, kind: Kind) -> Field? {
   if @fields.get(kind) is some(field) { return field }
   if kind is :display_name { Field { max_values: 1 } } else { none }

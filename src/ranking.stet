@@ -1,10 +1,12 @@
 // Chooses which of the values that compete for a field are written.
 
-import ./contact { Detail }
+import ./contact { Detail, Kind }
 import ./profile { MaxValues }
 
 // A detail, with its position in the contact.
 pub data Entry { position: Size, detail: Detail }
+
+pub fn Entry.kind(self) -> Kind { @detail.value.kind() }
 
 const unstated_preference = 101
 
@@ -17,6 +19,11 @@ pub fn most_preferred(entries: [Entry], limit: MaxValues?) -> List<Entry> {
   // No entry is left out in favor of one that is less preferred.
   claim every entry in entries {
     result.has(entry) or every kept in result { not is_preferred(entry, kept) }
+  }
+
+  // The favorite comes first.
+  claim every entry in entries {
+    result.first() is some(best) and not is_preferred(entry, best)
   }
 
   var ranked = entries.sorted_by(
