@@ -27,10 +27,12 @@ pub fn add_to_note(edit properties: List<Property>, losses: [Loss]) {
   lines = losses.filter(loss => loss.is_in_note).map(loss => "{loss.detail}")
   if lines.is_empty() { return }
 
-  moved = lines.join("\n")
+  // A bare LF would merge with a CR at the end of the text before it, and a line break would be
+  // lost.
+  moved = lines.join("\r\n")
   for edit property in properties {
     if edit property.value is :note(text) {
-      text.add("\n\n{moved}")
+      text.add("\r\n\r\n{moved}")
       return
     }
   }

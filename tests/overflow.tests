@@ -55,3 +55,9 @@ test "a control character that the note can't hold is reported" {
   expect body(card) == ["NOTE:Nickname: Bird"]
   expect lost(card) == [(1, :value(:unsupported)), (1, :control_characters)]
 }
+
+test "a text that ends in a lone CR keeps that line break" {
+  var ada = Contact.new("Ada")
+  for text in ["a\r", "b\r", "c"] { ada.add(:note(text)) }
+  expect body(write(ada, basic_phone())) == [`NOTE:a\n\n\nNote: b\n\nNote: c`]
+}

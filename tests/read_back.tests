@@ -1,0 +1,184 @@
+// Writes generated contacts, reads the cards back, and compares them with a slow model.
+
+import cardwriter {
+  Contact, Detail, Field, Kind, Label, Loss, Preference, Profile, Value, Version, write,
+}
+import ./reader { ReadField, read_card }
+
+table Wording | words: Str {
+  empty       | ""
+  work        | "Work"
+  work_fax    | "work fax"
+  iphone      | "iPhone"
+  boat        | "Boat"
+  hostile     | "x\\;,:\"\r\nEND:VCARD\r \u{0}\\"
+  long        | "語🦊é, 語🦊é; 語🦊é\n語🦊é 語🦊é 語🦊é 語🦊é 語🦊é 語🦊é 語🦊é 語🦊é 語🦊é 語🦊é 語🦊é 語🦊é"
+}
+
+// Most samples are of a few kinds, so that values often compete for a field.
+type Sample = phone(Wording) | note(Wording) | url(Wording) | anything(Value)
+
+test "every detail is read back or reported" (
+  samples: List<(Sample, Wording, Preference?)>,
+  settings: Profile,
+  usual: Field,
+  unsupported: List<Kind>,
+) {
+  var recipient = copy settings, contact = Contact { details: [] }
+  for kind in Kind.all {
+    if not unsupported.has(kind) and not recipient.fields.has(kind) {
+      recipient.fields[kind] = usual
+    }
+  }
+
+  for (sample, label, preference) in samples {
+    value: Value = match sample {
+      :phone(wording) => :phone(wording.words)
+      :note(wording) => :note(wording.words)
+      :url(wording) => :url(wording.words)
+      :anything(any_value) => any_value
+    }
+
+    contact.add(value, label.words, preference)
+  }
+
+  check_card(contact, recipient)
+}
+
+test "any contact is read back or reported, for any recipient" (
+  contact: Contact,
+  recipient: Profile,
+) {
+  check_card(contact, recipient)
+}
+
+fn check_card(contact: Contact, recipient: Profile) {
+  card = write(contact, recipient)
+  fields = read_card(card.text).filter(field => not field.parts.all(part => part.is_empty()))
+  kept = Kind.all.flat_map(kind => survivors(contact.details, kind, recipient))
+  moved = card.losses.filter(loss => loss.is_in_note)
+  has_own_note = kept.any(position => contact.details[position].value is :note(_))
+  expect fields.size == kept.size + if moved.is_empty() or has_own_note { 0 } else { 1 }
+  expect card.losses.map(loss => loss.position).is_sorted()
+
+  note_at = fields.find_where(field => field.name == "NOTE")
+  for position, detail in contact.details {
+    losses = card.losses.filter(loss => loss.position == position)
+    expect losses.count(loss => loss.lost is :value(_)) == if kept.has(position) { 0 } else { 1 }
+    at = kept.find(position) else continue
+    field = fields[at]
+    expected = parts_of(detail.value, recipient.version)
+    if at == note_at and not moved.is_empty() {
+      expect field.parts[0].starts_with("{expected[0]}\n\n")
+    } else if losses.any(loss => loss.lost is :parts) {
+      expect expected.all(part => is_blank(part) or field.parts.join("").contains(part))
+    } else if losses.any(loss => loss.lost is :url_spelling) {
+      expect field.parts == [expected[0].replace("\n", "%0A").replace(`\`, "%5C")]
+    } else {
+      expect field.parts == expected
+    }
+
+    check_label(detail, field, losses, recipient.fields.get(detail.value.kind()) else Field {})
+    has_rivals = fields.count(other => other.name == field.name) > 1
+    if detail.preference is some(preference) and has_rivals {
+      is_marked = field.parameters.get("PREF") == "{preference}" or types_of(field).has("pref")
+      expect is_marked != losses.any(loss => loss.lost is :preference)
+    }
+  }
+
+  for loss in moved {
+    note = fields[note_at else panic("the card has no note")].parts[0]
+    var texts = [cleaned(loss.detail.label)] + parts_of(loss.detail.value, recipient.version)
+    if loss.detail.value is :birthday(date) | :anniversary(date) { texts[1] = "{date}" }
+    expect texts.all(text => is_blank(text) or note.contains(text))
+  }
+}
+
+fn check_label(detail: Detail, field: ReadField, losses: [Loss], support: Field) {
+  labels = types_of(field)
+    .filter(name => name != "pref")
+    .map(name => Label.from_name(name) else panic("an unknown type"))
+  expect labels.all(label => support.labels.has(label))
+
+  typed = cleaned(detail.label)
+  if field.custom_label is some(custom) {
+    expect support.takes_custom_labels and custom == typed
+  } else if not losses.any(loss => loss.lost == :label(labels)) {
+    // The types have to account for every word of the label.
+    var rest = typed.lower_ascii().replace("mobile", "cell").replace("cellular", "cell")
+    for label in labels.sorted_by(label => -label.name.size) {
+      expect rest.contains(label.name)
+      rest = rest.replace(label.name, "")
+    }
+
+    expect rest.char_list().all(c => c.is_space() or c is ',' | '/' | '-' | '_' | '(' | ')')
+  }
+}
+
+fn types_of(field: ReadField) -> List<Text> {
+  types = field.parameters.get("TYPE") else return []
+  types.split(',').map(name => copy name)
+}
+
+// The positions of the details of a kind that should be written, from the most preferred.
+fn survivors(details: [Detail], kind: Kind, recipient: Profile) -> List<Int> {
+  var room = if kind is :display_name { 1 } else { 0 }
+  if recipient.fields.get(kind) is some(field) { room = field.max_values else details.size }
+  if kind is :name | :birthday | :anniversary { room = min(room, 1) }
+
+  var kept = List<Int>()
+  for rank in 1..=101 {
+    for position, detail in details {
+      if detail.value.kind() != kind or detail.preference != Preference.of(rank) { continue }
+      if kept.size < room and can_be_written(detail.value, recipient) { kept.push(position) }
+    }
+  }
+
+  kept
+}
+
+fn can_be_written(value: Value, recipient: Profile) -> Bool {
+  if value is :birthday(date) | :anniversary(date) {
+    return date.year is not none or recipient.takes_dates_without_year
+  }
+
+  not parts_of(value, recipient.version).all(part => is_blank(part))
+}
+
+// The parts that a reader should find, in the order that the RFCs give.
+fn parts_of(value: Value, version: Version) -> List<Text> {
+  parts: List<Text> = match value {
+    :display_name(text) | :nickname(text) | :job_title(text) | :note(text) => [text]
+    :phone(text) | :email(text) | :url(text) => [text]
+    :name(name) => [name.family, name.given, name.middle, name.prefix, name.suffix]
+    :organization(organization) => [organization.name] + organization.units
+    :address(at) => [
+      at.po_box,
+      at.apartment,
+      at.street,
+      at.city,
+      at.region,
+      at.postal_code,
+      at.country,
+    ]
+    :birthday(date) | :anniversary(date) => {
+      dash = if version is :v3 { "-" } else { "" }
+      start = if date.year is some(year) { "{year.zero_pad(4)}{dash}" } else { "--" }
+      ["{start}{date.month.zero_pad(2)}{dash}{date.day.zero_pad(2)}"]
+    }
+  }
+
+  parts.map(part => cleaned(part))
+}
+
+fn cleaned(text: Str) -> Text {
+  var kept = List<u8>()
+  for at, byte in text.bytes {
+    if byte == '\r' and text.get(at + 1) != '\n' { kept.push('\n') }
+    if byte is '\t' | '\n' or (byte >= ' ' and byte != 0x7f) { kept.push(byte) }
+  }
+
+  kept.utf8_lossy()
+}
+
+fn is_blank(text: Str) -> Bool { text.char_list().all(c => c.is_space()) }
