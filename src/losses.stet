@@ -24,3 +24,23 @@ pub table Reason | explanation: Str {
   needs_year     | "the recipient needs a year"
   outranked      | "the recipient has no room for another"
 }
+
+// Explains a loss to a person, with the detail's value in it.
+pub Loss is Shown {
+  fn text(self) -> Text {
+    "{@detail} - {@lost.explanation()}{if @is_in_note { " (kept in the note)" } else { "" }}"
+  }
+}
+
+// Says what was lost, without any of the contact's own text.
+pub fn Lost.explanation(self) -> Text {
+  match self {
+    :value(reason) => reason.explanation
+    :label([]) => "its label was dropped"
+    :label(written) => "its label became {written.map(label => label.name).join(", ")}"
+    :preference => "its preference isn't marked"
+    :parts => "its parts were joined into one text"
+    :url_spelling => "a backslash or a line break was percent-encoded"
+    :control_characters => "control characters were removed"
+  }
+}
