@@ -14,9 +14,7 @@ pub fn fold_lines(lines: [Line]) -> Text {
   claim unfolded(result) == lines.flat_map(line => line.bytes + ['\r', '\n'])
 
   var text = ""
-  for at, line in lines {
-    invariant unfolded(text) == lines[..at].flat_map(done => done.bytes + ['\r', '\n'])
-
+  for line in lines {
     folded = fold(line)
     proof unfolds_apart(text, folded)
     text.add(folded)

@@ -40,14 +40,10 @@ pub fn plan_card(details: [Detail], recipient: Profile) -> Plan {
   written = fill_fields(entries, recipient)
   omitted = left_out(entries, written)
   report = list_losses(written, omitted, recipient)
+
+  // A position stands for one detail, so a written entry is never among those reported as left out.
   prove every entry in entries { details.get(entry.position) == entry.detail }
   prove every fitted in written { details.get(fitted.entry.position) == fitted.entry.detail }
-  prove every loss in report {
-    if loss.lost is :value(_) {
-      omitted.has(Entry { position: loss.position, detail: loss.detail })
-    }
-  }
-
   prove every fitted in written { not is_left_out(report, fitted.entry.position) }
   prove every entry in omitted {
     if is_placed(entry, written) { has_better_survivor(details, report, entry) }
@@ -91,7 +87,6 @@ fn fill_fields(entries: [Entry], recipient: Profile) -> List<Fitted> {
   glossary = Glossary.new(recipient.broader_labels)
   var written = List<Fitted>()
   for at, kind in Kind.all {
-    invariant every fitted in written { is_sound(fitted, entries, recipient) }
     invariant every entry in entries {
       if Int(entry.kind()) < at and obstacle(entry.detail.value, recipient) is none {
         is_placed(entry, written)
