@@ -1,5 +1,11 @@
 # Notes
 
+## Open questions
+- Should the most preferred value survive even if it can't be written? Today a blank value, or a date with no year for a recipient that needs one, is reported as lost, and the next one takes its place.
+- Is a detail that was moved to the note lost? Today it's reported, with `is_in_note`, since the recipient can no longer use it as a field.
+- Is a "character" a code point? Today it is, as in the RFCs. A fold may fall between a letter and its combining accent, and unfolding joins them again.
+- Is vCard 2.1 needed, or are photos? Today only 3.0 and 4.0 are written, with the kinds that README.md lists.
+
 ## Rules that must always hold
 1. Every detail that I supply is either written in the card or reported as lost.
 2. When the recipient takes only one value of a kind, or only a few, the ones that I prefer most survive.
@@ -7,3 +13,17 @@
 4. No text in a contact can add a field to the card, spill into another field or end the card early.
 5. The card uses only the fields and labels that the recipient supports, and nothing is moved to the note unless I allow it.
 6. A label that the recipient doesn't know is only replaced by a broader one, and I am told.
+
+## Other rules
+- Values are written by kind, with the most preferred first. One with no preference comes after any that has one, and the earlier wins a tie.
+- A card has at most one structured name, birthday and anniversary, whatever the profile says.
+- A card with no display name gets an empty `FN`, and in 3.0 one with no structured name gets an empty `N`, even if the profile doesn't list names. The format requires them, and neither is guessed from the other.
+- vCard 3.0 marks only the first value of a kind as preferred. A preference isn't reported as lost if its value is the only one of its kind in the card.
+- An anniversary in 3.0 is written as `X-ANNIVERSARY`, and only if the profile lists it.
+- A label made only of supported standard words loses nothing, whatever its case and the separators between them. "Mobile" and "cellular" are the same as `cell`.
+- Any other label is looked up in `broader_labels`, and then word by word. If one word is unknown, as in "Not work", nothing is guessed from the others.
+- A label with no supported broader one becomes `other` if the field has that, and is otherwise dropped. So a fax number may be written as a plain number, which is reported.
+- Moved details follow the most preferred note after an empty line, in the contact's order and with English titles. Blank values and preferences are never moved.
+- Joined parts go in the given name, the organization's name or the street.
+- CR LF and a lone CR are read back as LF, which isn't reported as a loss.
+- Numbers, e-mail addresses and URLs aren't validated or trimmed, and duplicates aren't merged.
