@@ -30,3 +30,60 @@ test "a caller's own broader labels come before the usual ones, but after an exa
   expect glossary.nearest("desk", [:home, :work]) == Match { labels: [:home], is_exact: false }
   expect glossary.nearest("home", [:home, :work]) == Match { labels: [:home], is_exact: true }
 }
+
+// The built-in words that fall under each standard label, without meaning quite the same.
+table narrower_words(label: Label) -> Str {
+  :home      => "house apartment flat cottage residence personal private"
+  :work      => "office business company desk job"
+  :cell      => "android smartphone cellphone"
+  :voice     => "landline"
+  :text      => "sms"
+  :pager     => "beeper"
+  :textphone => "tty"
+  :postal    => "mailing"
+  :parcel    => "shipping delivery"
+  else       => ""
+}
+
+test "each built-in word stands for its own broader label, and for no other" {
+  for label in Label.all {
+    others = Label.all.filter(other => other != label and other is not :voice | :other)
+    for word in narrower_words(label).words() {
+      expect nearest_of(word, Label.all) == ([label], false)
+      expect nearest_of(word, others) == ([], false)
+    }
+  }
+}
+
+test "a standard label's name stands for exactly that label" {
+  for label in Label.all { expect nearest_of(label.name, Label.all) == ([label], true) }
+  expect nearest_of(each("mobile", "cellular"), Label.all) == ([:cell], true)
+}
+
+test "an unsupported standard label gives way to the nearest broader one, or to `other`" {
+  label = each(Label.all)
+  expected: List<Label> = match label {
+    :iphone | :car => [:cell]
+    :cell => [:voice]
+    :other => []
+    else => [:other]
+  }
+
+  expect nearest_of(label.name, Label.all.filter(other => other != label)) == (expected, false)
+}
+
+test "a filler word stands for nothing, and makes a match inexact" {
+  filler =
+    each("phone telephone number line email address direct second summer holiday 12".words().list())
+  expect nearest_of("work {filler}", Label.all) == ([:work], false)
+  expect nearest_of(filler, Label.all) == ([:other], false)
+}
+
+test "a word that only has a digit in it isn't a filler" {
+  expect nearest_of("work until2020", [:work]) == ([], false)
+}
+
+test "any separator may stand between two words" {
+  separator = each(" ", "\t", "\u{a0}", ",", "/", "-", "_", "(", ")")
+  expect nearest_of("work{separator}fax", Label.all) == ([:work, :fax], true)
+}

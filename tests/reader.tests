@@ -1,11 +1,28 @@
 // A strict vCard reader, which follows the RFCs and shares no code with the package.
 
+import cardwriter { Kind, Version }
+
 pub data ReadField {
   group: Text?,
   name: Text,
   parameters: Map<Text, Text>,
   parts: List<Text>,
   custom_label: Text? = none,
+}
+
+// The name of the field that a reader looks in for a kind of value.
+pub fn name_of(kind: Kind, version: Version) -> Text {
+  match kind {
+    :display_name => "FN"
+    :name => "N"
+    :organization => "ORG"
+    :job_title => "TITLE"
+    :phone => "TEL"
+    :address => "ADR"
+    :birthday => "BDAY"
+    :anniversary if version is :v3 => "X-ANNIVERSARY"
+    :nickname | :email | :url | :anniversary | :note => kind.name.upper_ascii()
+  }
 }
 
 // Returns the fields after the version, with each custom label attached to its field.
