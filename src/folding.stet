@@ -1,5 +1,7 @@
 // Folds long lines, as section 3.2 of RFC 6350 describes.
 
+part proofs/folding
+
 // A line of a card before it's folded, without its ending. A line break would end it early, and
 // leading whitespace would make it part of the line above.
 pub type Line = Text
@@ -12,11 +14,16 @@ const max_line_size = 75
 pub fn fold_lines(lines: [Line]) -> Text {
   // Unfolding gives back exactly these lines.
   claim unfolded(result) == lines.flat_map(line => line.bytes + ['\r', '\n'])
+  claim split_lines(unfolded(result)) == lines.map(line => line.bytes) by { splits_back(lines) }
+  claim is_well_folded(result)
 
   var text = ""
   for line in lines {
+    invariant is_ended(text) and is_well_folded(text)
+
     folded = fold(line)
     proof unfolds_apart(text, folded)
+    proof splits_apart(text, folded)
     text.add(folded)
   }
 
@@ -27,20 +34,24 @@ pub fn fold_lines(lines: [Line]) -> Text {
 fn fold(line: Line) -> Text {
   claim unfolded(result) == line.bytes + ['\r', '\n']
   claim result.size > 0 and result[0] == line[0]
+  claim is_ended(result) and is_well_folded(result)
 
   var folded: Text = line.first_bytes(max_line_size)
   var done = folded.size
   proof has_no_folds(folded)
+  proof is_one_line(folded)
   while done < line.size {
     invariant 0 < done <= line.size and line.is_boundary(done)
     invariant folded.size > 0 and folded[0] == line[0]
     invariant unfolded(folded) == line.bytes[..done]
+    invariant is_well_folded(folded.bytes + ['\r', '\n'])
     decreases line.size - done
 
     // The space that marks a continuation counts toward the line's size.
     piece = line[done..].first_bytes(max_line_size - 1)
     proof has_no_folds(piece)
     proof unfolds_apart(folded, ['\r', '\n', ' '] + piece.bytes)
+    proof continues_well(folded, piece)
     folded.add("\r\n ")
     folded.add(piece)
     done += piece.size
@@ -61,16 +72,17 @@ pub spec fn unfolded(text: [u8]) -> [u8] {
   }
 }
 
-proof fn has_no_folds(text: [u8]) {
-  require not text.has('\r')
-  claim unfolded(text) == text
+// The lines that a lenient reader finds. It ends one at CR LF, and at a bare CR or LF too.
+pub spec fn split_lines(text: [u8]) -> [[u8]] {
+  decreases text.size
+
+  if text.is_empty() { return [] }
+  end = text.find_where(byte => byte is '\r' | '\n') else return [text]
+  is_pair = text[end] == '\r' and end + 1 < text.size and text[end + 1] == '\n'
+  [text[..end]] + split_lines(text[end + if is_pair { 2 } else { 1 }..])
 }
 
-// Two texts unfold separately if no fold straddles them.
-proof fn unfolds_apart(front: [u8], back: [u8]) {
-  require back.size > 0 and back[0] != '\n' and back[0] != ' ' and back[0] != '\t'
-  claim unfolded(front + back) == unfolded(front) + unfolded(back)
-
-  if front.size >= 1 { unfolds_apart(front[1..], back) }
-  if front.size >= 3 { unfolds_apart(front[3..], back) }
+// Whether each line has at most the 75 bytes that the RFCs allow, and only whole characters.
+pub spec fn is_well_folded(text: [u8]) -> Bool {
+  every line in split_lines(text) { line.size <= 75 and is_utf8(line) }
 }
