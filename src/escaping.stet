@@ -1,23 +1,54 @@
 // Turns any text into a value that is safe on a line of a card (section 3.4 of RFC 6350).
 
-pub fn text_value(text: Str) -> Text { escape(writable(text)) }
+part proofs/escaping
+
+pub fn text_value(text: Str) -> Text {
+  claim is_printable(result) and read_parts(result) == [cleaned(text)] by {
+    reads_back(cleaned(text), [])
+  }
+
+  claim result.bytes == escaped(cleaned(text))
+
+  escape(writable(text))
+}
 
 // A value with several parts, such as a name or an address.
-pub fn structured_value(parts: [Text]) -> Text { parts.map(part => text_value(part)).join(";") }
+pub fn structured_value(parts: [Text]) -> Text {
+  claim is_printable(result)
+  claim if not parts.is_empty() { read_parts(result) == parts.map(part => cleaned(part)) }
+
+  values = parts.map(part => text_value(part))
+  proof parts_read_back(values.map(value => value.bytes), parts.map(part => cleaned(part)))
+  values.join(";")
+}
 
 // A URL is written without escapes, though some readers undo them anyway. So a backslash is
 // percent-encoded, like a line break, and both kinds of reader get the same link.
-pub fn url_value(url: Str) -> Text { writable(url).replace(`\`, "%5C").replace("\n", "%0A") }
+pub fn url_value(url: Str) -> Text {
+  claim result.bytes == percent_encoded(cleaned(url)) by { encodes_by_replacing(cleaned(url)) }
+  claim is_printable(result)
+
+  writable(url).replace(`\`, "%5C").replace("\n", "%0A")
+}
 
 // Returns as much of a text as a card can hold. The format has just one kind of line break, and no
 // way to write any other control character but a tab.
 pub fn writable(text: Str) -> Text {
-  var kept = ""
-  for c in text.replace("\r\n", "\n").replace("\r", "\n").chars {
-    if not is_unwritable(c) { kept.push_char(c) }
+  claim result.bytes == cleaned(text)
+
+  var kept = List<u8>(), follows_cr = false
+  for at, byte in text.bytes {
+    invariant kept == cleaned(text.bytes[..at])
+    invariant follows_cr == (at > 0 and text.bytes[at - 1] == '\r')
+
+    is_dropped = is_unwritable(Char(byte)) or (follows_cr and byte == '\n')
+    follows_cr = byte == '\r'
+    if not is_dropped {
+      kept.push(if byte == '\r' { '\n' } else { byte })
+    }
   }
 
-  kept
+  kept.into_text() else panic("only ASCII characters are changed or removed")
 }
 
 pub fn has_unwritable(text: Str) -> Bool { text.bytes.any(byte => is_unwritable(Char(byte))) }
@@ -30,12 +61,13 @@ fn escape(text: Str) -> Text {
   // Whatever follows the value on its line, a reader gets the whole text back, and then goes on
   // from the value's end.
   claim every rest: List<u8> {
-    read_value(result.bytes + rest) == text.bytes + read_value(rest)
+    read_parts(result.bytes + rest) == prefixed(text, read_parts(rest))
   } by {
     reads_back(text, rest)
   }
 
   claim not result.has('\n')
+  claim result.bytes == escaped(text)
 
   var bytes = List<u8>()
   for at, byte in text.bytes {
@@ -48,31 +80,51 @@ fn escape(text: Str) -> Text {
   bytes.into_text() else panic("escaping changes only ASCII characters")
 }
 
-// What a reader makes of a value: it undoes each escape, and stops at the first bare separator.
-spec fn read_value(line: [u8]) -> [u8] {
-  first = line.first() else return []
-  if first is ',' | ';' | '\n' { return [] }
-  if first != '\\' or line.size == 1 { return [first] + read_value(line[1..]) }
-  [if line[1] is 'n' | 'N' { '\n' } else { line[1] }] + read_value(line[2..])
+// What a reader makes of a value: it undoes each escape, and starts a part at each bare separator.
+pub spec fn read_parts(value: [u8]) -> [[u8]] {
+  claim result.size > 0
+
+  first = value.first() else return [[]]
+  if first is ',' | ';' | '\n' { return [[]] + read_parts(value[1..]) }
+  if first != '\\' or value.size == 1 { return prefixed([first], read_parts(value[1..])) }
+  prefixed([if value[1] is 'n' | 'N' { '\n' } else { value[1] }], read_parts(value[2..]))
 }
 
-spec fn escaped(text: [u8]) -> [u8] {
-  claim not result.has('\n')
+spec fn prefixed(start: [u8], parts: [[u8]]) -> [[u8]] {
+  require parts.size > 0
+
+  [start + parts[0]] + parts[1..]
+}
+
+// What a reader should get back for a text. Each line break is an LF, and any other control
+// character but a tab is gone.
+pub spec fn cleaned(text: [u8]) -> [u8] {
+  claim is_clean(result)
+  claim if is_clean(text) { result == text }
 
   last = text.last() else return []
-  escaped(text[..text.size - 1]) + escaped_byte(last)
-}
-
-spec fn escaped_byte(byte: u8) -> [u8] {
-  match byte {
-    '\n' => ['\\', 'n']
-    '\\' | ',' | ';' => ['\\', byte]
-    else => [byte]
+  front = text[..text.size - 1]
+  cleaned(front) + match last {
+    '\r' => ['\n']
+    '\n' => if front.last() == '\r' { [] } else { ['\n'] }
+    else => if is_control(last) { [] } else { [last] }
   }
 }
 
-proof fn reads_back(text: [u8], rest: [u8]) {
-  claim read_value(escaped(text) + rest) == text + read_value(rest)
+pub spec fn percent_encoded(url: [u8]) -> [u8] {
+  url.flat_map(byte => match byte {
+    '\\' => ['%', '5', 'C']
+    '\n' => ['%', '0', 'A']
+    else => [byte]
+  })
+}
 
-  if text.last() is some(last) { reads_back(text[..text.size - 1], escaped_byte(last) + rest) }
+pub spec fn is_control(byte: u8) -> Bool { (byte < ' ' and byte != '\t') or byte == 0x7f }
+
+pub spec fn is_printable(text: [u8]) -> Bool {
+  every byte in text { not is_control(byte) }
+}
+
+spec fn is_clean(text: [u8]) -> Bool {
+  every byte in text { byte == '\n' or not is_control(byte) }
 }

@@ -1,0 +1,95 @@
+// Lemmas about reading an escaped value back.
+
+part of escaping
+
+spec fn escaped(text: [u8]) -> [u8] {
+  claim not result.has('\n')
+  claim if is_clean(text) { is_printable(result) }
+
+  last = text.last() else return []
+  escaped(text[..text.size - 1]) + escaped_byte(last)
+}
+
+spec fn escaped_byte(byte: u8) -> [u8] {
+  match byte {
+    '\n' => ['\\', 'n']
+    '\\' | ',' | ';' => ['\\', byte]
+    else => [byte]
+  }
+}
+
+proof fn reads_back(text: [u8], rest: [u8]) {
+  claim read_parts(escaped(text) + rest) == prefixed(text, read_parts(rest))
+
+  if text.last() is some(last) {
+    prove read_parts(escaped_byte(last) + rest) == prefixed([last], read_parts(rest))
+    reads_back(text[..text.size - 1], escaped_byte(last) + rest)
+  }
+}
+
+proof fn parts_read_back(values: [[u8]], parts: [[u8]]) {
+  require values.size == parts.size
+  require every at, part in parts { is_clean(part) and values[at] == escaped(part) }
+  claim is_printable(values.join(";"))
+  claim if parts.size > 0 { read_parts(values.join(";")) == parts }
+
+  if parts.size > 0 { parts_read_back_before(values, parts, []) }
+}
+
+proof fn parts_read_back_before(values: [[u8]], parts: [[u8]], rest: [u8]) {
+  require values.size == parts.size and parts.size > 0
+  require every at, part in parts { is_clean(part) and values[at] == escaped(part) }
+
+  spec last = parts.size - 1
+
+  decreases parts.size
+
+  claim is_printable(values.join(";"))
+  claim read_parts(values.join(";") + rest)
+    == parts[..last] + prefixed(parts[last], read_parts(rest))
+
+  reads_back(parts[last], rest)
+  if last > 0 {
+    tail = [';'] + values[last] + rest
+    prove read_parts(tail) == [[]] + read_parts(values[last] + rest)
+    prove values.join(";") + rest == values[..last].join(";") + tail
+    parts_read_back_before(values[..last], parts[..last], tail)
+  }
+}
+
+proof fn replaces_each(text: [u8], target: u8, spelling: [u8]) {
+  decreases text.size
+  claim text.replace([target], spelling)
+    == text.flat_map(byte => if byte == target { spelling } else { [byte] })
+
+  if text.find_bytes([target]) is some(at) {
+    prove every before in 0..at {
+      not appears_at(text, [target], before) and text[before] != target
+    }
+
+    replaces_none(text[..at], target, spelling)
+    replaces_each(text[at + 1..], target, spelling)
+    prove text == text[..at] + [target] + text[at + 1..]
+  } else {
+    prove every at in 0..text.size { not appears_at(text, [target], at) and text[at] != target }
+    replaces_none(text, target, spelling)
+  }
+}
+
+proof fn replaces_none(text: [u8], target: u8, spelling: [u8]) {
+  require not text.has(target)
+  claim text.flat_map(byte => if byte == target { spelling } else { [byte] }) == text
+}
+
+proof fn encodes_by_replacing(url: [u8]) {
+  claim url.replace(`\`, "%5C").replace("\n", "%0A") == percent_encoded(url)
+
+  replaces_each(url, '\\', "%5C")
+  replaces_each(url.replace(`\`, "%5C"), '\n', "%0A")
+  if url.size > 0 {
+    front = url[..url.size - 1]
+    encodes_by_replacing(front)
+    replaces_each(front, '\\', "%5C")
+    replaces_each(front.replace(`\`, "%5C"), '\n', "%0A")
+  }
+}
