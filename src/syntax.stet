@@ -1,9 +1,16 @@
 // Spells a card as vCard 3.0 (RFC 2426) or 4.0 (RFC 6350). What goes in it is decided elsewhere.
 
+part proofs/syntax
+
 import ./contact { Date, Kind, Name, Preference, Value }
-import ./escaping { structured_value, text_value, url_value }
-import ./folding { Line, fold_lines }
+import ./escaping { is_printable, read_parts, structured_value, text_value, url_value }
+import ./expected {
+  body_fields, card_fields, count_kind, digits_for, field_for, group_name, label_field, name_for,
+  opening_fields, parameters_for, parts_for, placeholders, types_for,
+}
+import ./folding { Line, fold_lines, is_well_folded, split_lines, unfolded }
 import ./labels { Label }
+import ./reading { Parameter, ReadField, read_card, read_field, read_parameter, read_value }
 
 pub table Version | number: Str {
   v3              | "3.0"
@@ -19,54 +26,120 @@ pub data Property {
 }
 
 pub fn card_text(properties: [Property], version: Version) -> Text {
+  // A reader finds each property, and no other field, whatever their texts hold.
+  claim read_card(result) == card_fields(properties, version)
+  claim every line in split_lines(unfolded(result)) { is_printable(line) }
+  claim is_well_folded(result)
+
   var lines: List<Line> = ["BEGIN:VCARD", "VERSION:{version.number}"]
-  for value in required_values(version) {
-    if not properties.any(property => property.value.kind() == value.kind()) {
-      lines.push(property_line(Property { value }, version))
-    }
+  proof reads_plain_line("BEGIN", "VCARD")
+  proof reads_plain_line("VERSION", version.number)
+  proof reads_plain_line("END", "VCARD")
+  prove spell(lines, opening_fields(version))
+  lines.append(placeholder_lines(properties, version))
+  prove spell(lines, opening_fields(version) + placeholders(properties, version))
+  lines.append(body_lines(properties, version))
+  prove spell(
+    lines,
+    opening_fields(version) + placeholders(properties, version) + body_fields(properties, version),
+  )
+  lines.push("END:VCARD")
+  prove spell(lines, card_fields(properties, version))
+  fold_lines(lines)
+}
+
+// Empty lines for the missing fields without which a card is invalid.
+fn placeholder_lines(properties: [Property], version: Version) -> List<Line> {
+  claim spell(result, placeholders(properties, version))
+
+  var lines = List<Line>()
+  if not properties.any(property => property.value.kind() == :display_name) {
+    lines.push(property_line(Property { value: :display_name("") }, version))
   }
 
-  var groups = 0
-  for property in properties {
+  if version is :v3 and not properties.any(property => property.value.kind() == :name) {
+    lines.push(property_line(Property { value: :name(Name {}) }, version))
+  }
+
+  lines
+}
+
+fn body_lines(properties: [Property], version: Version) -> List<Line> {
+  claim spell(result, body_fields(properties, version))
+
+  var lines = List<Line>(), groups = 0
+  for at, property in properties {
+    invariant groups == properties[..at].count(done => done.custom_label is not none)
+    invariant spell(lines, body_fields(properties[..at], version))
+
     line = property_line(property, version)
     if property.custom_label is some(label) {
       // A custom label has a line of its own, which a shared group name ties to its field.
       groups += 1
+      spec group = group_name(groups)
+      proof reads_line(label_field(label, group), [], text_value(label))
       lines.push("item{groups}.{line}")
+      prove spells(lines[lines.size - 1], field_for(property, version, group))
       lines.push("item{groups}.X-ABLabel:{text_value(label)}")
+      prove spells(lines[lines.size - 1], label_field(label, group))
     } else {
       lines.push(line)
     }
   }
 
-  lines.push("END:VCARD")
-  fold_lines(lines)
-}
-
-// Empty values for the fields without which a card is invalid.
-fn required_values(version: Version) -> List<Value> {
-  match version {
-    :v3 => [:display_name(""), :name(Name {})]
-    :v4 => [:display_name("")]
-  }
+  lines
 }
 
 fn property_line(property: Property, version: Version) -> Text {
+  // It reads back, both by itself and after a group's name.
+  claim spells(result, field_for(property, version, []))
+  claim every number: Int {
+    spells(
+      group_name(number) + ['.'] + result.bytes,
+      field_for(property, version, group_name(number)),
+    )
+  }
+
   name = property_name(property.value.kind(), version)
-  "{name}{parameters(property, version)}:{value_text(property.value, version)}"
+  middle = parameters(property, version)
+  value = value_text(property.value, version)
+  proof names_are_tokens(property.value.kind(), version)
+  proof reads_line(field_for(property, version, []), middle, value)
+  line = "{name}{middle}:{value}"
+  prove every number: Int {
+    spells(
+      group_name(number) + ['.'] + line.bytes,
+      field_for(property, version, group_name(number)),
+    )
+  } by {
+    reads_line(field_for(property, version, group_name(number)), middle, value)
+  }
+
+  line
 }
 
 // None of the caller's text goes in a parameter, so nothing here needs quoting.
 fn parameters(property: Property, version: Version) -> Text {
+  claim spells_parameters(result, parameters_for(property, version))
+
   var text = "", types = property.labels.map(label => label.name)
   if property.preference is some(preference) {
     match version {
       :v3 => types.push("pref")
       :v4 => text.add(";PREF={preference}")
     }
+
+    proof adds_parameter([], [], "PREF", [signed_decimal(preference)])
   }
 
-  if not types.is_empty() { text.add(";TYPE={types.join(",")}") }
+  if not types.is_empty() {
+    spec all = parameters_for(property, version)
+    prove every label in property.labels { is_token(label.name) } by { label_is_token(label) }
+    prove types.map(name => name.bytes) == types_for(property, version)
+    proof adds_parameter(text, all[..all.size - 1], "TYPE", types_for(property, version))
+    text.add(";TYPE={types.join(",")}")
+  }
+
   text
 }
 
@@ -87,6 +160,9 @@ table property_name(kind: Kind, version: Version) -> Str {
 }
 
 fn value_text(value: Value, version: Version) -> Text {
+  claim is_printable(result)
+  claim read_value(name_for(value.kind(), version), result) == parts_for(value, version)
+
   match value {
     :display_name(text)
       | :nickname(text)
@@ -104,6 +180,9 @@ fn value_text(value: Value, version: Version) -> Text {
 }
 
 fn date_value(date: Date, version: Version) -> Text {
+  claim is_plain(result)
+  claim read_parts(result) == [digits_for(date, version)] by { reads_plain_value(result) }
+
   separator = match version {
     :v3 => "-"
     :v4 => ""

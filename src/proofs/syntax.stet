@@ -1,0 +1,118 @@
+// Lemmas about reading a line of a card.
+
+part of syntax
+
+// Whether a text has only letters, digits and dashes, so that nothing in it is a separator.
+spec fn is_token(text: [u8]) -> Bool {
+  every byte in text { byte is 'a'..='z' | 'A'..='Z' | '0'..='9' | '-' }
+}
+
+// Whether a text can follow a field's name, and is then read as these parameters.
+spec fn spells_parameters(text: [u8], expected: [Parameter]) -> Bool {
+  is_printable(text)
+    and not text.has(':')
+    and text.parts(';')[0].is_empty()
+    and text.parts(';')[1..].map(word => read_parameter(word)) == expected
+}
+
+// Whether a text can stand as a line, and is then read as this field.
+spec fn spells(line: [u8], field: ReadField) -> Bool {
+  line.size > 0 and line[0] > ' ' and is_printable(line) and read_field(line) == field
+}
+
+spec fn spell(lines: [Line], fields: [ReadField]) -> Bool {
+  lines.size == fields.size and every at, line in lines { spells(line, fields[at]) }
+}
+
+// Whether a text needs no escapes in a value.
+spec fn is_plain(text: [u8]) -> Bool {
+  is_printable(text) and every byte in text { byte is not '\\' | ',' | ';' }
+}
+
+proof fn reads_plain_value(value: [u8]) {
+  require is_plain(value)
+  claim read_parts(value) == [value]
+}
+
+proof fn reads_list(tokens: [[u8]]) {
+  require tokens.size > 0 and every token in tokens { is_token(token) }
+  decreases tokens.size
+  claim tokens.join(",").parts(',') == tokens
+  claim every byte in tokens.join(",") { byte is 'a'..='z' | 'A'..='Z' | '0'..='9' | '-' | ',' }
+
+  front = tokens[..tokens.size - 1]
+  parts_join(front.join(","), ',', tokens[tokens.size - 1])
+  if front.size > 0 { reads_list(front) }
+}
+
+proof fn adds_parameter(text: [u8], before: [Parameter], name: [u8], values: [[u8]]) {
+  require spells_parameters(text, before) and is_token(name)
+  require values.size > 0 and every value in values { is_token(value) }
+  claim spells_parameters(
+    text + [';'] + name + ['='] + values.join(","),
+    before + [Parameter { name, values }],
+  )
+
+  word = name + ['='] + values.join(",")
+  reads_list(values)
+  cut_join(name, '=', values.join(","))
+  prove read_parameter(word) == Parameter { name, values }
+  prove not word.has(';') and not word.has(':') and is_printable(word)
+  parts_join(text, ';', word)
+}
+
+proof fn starts_first_part(start: [u8], text: [u8]) {
+  require not start.has(';')
+  claim (start + text).parts(';') == [start + text.parts(';')[0]] + text.parts(';')[1..]
+
+  end = text.find_or_end(';')
+  if end < text.size {
+    parts_join(start + text[..end], ';', text[end + 1..])
+    prove start + text == start + text[..end] + [';'] + text[end + 1..]
+  } else {
+    parts_join(start + text, ';', [])
+  }
+}
+
+// The start of a line, up to its parameters.
+spec fn grouped(group: [u8], text: [u8]) -> [u8] {
+  if group.is_empty() { text } else { group + ['.'] + text }
+}
+
+proof fn reads_line(field: ReadField, middle: [u8], value: [u8]) {
+  require is_token(field.group) and is_token(field.name) and field.name.size > 0
+  require spells_parameters(middle, field.parameters)
+  require is_printable(value) and read_value(field.name, value) == field.parts
+  claim spells(grouped(field.group, field.name + middle + [':'] + value), field)
+
+  start = grouped(field.group, field.name)
+  line = start + middle + [':'] + value
+  prove not start.has(':') and not start.has(';') and is_printable(start)
+  cut_join(start + middle, ':', value)
+  starts_first_part(start, middle)
+  cut_join(field.group, '.', field.name)
+  cut_join(field.name, '.', [])
+  prove read_field(line) == field by { unfold read_field(line) }
+  prove grouped(field.group, field.name + middle + [':'] + value) == line
+}
+
+proof fn reads_plain_line(name: [u8], value: [u8]) {
+  require is_token(name) and name.size > 0 and is_plain(value)
+  claim spells(name + [':'] + value, ReadField { name, parts: [value] })
+
+  reads_plain_value(value)
+  reads_line(ReadField { name, parts: [value] }, [], value)
+}
+
+proof fn names_are_tokens(kind: Kind, version: Version) {
+  claim property_name(kind, version).bytes == name_for(kind, version)
+  claim is_token(name_for(kind, version)) and name_for(kind, version).size > 0
+
+  cases kind
+}
+
+proof fn label_is_token(label: Label) {
+  claim is_token(label.name)
+
+  cases label
+}
