@@ -44,3 +44,11 @@ pub fn Lost.explanation(self) -> Text {
     :control_characters => "control characters were removed"
   }
 }
+
+pub spec fn is_reported(losses: [Loss], position: Int, lost: Lost) -> Bool {
+  any loss in losses { loss.position == position and loss.lost == lost }
+}
+
+pub spec fn is_left_out(losses: [Loss], position: Int) -> Bool {
+  any loss in losses { loss.position == position and loss.lost is :value(_) }
+}

@@ -17,11 +17,17 @@ pub fn goes_in_note(lost: Lost, recipient: Profile) -> Bool {
 
 // The details go after the most preferred note, since the recipient may not take a second one.
 pub fn add_to_note(edit properties: List<Property>, losses: [Loss]) {
-  // Every value is still there, and the only field that may be added is a note.
-  claim every property in old properties { has_value(properties, property.value) }
-  claim every property in properties {
-    (old properties).has(property)
-      or (property.value is :note(_) and any loss in losses { loss.is_in_note })
+  // Every property keeps its place and all that it had.
+  claim properties.size >= (old properties).size and every at, before in old properties {
+    properties[at] == Property { ..before, value: properties[at].value }
+      and starts_as(properties[at].value, before.value)
+  }
+
+  // The only field that may be added is a plain note.
+  claim every at in (old properties).size..properties.size {
+    properties[at].value is :note(_)
+      and properties[at] == Property { value: properties[at].value }
+      and any loss in losses { loss.is_in_note }
   }
 
   lines = losses.filter(loss => loss.is_in_note).map(loss => "{loss.detail}")
@@ -40,12 +46,8 @@ pub fn add_to_note(edit properties: List<Property>, losses: [Loss]) {
   properties.push(Property { value: :note(moved) })
 }
 
-// Whether some property has this value. A note may have more after it.
-pub spec fn has_value(properties: [Property], value: Value) -> Bool {
-  any property in properties {
-    property.value == value
-      or (value is :note(start)
-        and property.value is :note(whole)
-        and start.bytes.is_prefix_of(whole))
-  }
+// Whether a value is the given one, or is that note with more after it.
+pub spec fn starts_as(value: Value, given: Value) -> Bool {
+  value == given
+    or (given is :note(start) and value is :note(whole) and start.bytes.is_prefix_of(whole))
 }

@@ -3,8 +3,8 @@
 import ./contact { Detail, Kind, Value }
 import ./fitting { Fitted, fit, place_of }
 import ./labels { Glossary }
-import ./losses { Loss, Lost, Reason }
-import ./overflow { add_to_note, goes_in_note, has_value }
+import ./losses { Loss, Lost, Reason, is_left_out, is_reported }
+import ./overflow { add_to_note, goes_in_note, starts_as }
 import ./profile { Profile }
 import ./ranking { Entry, is_preferred, most_preferred }
 import ./syntax { Property }
@@ -12,10 +12,10 @@ import ./syntax { Property }
 pub data Plan { properties: List<Property>, losses: List<Loss> }
 
 pub fn plan_card(details: [Detail], recipient: Profile) -> Plan {
-  // Every value is in a field of the card, or is reported as left out or as joined into one text.
+  // Every detail has a property that stands for it, or is reported as left out.
   claim every position, detail in details {
-    has_value(result.properties, detail.value) or any loss in result.losses {
-      loss.position == position and loss.lost is :value(_) | :parts
+    is_left_out(result.losses, position) or any property in result.properties {
+      stands_for(property, Entry { position, detail }, result.losses)
     }
   }
 
@@ -51,7 +51,15 @@ pub fn plan_card(details: [Detail], recipient: Profile) -> Plan {
 
   var properties = written.map(fitted => fitted.property)
   add_to_note(edit properties, report)
+  prove every at, fitted in written { stands_for(properties[at], fitted.entry, report) }
   Plan { properties, losses: report }
+}
+
+// Whether a property has all of an entry's detail, apart from what the report says of it.
+pub spec fn stands_for(property: Property, entry: Entry, report: [Loss]) -> Bool {
+  property.value.kind() == entry.kind()
+    and (starts_as(property.value, entry.detail.value)
+      or is_reported(report, entry.position, :parts))
 }
 
 spec fn has_better_survivor(details: [Detail], report: [Loss], entry: Entry) -> Bool {
@@ -61,10 +69,6 @@ spec fn has_better_survivor(details: [Detail], report: [Loss], entry: Entry) -> 
       and is_preferred(Entry { position, detail }, entry)
       and not is_left_out(report, position)
   }
-}
-
-spec fn is_left_out(report: [Loss], position: Int) -> Bool {
-  any loss in report { loss.position == position and loss.lost is :value(_) }
 }
 
 // Whether an entry is written, or else gave way to one of its kind that's at least as preferred.

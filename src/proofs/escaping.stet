@@ -93,3 +93,10 @@ proof fn encodes_by_replacing(url: [u8]) {
     replaces_each(front.replace(`\`, "%5C"), '\n', "%0A")
   }
 }
+
+pub proof fn cleaned_keeps_start(start: [u8], whole: [u8]) {
+  decreases whole.size
+  claim if start.is_prefix_of(whole) { cleaned(start).is_prefix_of(cleaned(whole)) }
+
+  if whole.size > start.size { cleaned_keeps_start(start, whole[..whole.size - 1]) }
+}

@@ -1,0 +1,60 @@
+// Lemmas that carry what's known of a plan's properties over to the fields that a reader finds.
+
+part of rules
+
+proof fn body_has(properties: [Property], property: Property, version: Version) {
+  require properties.has(property)
+  decreases properties.size
+  claim any field in body_fields(properties, version) {
+    field == field_for(property, version, field.group)
+  }
+
+  last = properties.size - 1
+  if properties[last] != property {
+    body_has(properties[..last], property, version)
+  } else {
+    field = body_fields(properties, version)[body_fields(properties[..last], version).size]
+    prove field == field_for(property, version, field.group)
+  }
+}
+
+pub proof fn written_in_card(
+  entry: Entry,
+  properties: [Property],
+  losses: [Loss],
+  version: Version,
+) {
+  claim if any property in properties { stands_for(property, entry, losses) } {
+    is_written(entry, card_fields(properties, version), losses, version)
+  }
+
+  if properties.first_where(each => stands_for(each, entry, losses)) is some(property) {
+    body_has(properties, property, version)
+    if entry.detail.value is :note(start) and property.value is :note(whole) {
+      cleaned_keeps_start(start, whole)
+    }
+  }
+}
+
+proof fn body_is_supported(properties: [Property], recipient: Profile) {
+  require every property in properties { recipient.supports(property.value.kind()) }
+  decreases properties.size
+  claim every field in body_fields(properties, recipient.version) { is_supported(field, recipient) }
+
+  if properties.size > 0 {
+    body_is_supported(properties[..properties.size - 1], recipient)
+  }
+}
+
+pub proof fn makes_one_card(properties: [Property], recipient: Profile) {
+  require every property in properties { recipient.supports(property.value.kind()) }
+  claim is_one_card_for(recipient, card_fields(properties, recipient.version))
+
+  body_is_supported(properties, recipient)
+  fields = card_fields(properties, recipient.version)
+  prove fields[2..fields.size - 1]
+    == placeholders(properties, recipient.version) + body_fields(properties, recipient.version)
+  prove every field in placeholders(properties, recipient.version) {
+    placeholders([], recipient.version).has(field)
+  }
+}

@@ -1,0 +1,54 @@
+// The terms of the claims on `write`, which speak only of what a reader finds in the card's text
+// and of the losses.
+
+part proofs/rules
+
+import ./contact { Kind, Value }
+import ./escaping { cleaned, cleaned_keeps_start }
+import ./expected {
+  body_fields, card_fields, field_for, label_field, name_for, opening_fields, parts_for,
+  placeholders,
+}
+import ./losses { Loss, is_reported }
+import ./planning { stands_for }
+import ./profile { Profile }
+import ./ranking { Entry }
+import ./reading { ReadField }
+import ./syntax { Property, Version }
+
+// Whether some field of a card has a detail, apart from what the losses say of it.
+pub spec fn is_written(
+  entry: Entry,
+  fields: [ReadField],
+  losses: [Loss],
+  version: Version,
+) -> Bool {
+  any field in fields {
+    field.name == name_for(entry.kind(), version)
+      and (has_value(field, entry.detail.value, version)
+        or is_reported(losses, entry.position, :parts))
+  }
+}
+
+// A note may have moved details after it.
+spec fn has_value(field: ReadField, value: Value, version: Version) -> Bool {
+  field.parts == parts_for(value, version)
+    or (value is :note(text)
+      and field.parts.size == 1
+      and cleaned(text).is_prefix_of(field.parts[0]))
+}
+
+// Whether the fields make one card, with nothing in it that the recipient doesn't support.
+pub spec fn is_one_card_for(recipient: Profile, fields: [ReadField]) -> Bool {
+  fields.size > 2
+    and fields[..2] == opening_fields(recipient.version)
+    and fields[fields.size - 1] == ReadField { name: "END", parts: ["VCARD"] }
+    and every field in fields[2..fields.size - 1] { is_supported(field, recipient) }
+}
+
+spec fn is_supported(field: ReadField, recipient: Profile) -> Bool {
+  placeholders([], recipient.version).has(field) or any kind: Kind {
+    recipient.supports(kind)
+      and (field.name == name_for(kind, recipient.version) or field.name == "X-ABLabel")
+  }
+}
