@@ -1,7 +1,8 @@
 // A contact as the caller describes it, whoever will receive it.
 
+part proofs/contact
+
 import time
-import unicode
 import ./escaping
 
 pub data Contact { details: List<Detail> }
@@ -79,6 +80,8 @@ const month_names: List<Text> = [
 // The month is spelled out, since people disagree about whether it comes before the day.
 pub Date is Shown {
   fn text(self) -> Text {
+    claim is_visible(result) by { starts_visibly(result) }
+
     day_and_month = "{@day} {month_names[@month - 1]}"
     if @year is some(year) { "{day_and_month} {year}" } else { day_and_month }
   }
@@ -147,6 +150,12 @@ pub fn Value.kind(self) -> Kind {
 
 // A value's texts, in the order that a person reads them.
 internal fn Value.parts(self) -> List<Text> {
+  claim if @date() is not none {
+    result.size == 1 and is_visible(result[0])
+  } else {
+    result == @texts()
+  }
+
   match self {
     :display_name(text) | :nickname(text) | :job_title(text) | :note(text) => [text]
     :phone(text) | :email(text) | :url(text) => [text]
@@ -157,11 +166,71 @@ internal fn Value.parts(self) -> List<Text> {
   }
 }
 
-internal fn Value.is_blank(self) -> Bool { @parts().all(part => is_blank(part)) }
+internal fn Value.is_blank(self) -> Bool {
+  claim result == not @is_visible()
+
+  @parts().all(part => is_blank(part))
+}
 
 // Whether a card would show nothing of a text but whitespace.
-internal fn is_blank(text: Str) -> Bool { unicode.trim(escaping.writable(text)).is_empty() }
+internal fn is_blank(text: Str) -> Bool {
+  claim result == not is_visible(text)
+
+  shown = escaping.writable(text)
+  for c in shown.chars {
+    invariant has_non_space(shown) == has_non_space(_rest)
+
+    if not c.is_space() { return false }
+  }
+
+  true
+}
 
 internal fn Value.lacks_year(self) -> Bool {
   self is :birthday(date) | :anniversary(date) and date.year is none
+}
+
+// Whether a card would show something of a text besides whitespace.
+internal spec fn is_visible(text: [u8]) -> Bool {
+  opaque
+
+  has_non_space(escaping.cleaned(text))
+}
+
+spec fn has_non_space(text: [u8]) -> Bool {
+  any code in utf8_chars(text) { not is_white_space(code) }
+}
+
+// Unicode's White_Space property.
+spec fn is_white_space(code: Int) -> Bool {
+  code is 0x9..=0xd | 0x20 | 0x85 | 0xa0 | 0x1680 | 0x2000..=0x200a
+    or code is 0x2028 | 0x2029 | 0x202f | 0x205f | 0x3000
+}
+
+internal spec fn Value.is_visible(self) -> Bool {
+  @date() is not none or any text in @texts() { is_visible(text) }
+}
+
+internal spec fn Value.date(self) -> Date? {
+  if self is :birthday(date) | :anniversary(date) { date } else { none }
+}
+
+// Every text that the caller put in a value. Claims use this in place of `parts`, to check it.
+internal spec fn Value.texts(self) -> [Text] {
+  match self {
+    :display_name(text) | :nickname(text) | :job_title(text) | :note(text) => [text]
+    :phone(text) | :email(text) | :url(text) => [text]
+    :name(Name { prefix, given, middle, family, suffix }) => [prefix, given, middle, family, suffix]
+    :organization(Organization { name, units }) => [name] + units
+    :address(Address { po_box, apartment, street, city, region, postal_code, country }) => [
+      po_box,
+      apartment,
+      street,
+      city,
+      region,
+      postal_code,
+      country,
+    ]
+    :birthday(_) | :anniversary(_) => []
+  }
 }

@@ -28,7 +28,7 @@ pub fn plan_card(details: [Detail], recipient: Profile) -> Plan {
 
   // A value that could be written is only left out if a more preferred one of its kind survives.
   claim every loss in result.losses {
-    if loss.lost is :value(_) and obstacle(loss.detail.value, recipient) is none {
+    if loss.lost is :value(_) and recipient.can_take(loss.detail.value) {
       has_better_survivor(details, result.losses, Entry {
         position: loss.position,
         detail: loss.detail,
@@ -85,14 +85,14 @@ spec fn is_sound(fitted: Fitted, entries: [Entry], recipient: Profile) -> Bool {
 fn fill_fields(entries: [Entry], recipient: Profile) -> List<Fitted> {
   claim every fitted in result { is_sound(fitted, entries, recipient) }
   claim every entry in entries {
-    if obstacle(entry.detail.value, recipient) is none { is_placed(entry, result) }
+    if recipient.can_take(entry.detail.value) { is_placed(entry, result) }
   }
 
   glossary = Glossary.new(recipient.broader_labels)
   var written = List<Fitted>()
   for at, kind in Kind.all {
     invariant every entry in entries {
-      if Int(entry.kind()) < at and obstacle(entry.detail.value, recipient) is none {
+      if Int(entry.kind()) < at and recipient.can_take(entry.detail.value) {
         is_placed(entry, written)
       }
     }
@@ -111,9 +111,7 @@ fn fill_field(
 ) -> List<Fitted> {
   claim every fitted in result { is_sound(fitted, entries, recipient) }
   claim every entry in entries {
-    if entry.kind() == kind and obstacle(entry.detail.value, recipient) is none {
-      is_placed(entry, result)
-    }
+    if entry.kind() == kind and recipient.can_take(entry.detail.value) { is_placed(entry, result) }
   }
 
   candidates = entries.filter(
@@ -189,8 +187,21 @@ fn loss_of(entry: Entry, lost: Lost, recipient: Profile) -> Loss {
 // Why a value can't be written at all. Such a value doesn't compete for a place, so that a blank
 // number can't push out a real one.
 fn obstacle(value: Value, recipient: Profile) -> Reason? {
+  claim (result is none) == recipient.can_take(value)
+  claim is_true_of(result else :outranked, value, recipient)
+
   if value.is_blank() { return :blank }
   if recipient.field(value.kind()) is none { return :unsupported }
   if value.lacks_year() and not recipient.takes_dates_without_year { return :needs_year }
   none
+}
+
+// Whether a reason for leaving a value out is the truth.
+pub spec fn is_true_of(reason: Reason, value: Value, recipient: Profile) -> Bool {
+  match reason {
+    :blank => not value.is_visible()
+    :unsupported => value.is_visible() and not recipient.supports(value.kind())
+    :needs_year => recipient.needs_year_in(value)
+    :outranked => recipient.can_take(value)
+  }
 }

@@ -1,6 +1,6 @@
 // What a receiving program understands.
 
-import ./contact { Kind }
+import ./contact { Kind, Value }
 import ./labels { Label }
 import ./syntax { Version }
 
@@ -55,6 +55,17 @@ fn ranked_field(take labels: List<Label>) -> Field { Field { labels, takes_prefe
 
 internal spec fn Profile.supports(self, kind: Kind) -> Bool {
   kind is :display_name or @fields.has(kind)
+}
+
+// Whether a value could be written, if no other took its place.
+internal spec fn Profile.can_take(self, value: Value) -> Bool {
+  opaque
+
+  value.is_visible() and @supports(value.kind()) and not @needs_year_in(value)
+}
+
+internal spec fn Profile.needs_year_in(self, value: Value) -> Bool {
+  value.date() is some(date) and date.year is none and not @takes_dates_without_year
 }
 
 internal fn Profile.field(self, kind: Kind) -> Field? {
