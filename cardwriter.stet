@@ -8,11 +8,12 @@ import ./src/expected { card_fields }
 import ./src/folding { is_well_folded, split_lines, unfolded }
 import ./src/labels
 import ./src/losses { is_left_out }
-import ./src/planning
+import ./src/overflow { is_needed_for }
+import ./src/planning { is_true_of }
 import ./src/profile
-import ./src/ranking { Entry }
+import ./src/ranking { Entry, entries_of, places, survives }
 import ./src/reading { read_card }
-import ./src/rules { is_one_card_for, is_written }
+import ./src/rules { count_fields, is_one_card_for, is_required, is_written }
 import ./src/syntax
 
 pub type Contact = contacts.Contact
@@ -41,6 +42,7 @@ pub data Card { text: Text, losses: List<Loss> }
 // Writes as much of a contact as the recipient can take, and reports the rest.
 pub fn write(contact: Contact, recipient: Profile) -> Card {
   spec fields = read_card(result.text)
+  spec entries = entries_of(contact.details)
 
   // Every detail can be read back from the text, or is reported.
   claim every position, detail in contact.details {
@@ -49,6 +51,29 @@ pub fn write(contact: Contact, recipient: Profile) -> Card {
   }
 
   claim every loss in result.losses { contact.details.get(loss.position) == loss.detail }
+
+  // Just those values are left out that can't be written, or whose places went to more preferred
+  // ones. Each is reported with a true reason.
+  claim every entry in entries {
+    is_left_out(result.losses, entry.position) != survives(entry, entries, recipient)
+  }
+
+  claim every loss in result.losses {
+    if loss.lost is :value(reason) { is_true_of(reason, loss.detail.value, recipient) }
+  }
+
+  // Each kind fills all the room that it has, and never has more fields than the recipient takes.
+  claim every kind: Kind {
+    needs_one = is_required(kind, recipient.version) or is_needed_for(result.losses, kind)
+    count_fields(fields, kind, recipient.version)
+      == max(places(kind, entries, recipient), Int(needs_one))
+  }
+
+  claim every kind: Kind {
+    if recipient.fields.get(kind) is some(field) and field.max_values is some(limit) {
+      count_fields(fields, kind, recipient.version) <= limit
+    }
+  }
 
   // The text is one card with exactly the chosen fields, whatever the contact's texts hold.
   claim fields
@@ -60,6 +85,13 @@ pub fn write(contact: Contact, recipient: Profile) -> Card {
   claim is_well_folded(result.text)
 
   plan = planning.plan_card(contact.details, recipient)
+  prove every kind: Kind {
+    count_fields(card_fields(plan.properties, recipient.version), kind, recipient.version)
+      == max(expected.count_kind(plan.properties, kind), Int(is_required(kind, recipient.version)))
+  } by {
+    rules.card_counts(plan.properties, kind, recipient.version)
+  }
+
   proof rules.makes_one_card(plan.properties, recipient)
   prove every position, detail in contact.details {
     is_left_out(plan.losses, position)

@@ -1,6 +1,7 @@
 // Keeps what a recipient has no field for in the card's note, where a person can still read it.
 
-import ./contact { Value }
+import ./contact { Kind, Value }
+import ./expected { count_kind }
 import ./losses { Loss, Lost }
 import ./profile { Profile }
 import ./syntax { Property }
@@ -30,6 +31,13 @@ pub fn add_to_note(edit properties: List<Property>, losses: [Loss]) {
       and any loss in losses { loss.is_in_note }
   }
 
+  claim every kind: Kind {
+    count_kind(properties, kind)
+      == max(count_kind(old properties, kind), Int(is_needed_for(losses, kind)))
+  } by {
+    prove count_kind(properties[..(old properties).size], kind) == count_kind(old properties, kind)
+  }
+
   lines = losses.filter(loss => loss.is_in_note).map(loss => "{loss.detail}")
   if lines.is_empty() { return }
 
@@ -50,4 +58,9 @@ pub fn add_to_note(edit properties: List<Property>, losses: [Loss]) {
 pub spec fn starts_as(value: Value, given: Value) -> Bool {
   value == given
     or (given is :note(start) and value is :note(whole) and start.bytes.is_prefix_of(whole))
+}
+
+// Whether a card needs a field of this kind to hold the details that were moved.
+pub spec fn is_needed_for(losses: [Loss], kind: Kind) -> Bool {
+  kind is :note and any loss in losses { loss.is_in_note }
 }

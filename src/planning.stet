@@ -1,12 +1,15 @@
 // Decides which of a contact's details get a field in the card, and reports the rest.
 
 import ./contact { Detail, Kind, Value }
+import ./expected { count_kind }
 import ./fitting { Fitted, fit, place_of }
 import ./labels { Glossary }
 import ./losses { Loss, Lost, Reason, is_left_out, is_reported }
-import ./overflow { add_to_note, goes_in_note, starts_as }
+import ./overflow { add_to_note, goes_in_note, is_needed_for, starts_as }
 import ./profile { Profile }
-import ./ranking { Entry, is_preferred, most_preferred }
+import ./ranking {
+  Entry, entries_of, has_no_repeats, is_preferred, most_preferred, places, rivals, survives,
+}
 import ./syntax { Property }
 
 pub data Plan { properties: List<Property>, losses: List<Loss> }
@@ -36,7 +39,23 @@ pub fn plan_card(details: [Detail], recipient: Profile) -> Plan {
     }
   }
 
+  // Just those values are left out that can't be written or have no room, each for a true reason.
+  claim every entry in entries_of(details) {
+    is_left_out(result.losses, entry.position) != survives(entry, entries_of(details), recipient)
+  }
+
+  claim every loss in result.losses {
+    if loss.lost is :value(reason) { is_true_of(reason, loss.detail.value, recipient) }
+  }
+
+  // Each kind gets as many fields as there's room for, and no more.
+  claim every kind: Kind {
+    count_kind(result.properties, kind)
+      == max(places(kind, entries_of(details), recipient), Int(is_needed_for(result.losses, kind)))
+  }
+
   entries = List.filled_by(details.size, position => Entry { position, detail: details[position] })
+  prove entries == entries_of(details)
   written = fill_fields(entries, recipient)
   omitted = left_out(entries, written)
   report = list_losses(written, omitted, recipient)
@@ -50,6 +69,7 @@ pub fn plan_card(details: [Detail], recipient: Profile) -> Plan {
   }
 
   var properties = written.map(fitted => fitted.property)
+  prove every kind: Kind { count_kind(properties, kind) == count_fitted(written, kind) }
   add_to_note(edit properties, report)
   prove every at, fitted in written { stands_for(properties[at], fitted.entry, report) }
   Plan { properties, losses: report }
@@ -79,11 +99,31 @@ spec fn is_placed(entry: Entry, written: [Fitted]) -> Bool {
 }
 
 spec fn is_sound(fitted: Fitted, entries: [Entry], recipient: Profile) -> Bool {
-  entries.has(fitted.entry) and fitted.is_faithful() and recipient.supports(fitted.entry.kind())
+  entries.has(fitted.entry)
+    and fitted.is_faithful()
+    and recipient.supports(fitted.entry.kind())
+    and survives(fitted.entry, entries, recipient)
+}
+
+spec fn count_fitted(written: [Fitted], kind: Kind) -> Int {
+  written.count(fitted => fitted.property.value.kind() == kind)
+}
+
+spec fn is_among(entry: Entry, written: [Fitted]) -> Bool {
+  any fitted in written { fitted.entry == entry }
 }
 
 fn fill_fields(entries: [Entry], recipient: Profile) -> List<Fitted> {
+  proved require has_no_repeats(entries)
   claim every fitted in result { is_sound(fitted, entries, recipient) }
+  claim every kind: Kind {
+    count_fitted(result, kind) == places(kind, entries, recipient)
+  }
+
+  claim every entry in entries {
+    if survives(entry, entries, recipient) { is_among(entry, result) }
+  }
+
   claim every entry in entries {
     if recipient.can_take(entry.detail.value) { is_placed(entry, result) }
   }
@@ -95,6 +135,15 @@ fn fill_fields(entries: [Entry], recipient: Profile) -> List<Fitted> {
       if Int(entry.kind()) < at and recipient.can_take(entry.detail.value) {
         is_placed(entry, written)
       }
+    }
+
+    invariant every entry in entries {
+      if Int(entry.kind()) < at and survives(entry, entries, recipient) { is_among(entry, written) }
+    }
+
+    invariant every other: Kind {
+      count_fitted(written, other)
+        == if Int(other) < at { places(other, entries, recipient) } else { 0 }
     }
 
     written.append(fill_field(entries, kind, recipient, glossary))
@@ -109,7 +158,16 @@ fn fill_field(
   recipient: Profile,
   glossary: Glossary,
 ) -> List<Fitted> {
+  proved require has_no_repeats(entries)
   claim every fitted in result { is_sound(fitted, entries, recipient) }
+  claim every other: Kind {
+    count_fitted(result, other) == if other == kind { places(kind, entries, recipient) } else { 0 }
+  }
+
+  claim every entry in entries {
+    if entry.kind() == kind and survives(entry, entries, recipient) { is_among(entry, result) }
+  }
+
   claim every entry in entries {
     if entry.kind() == kind and recipient.can_take(entry.detail.value) { is_placed(entry, result) }
   }
@@ -117,12 +175,22 @@ fn fill_field(
   candidates = entries.filter(
     entry => entry.kind() == kind and obstacle(entry.detail.value, recipient) is none
   )
+  prove candidates == rivals(kind, entries, recipient)
+  prove has_no_repeats(candidates)
   field = recipient.field(kind) else return []
   kept = most_preferred(candidates, field.limit(kind))
+  prove kept.size == places(kind, entries, recipient)
+  prove every entry in candidates { kept.has(entry) == survives(entry, entries, recipient) }
   written = List.filled_by(
     kept.size,
     at => fit(kept[at], place_of(at, kept.size), field, recipient.version, glossary),
   )
+  prove every fitted in written { fitted.property.value.kind() == kind }
+  prove every at, entry in kept { written[at].entry == entry and is_among(entry, written) }
+  prove every entry in entries {
+    if entry.kind() == kind and survives(entry, entries, recipient) { kept.has(entry) }
+  }
+
   prove every entry in candidates {
     written.first() is some(best)
       and best.entry.kind() == kind
@@ -146,6 +214,11 @@ fn left_out(entries: [Entry], written: [Fitted]) -> List<Entry> {
 }
 
 fn list_losses(written: [Fitted], omitted: [Entry], recipient: Profile) -> List<Loss> {
+  proved require every fitted in written { fitted.is_faithful() }
+  claim every loss in result {
+    if loss.lost is :value(reason) { is_true_of(reason, loss.detail.value, recipient) }
+  }
+
   claim every entry in omitted { is_left_out(result, entry.position) }
   claim every fitted in written {
     every lost in fitted.lost {

@@ -68,6 +68,18 @@ internal spec fn Profile.needs_year_in(self, value: Value) -> Bool {
   value.date() is some(date) and date.year is none and not @takes_dates_without_year
 }
 
+// How many of the offered values of a kind a card has room for.
+internal spec fn Profile.room_for(self, kind: Kind, offered: Int) -> Int {
+  room = match (@fields.get(kind), kind) {
+    (none, :display_name) => 1
+    (none, _) => 0
+    (some(_), :name | :birthday | :anniversary) => 1
+    (some(field), _) => field.max_values else offered
+  }
+
+  min(offered, room)
+}
+
 internal fn Profile.field(self, kind: Kind) -> Field? {
   if @fields.get(kind) is some(field) { return field }
   if kind is :display_name { Field { max_values: 1 } } else { none }

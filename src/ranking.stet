@@ -1,7 +1,9 @@
 // Chooses which of the values that compete for a field are written.
 
+part proofs/ranking
+
 import ./contact { Detail, Kind }
-import ./profile { MaxValues }
+import ./profile { MaxValues, Profile }
 
 // A detail, with its position in the contact.
 pub data Entry { position: Size, detail: Detail }
@@ -26,9 +28,20 @@ pub fn most_preferred(entries: [Entry], limit: MaxValues?) -> List<Entry> {
     result.first() is some(best) and not is_preferred(entry, best)
   }
 
+  // An entry is kept exactly if the places aren't used up by more preferred ones.
+  claim if has_no_repeats(entries) {
+    every entry in entries { result.has(entry) == (rank(entry, entries) < result.size) }
+  }
+
   var ranked = entries.sorted_by(
     entry => (Int(entry.detail.preference else unstated_preference), entry.position)
   )
+  prove if has_no_repeats(entries) {
+    every at, entry in ranked { rank(entry, entries) == at }
+  } by {
+    ranks_are_indexes(entries, ranked)
+  }
+
   if limit is some(count) { ranked.truncate(count) }
   ranked
 }
@@ -41,4 +54,43 @@ pub spec fn is_preferred(entry: Entry, other: Entry) -> Bool {
     (none, some(_)) => false
     else => entry.position < other.position
   }
+}
+
+// How many entries are more preferred than this one.
+pub spec fn rank(entry: Entry, entries: [Entry]) -> Int {
+  entries.count(other => is_preferred(other, entry))
+}
+
+pub spec fn has_no_repeats(entries: [Entry]) -> Bool {
+  entries.all_distinct(entry => entry.position)
+}
+
+pub spec fn entries_of(details: [Detail]) -> [Entry] {
+  opaque
+
+  claim result.size == details.size
+  claim every position, detail in details { result[position] == Entry { position, detail } }
+
+  range_list(0, details.size).map(position => Entry { position, detail: details[position] })
+}
+
+// The entries that compete for a kind's fields.
+pub spec fn rivals(kind: Kind, entries: [Entry], recipient: Profile) -> [Entry] {
+  entries.filter(entry => entry.kind() == kind and recipient.can_take(entry.detail.value))
+}
+
+// How many values of a kind should be written.
+pub spec fn places(kind: Kind, entries: [Entry], recipient: Profile) -> Int {
+  opaque
+
+  recipient.room_for(kind, rivals(kind, entries, recipient).size)
+}
+
+// Whether an entry should be written.
+pub spec fn survives(entry: Entry, entries: [Entry], recipient: Profile) -> Bool {
+  opaque
+
+  recipient.can_take(entry.detail.value)
+    and rank(entry, rivals(entry.kind(), entries, recipient))
+      < places(entry.kind(), entries, recipient)
 }

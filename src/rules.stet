@@ -6,7 +6,7 @@ part proofs/rules
 import ./contact { Kind, Value }
 import ./escaping { cleaned, cleaned_keeps_start }
 import ./expected {
-  body_fields, card_fields, field_for, label_field, name_for, opening_fields, parts_for,
+  body_fields, card_fields, count_kind, field_for, label_field, name_for, opening_fields, parts_for,
   placeholders,
 }
 import ./losses { Loss, is_reported }
@@ -51,4 +51,13 @@ spec fn is_supported(field: ReadField, recipient: Profile) -> Bool {
     recipient.supports(kind)
       and (field.name == name_for(kind, recipient.version) or field.name == "X-ABLabel")
   }
+}
+
+pub spec fn count_fields(fields: [ReadField], kind: Kind, version: Version) -> Int {
+  fields.count(field => field.name == name_for(kind, version))
+}
+
+// Whether a card is invalid without a field of this kind.
+pub spec fn is_required(kind: Kind, version: Version) -> Bool {
+  kind is :display_name or (kind is :name and version is :v3)
 }

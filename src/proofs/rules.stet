@@ -58,3 +58,35 @@ pub proof fn makes_one_card(properties: [Property], recipient: Profile) {
     placeholders([], recipient.version).has(field)
   }
 }
+
+proof fn names_differ(kind: Kind, other: Kind, version: Version) {
+  claim (name_for(kind, version) == name_for(other, version)) == (kind == other)
+
+  cases kind
+}
+
+proof fn body_counts(properties: [Property], kind: Kind, version: Version) {
+  decreases properties.size
+  claim count_fields(body_fields(properties, version), kind, version)
+    == count_kind(properties, kind)
+
+  if properties.last() is some(last) {
+    body_counts(properties[..properties.size - 1], kind, version)
+    names_differ(kind, last.value.kind(), version)
+    prove name_for(kind, version) != "X-ABLabel"
+  }
+}
+
+pub proof fn card_counts(properties: [Property], kind: Kind, version: Version) {
+  claim count_fields(card_fields(properties, version), kind, version)
+    == max(count_kind(properties, kind), Int(is_required(kind, version)))
+
+  body_counts(properties, kind, version)
+  names_differ(kind, :display_name, version)
+  names_differ(kind, :name, version)
+  name = name_for(kind, version)
+  prove name != "BEGIN" and name != "VERSION" and name != "END"
+  prove count_fields(opening_fields(version), kind, version) == 0
+  prove count_fields(placeholders(properties, version), kind, version)
+    == Int(is_required(kind, version) and count_kind(properties, kind) == 0)
+}

@@ -1,0 +1,21 @@
+// Lemmas about an entry's rank.
+
+part of ranking
+
+proof fn ranks_are_indexes(entries: [Entry], ranked: [Entry]) {
+  require has_no_repeats(entries) and is_permutation(ranked, entries)
+  require every at in 0..ranked.size {
+    every before in 0..at { not is_preferred(ranked[at], ranked[before]) }
+  }
+
+  claim every at, entry in ranked { rank(entry, entries) == at }
+
+  permutation_distinct(ranked, entries, each => each.position)
+  prove every at, entry in ranked { rank(entry, entries) == at } by {
+    prove every other in ranked[..at] { is_preferred(other, entry) }
+    prove every other in ranked[at..] { not is_preferred(other, entry) }
+    prove rank(entry, ranked[..at]) == at
+    prove rank(entry, ranked[at..]) == 0
+    prove rank(entry, ranked) == at
+  }
+}
