@@ -1,8 +1,8 @@
 // Finds the nearest representation of one detail, in the field that it has been given.
 
-import ./contact { Address, Name, Organization, Preference, Value }
+import ./contact { Address, Name, Organization, Preference, Value, is_visible }
 import ./escaping { url_value, writable }
-import ./labels { Glossary }
+import ./labels { Glossary, Label, says_the_same }
 import ./losses { Lost }
 import ./profile { Field }
 import ./ranking { Entry }
@@ -11,11 +11,31 @@ import ./syntax { Property, Version }
 // An entry, the property that stands for it, and whatever that leaves out.
 pub data Fitted { entry: Entry, property: Property, lost: List<Lost> = [] }
 
-// Whether the property has the entry's value, unless it says that the parts were joined.
+// Whether the property has the entry's value and label, apart from what it says is lost.
 pub spec fn Fitted.is_faithful(self) -> Bool {
   @property.value.kind() == @entry.kind()
     and (@property.value == @entry.detail.value or @lost.has(:parts))
+    and (keeps_label(@property, @entry.detail.label) or @lost.has(:label(@property.labels)))
     and every lost in @lost { lost is not :value(_) }
+}
+
+pub spec fn keeps_label(property: Property, typed: Str) -> Bool {
+  if property.custom_label is some(custom) {
+    custom == typed
+  } else {
+    are_as_typed(property.labels, typed)
+  }
+}
+
+pub spec fn are_as_typed(labels: [Label], typed: Str) -> Bool {
+  if is_visible(typed) { says_the_same(labels, typed) } else { labels.is_empty() }
+}
+
+// Whether a property uses only what a recipient's field takes.
+pub spec fn suits(property: Property, field: Field) -> Bool {
+  (property.custom_label is none or field.takes_custom_labels)
+    and (property.preference is none or field.takes_preference)
+    and every label in property.labels { field.labels.has(label) }
 }
 
 // Where a value stands among those of its kind that are written.
@@ -33,6 +53,7 @@ pub fn fit(
   glossary: Glossary,
 ) -> Fitted {
   claim result.entry == entry and result.is_faithful()
+  claim suits(result.property, field)
 
   detail = entry.detail
   var fitted = Fitted { entry, property: Property { value: detail.value } }

@@ -44,24 +44,71 @@ pub fn Glossary.new(broader_labels: Map<Text, List<Label>>) -> Glossary {
 pub fn Glossary.nearest(self, typed: Str, supported: [Label]) -> Match {
   claim every label in result.labels { supported.has(label) }
 
+  // A match is exact just if each word names a supported label, and it then has just those labels.
+  claim result.is_exact == has_every_word(supported, words_of(unicode.name_key(typed)))
+  claim result.is_exact == says_the_same(result.labels, typed)
+
+  // Otherwise each label is `other`, or covers one that the glossary or a word gives.
+  claim every label in result.labels {
+    label == :other or any meaning: Label {
+      covers(label, meaning)
+        and @gives(meaning, unicode.name_key(typed), words_of(unicode.name_key(typed)))
+    }
+  }
+
   key = unicode.name_key(typed)
-  words = unicode.split_where(key, is_separator).filter(word => not word.is_empty())
-  named = words.filter_map(word => named_by(word))
-  is_exact =
-    named.size > 0 and named.size == words.size and named.all(label => supported.has(label))
-  meanings = if is_exact { named } else { @by_key.get(key) else implied_by(words) }
-  Match { labels: fit(meanings, supported), is_exact }
+  words = words_of(key)
+  if exact_labels(words, supported) is some(named) {
+    return Match { labels: fit(named, supported), is_exact: true }
+  }
+
+  meanings = @by_key.get(key) else implied_by(words)
+  prove every meaning in meanings { @gives(meaning, key, words) }
+  Match { labels: fit(meanings, supported), is_exact: false }
+}
+
+// The label that each word names, if they all name supported ones.
+fn exact_labels(words: [Str], supported: [Label]) -> List<Label>? {
+  claim (result is not none) == has_every_word(supported, words)
+  claim if result is some(named) {
+    has_every_word(named, words) and every label in named {
+      supported.has(label) and any word in words { names(word, label) }
+    }
+  }
+
+  if words.is_empty() { return none }
+  var named = List<Label>()
+  for at, word in words {
+    invariant named.size == at
+      and every done, label in named { supported.has(label) and names(words[done], label) }
+
+    label = try named_by(word)
+    if not supported.has(label) { return none }
+    named.push(label)
+  }
+
+  named
+}
+
+fn words_of(key: Str) -> List<Str> {
+  unicode.split_where(key, is_separator).filter(word => not word.is_empty())
 }
 
 fn is_separator(c: Char) -> Bool { c.is_space() or c is ',' | '/' | '-' | '_' | '(' | ')' }
 
 fn named_by(word: Str) -> Label? {
+  claim every label: Label { (result == label) == names(word, label) }
+
   if word is "mobile" | "cellular" { :cell } else { Label.from_name(word) }
 }
 
 // One unknown word can change what the others mean, as in "not work" or "post office". So a label
 // that has one implies nothing.
 fn implied_by(words: [Str]) -> List<Label> {
+  claim every meaning in result {
+    any word in words { implies(word, meaning) }
+  }
+
   var meanings = List<Label>()
   for word in words {
     if is_filler(word) { continue }
@@ -105,6 +152,11 @@ fn fit(meanings: [Label], supported: [Label]) -> List<Label> {
     label == :other or any meaning in meanings { covers(label, meaning) }
   }
 
+  // If they're all supported, none is added at all.
+  claim if meanings.size > 0 and meanings.all(meaning => supported.has(meaning)) {
+    every label in result { meanings.has(label) }
+  }
+
   var labels = List<Label>()
   for meaning in meanings {
     if widen(meaning, supported) is some(label) { labels.push_unique(label) }
@@ -129,4 +181,43 @@ spec fn covers(wide: Label, narrow: Label) -> Bool {
     :cell => narrow is :cell | :iphone | :car
     else => wide == narrow
   }
+}
+
+// Whether these labels say all that a typed one does, and no more.
+pub spec fn says_the_same(labels: [Label], typed: Str) -> Bool {
+  opaque
+
+  if not (unicode.name_key(typed) returns _ and words_of(unicode.name_key(typed)) returns _) {
+    return false
+  }
+
+  words = words_of(unicode.name_key(typed))
+  has_every_word(labels, words) and every label in labels {
+    any word in words { names(word, label) }
+  }
+}
+
+spec fn has_every_word(labels: [Label], words: [Str]) -> Bool {
+  words.size > 0 and every word in words {
+    any label in labels { names(word, label) }
+  }
+}
+
+spec fn names(word: [u8], label: Label) -> Bool {
+  opaque
+
+  word == label.name or (label is :cell and (word == "mobile" or word == "cellular"))
+}
+
+spec fn implies(word: Str, meaning: Label) -> Bool {
+  opaque
+
+  names(word, meaning) or category_of(word) == meaning
+}
+
+spec fn Glossary.gives(self, meaning: Label, key: Str, words: [Str]) -> Bool {
+  opaque
+
+  (@by_key.get(key) is some(given) and given.has(meaning))
+    or any word in words { implies(word, meaning) }
 }

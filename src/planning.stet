@@ -2,7 +2,7 @@
 
 import ./contact { Detail, Kind, Value }
 import ./expected { count_kind }
-import ./fitting { Fitted, fit, place_of }
+import ./fitting { Fitted, fit, keeps_label, place_of, suits }
 import ./labels { Glossary }
 import ./losses { Loss, Lost, Reason, is_left_out, is_reported }
 import ./overflow { add_to_note, goes_in_note, is_needed_for, starts_as }
@@ -22,8 +22,8 @@ pub fn plan_card(details: [Detail], recipient: Profile) -> Plan {
     }
   }
 
-  // The card gets only fields that the recipient supports.
-  claim every property in result.properties { recipient.supports(property.value.kind()) }
+  // The card gets only fields, labels and preferences that the recipient supports.
+  claim every property in result.properties { is_taken_by(recipient, property) }
 
   // Each loss names the right detail, and only says that it's in the note if that's allowed.
   claim every loss in result.losses { details.get(loss.position) == loss.detail }
@@ -80,6 +80,13 @@ pub spec fn stands_for(property: Property, entry: Entry, report: [Loss]) -> Bool
   property.value.kind() == entry.kind()
     and (starts_as(property.value, entry.detail.value)
       or is_reported(report, entry.position, :parts))
+    and (keeps_label(property, entry.detail.label)
+      or is_reported(report, entry.position, :label(property.labels)))
+}
+
+pub spec fn is_taken_by(recipient: Profile, property: Property) -> Bool {
+  kind = property.value.kind()
+  recipient.supports(kind) and suits(property, recipient.terms_for(kind))
 }
 
 spec fn has_better_survivor(details: [Detail], report: [Loss], entry: Entry) -> Bool {
@@ -101,7 +108,7 @@ spec fn is_placed(entry: Entry, written: [Fitted]) -> Bool {
 spec fn is_sound(fitted: Fitted, entries: [Entry], recipient: Profile) -> Bool {
   entries.has(fitted.entry)
     and fitted.is_faithful()
-    and recipient.supports(fitted.entry.kind())
+    and is_taken_by(recipient, fitted.property)
     and survives(fitted.entry, entries, recipient)
 }
 

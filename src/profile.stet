@@ -57,6 +57,9 @@ internal spec fn Profile.supports(self, kind: Kind) -> Bool {
   kind is :display_name or @fields.has(kind)
 }
 
+// What the recipient takes along with a value of a kind that it supports.
+internal spec fn Profile.terms_for(self, kind: Kind) -> Field { @fields.get(kind) else Field {} }
+
 // Whether a value could be written, if no other took its place.
 internal spec fn Profile.can_take(self, value: Value) -> Bool {
   opaque

@@ -14,6 +14,11 @@ pub spec data ReadField {
 
 pub spec data Parameter { name: List<u8>, values: List<List<u8>> }
 
+// The values of every parameter that has this name.
+pub spec fn ReadField.values_of(self, name: [u8]) -> [[u8]] {
+  @parameters.flat_map(parameter => if parameter.name == name { parameter.values } else { [] })
+}
+
 pub spec fn read_card(text: [u8]) -> [ReadField] {
   split_lines(unfolded(text)).map(line => read_field(line))
 }

@@ -3,14 +3,16 @@
 
 part proofs/rules
 
-import ./contact { Kind, Value }
+import ./contact { Kind, Value, is_visible }
 import ./escaping { cleaned, cleaned_keeps_start }
 import ./expected {
   body_fields, card_fields, count_kind, field_for, label_field, name_for, opening_fields, parts_for,
-  placeholders,
+  placeholders, types_for,
 }
+import ./fitting { are_as_typed, keeps_label }
+import ./labels { Label, says_the_same }
 import ./losses { Loss, is_reported }
-import ./planning { stands_for }
+import ./planning { is_taken_by, stands_for }
 import ./profile { Profile }
 import ./ranking { Entry }
 import ./reading { ReadField }
@@ -27,7 +29,29 @@ pub spec fn is_written(
     field.name == name_for(entry.kind(), version)
       and (has_value(field, entry.detail.value, version)
         or is_reported(losses, entry.position, :parts))
+      and (has_custom_label(field, fields, entry.detail.label) or any labels: List<Label> {
+        has_just(field, labels)
+          and (are_as_typed(labels, entry.detail.label)
+            or is_reported(losses, entry.position, :label(labels)))
+      })
   }
+}
+
+spec fn has_custom_label(field: ReadField, fields: [ReadField], typed: Str) -> Bool {
+  field.group.size > 0 and fields.has(label_field(typed, field.group))
+}
+
+// Whether a field's standard labels are exactly these.
+spec fn has_just(field: ReadField, labels: [Label]) -> Bool {
+  opaque
+
+  field.values_of("TYPE").filter(name => name != "pref") == labels.map(label => label.name.bytes)
+}
+
+spec fn is_marked(field: ReadField) -> Bool {
+  opaque
+
+  field.values_of("PREF").size > 0 or field.values_of("TYPE").has("pref")
 }
 
 // A note may have moved details after it.
@@ -43,13 +67,30 @@ pub spec fn is_one_card_for(recipient: Profile, fields: [ReadField]) -> Bool {
   fields.size > 2
     and fields[..2] == opening_fields(recipient.version)
     and fields[fields.size - 1] == ReadField { name: "END", parts: ["VCARD"] }
-    and every field in fields[2..fields.size - 1] { is_supported(field, recipient) }
+    and every field in fields[2..fields.size - 1] { is_supported(field, fields, recipient) }
 }
 
-spec fn is_supported(field: ReadField, recipient: Profile) -> Bool {
-  placeholders([], recipient.version).has(field) or any kind: Kind {
+// A custom label is supported if the field that it's grouped with takes one.
+spec fn is_supported(field: ReadField, fields: [ReadField], recipient: Profile) -> Bool {
+  placeholders([], recipient.version).has(field)
+    or is_supported_value(field, recipient)
+    or (field.name == "X-ABLabel" and field.group.size > 0 and any owner in fields {
+      owner.group == field.group and is_supported_value(owner, recipient)
+    })
+}
+
+spec fn is_supported_value(field: ReadField, recipient: Profile) -> Bool {
+  opaque
+
+  any kind: Kind {
+    terms = recipient.terms_for(kind)
     recipient.supports(kind)
-      and (field.name == name_for(kind, recipient.version) or field.name == "X-ABLabel")
+      and field.name == name_for(kind, recipient.version)
+      and (field.group.is_empty() or terms.takes_custom_labels)
+      and (not is_marked(field) or terms.takes_preference)
+      and any labels: List<Label> {
+        has_just(field, labels) and every label in labels { terms.labels.has(label) }
+      }
   }
 }
 

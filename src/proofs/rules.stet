@@ -7,6 +7,9 @@ proof fn body_has(properties: [Property], property: Property, version: Version) 
   decreases properties.size
   claim any field in body_fields(properties, version) {
     field == field_for(property, version, field.group)
+      and if property.custom_label is some(typed) {
+        has_custom_label(field, body_fields(properties, version), typed)
+      }
   }
 
   last = properties.size - 1
@@ -16,6 +19,18 @@ proof fn body_has(properties: [Property], property: Property, version: Version) 
     field = body_fields(properties, version)[body_fields(properties[..last], version).size]
     prove field == field_for(property, version, field.group)
   }
+}
+
+proof fn reads_parameters(property: Property, version: Version, group: [u8]) {
+  spec field = field_for(property, version, group)
+  claim has_just(field, property.labels)
+  claim is_marked(field) == (property.preference is not none)
+
+  names = property.labels.map(label => label.name.bytes)
+  prove every label: Label { label.name != "pref" }
+  prove not names.has("pref")
+  prove names.filter(name => name != "pref") == names
+  prove field.values_of("TYPE") == types_for(property, version)
 }
 
 pub proof fn written_in_card(
@@ -30,6 +45,12 @@ pub proof fn written_in_card(
 
   if properties.first_where(each => stands_for(each, entry, losses)) is some(property) {
     body_has(properties, property, version)
+    prove every field in body_fields(properties, version) {
+      has_just(field_for(property, version, field.group), property.labels)
+    } by {
+      reads_parameters(property, version, field.group)
+    }
+
     if entry.detail.value is :note(start) and property.value is :note(whole) {
       cleaned_keeps_start(start, whole)
     }
@@ -37,17 +58,24 @@ pub proof fn written_in_card(
 }
 
 proof fn body_is_supported(properties: [Property], recipient: Profile) {
-  require every property in properties { recipient.supports(property.value.kind()) }
+  require every property in properties { is_taken_by(recipient, property) }
   decreases properties.size
-  claim every field in body_fields(properties, recipient.version) { is_supported(field, recipient) }
+  claim every field in body_fields(properties, recipient.version) {
+    is_supported(field, body_fields(properties, recipient.version), recipient)
+  }
 
-  if properties.size > 0 {
-    body_is_supported(properties[..properties.size - 1], recipient)
+  if properties.last() is some(last) {
+    front = properties[..properties.size - 1]
+    body_is_supported(front, recipient)
+    added = body_fields(properties, recipient.version)[body_fields(front, recipient.version).size]
+    reads_parameters(last, recipient.version, added.group)
+    prove added == field_for(last, recipient.version, added.group)
+    prove is_supported_value(added, recipient)
   }
 }
 
 pub proof fn makes_one_card(properties: [Property], recipient: Profile) {
-  require every property in properties { recipient.supports(property.value.kind()) }
+  require every property in properties { is_taken_by(recipient, property) }
   claim is_one_card_for(recipient, card_fields(properties, recipient.version))
 
   body_is_supported(properties, recipient)
