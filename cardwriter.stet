@@ -8,12 +8,12 @@ import ./src/expected { card_fields }
 import ./src/folding { is_well_folded, split_lines, unfolded }
 import ./src/labels
 import ./src/losses { is_left_out }
-import ./src/overflow { is_needed_for }
+import ./src/overflow { belongs_in_note, has_moved, is_needed_for }
 import ./src/planning { is_true_of }
 import ./src/profile
 import ./src/ranking { Entry, entries_of, places, survives }
 import ./src/reading { read_card }
-import ./src/rules { count_fields, is_one_card_for, is_required, is_written }
+import ./src/rules { count_fields, has_note_of, is_one_card_for, is_required, is_written }
 import ./src/syntax
 
 pub type Contact = contacts.Contact
@@ -75,9 +75,17 @@ pub fn write(contact: Contact, recipient: Profile) -> Card {
     }
   }
 
+  // Lost values and labels go in the note just if that's allowed, and can then be read there.
+  claim every loss in result.losses { loss.is_in_note == belongs_in_note(loss.lost, recipient) }
+  claim if has_moved(result.losses) {
+    recipient.moves_to_note and has_note_of(fields, result.losses)
+  }
+
   // The text is one card with exactly the chosen fields, whatever the contact's texts hold.
-  claim fields
-    == card_fields(planning.plan_card(contact.details, recipient).properties, recipient.version)
+  claim if planning.plan_card(contact.details, recipient) returns chosen {
+    fields == card_fields(chosen.properties, recipient.version)
+  }
+
   claim is_one_card_for(recipient, fields)
   claim every line in split_lines(unfolded(result.text)) { is_printable(line) }
 
@@ -92,6 +100,7 @@ pub fn write(contact: Contact, recipient: Profile) -> Card {
     rules.card_counts(plan.properties, kind, recipient.version)
   }
 
+  proof rules.note_in_card(plan.properties, plan.losses, recipient.version)
   proof rules.makes_one_card(plan.properties, recipient)
   prove every position, detail in contact.details {
     is_left_out(plan.losses, position)

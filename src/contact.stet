@@ -3,6 +3,7 @@
 part proofs/contact
 
 import time
+import ./containing { includes, includes_all, includes_around, includes_middle, join_includes }
 import ./escaping
 
 pub data Contact { details: List<Detail> }
@@ -80,6 +81,7 @@ const month_names: List<Text> = [
 // The month is spelled out, since people disagree about whether it comes before the day.
 pub Date is Shown {
   fn text(self) -> Text {
+    claim result.bytes == @in_words()
     claim is_visible(result) by { starts_visibly(result) }
 
     day_and_month = "{@day} {month_names[@month - 1]}"
@@ -120,14 +122,26 @@ internal fn Detail.has_unwritable(self) -> Bool {
 // Shows a detail as "Phone (Boat): 555 0100".
 pub Detail is Shown {
   fn text(self) -> Text {
+    claim includes_all(result, @readable_texts())
+
     title = @value.kind().title
-    if @has_label() { "{title} ({@label}): {@value}" } else { "{title}: {@value}" }
+    heading = if @has_label() { "{title} ({@label}): " } else { "{title}: " }
+    value = @value.text()
+    proof includes_middle(title.bytes + " (", @label, "): ".bytes + value.bytes)
+    proof includes_around(heading, value, [], @value.readable_texts())
+    heading + value
   }
 }
 
 pub Value is Shown {
   fn text(self) -> Text {
-    @parts().filter(part => not is_blank(part)).join(if self is :name(_) { " " } else { ", " })
+    claim includes_all(result, @readable_texts())
+
+    shown = @parts().filter(part => not is_blank(part))
+    separator = if self is :name(_) { " " } else { ", " }
+    prove shown.map(part => part.bytes) == @readable_texts()
+    proof join_includes(@readable_texts(), separator)
+    shown.join(separator)
   }
 }
 
@@ -150,8 +164,8 @@ pub fn Value.kind(self) -> Kind {
 
 // A value's texts, in the order that a person reads them.
 internal fn Value.parts(self) -> List<Text> {
-  claim if @date() is not none {
-    result.size == 1 and is_visible(result[0])
+  claim if @date() is some(date) {
+    result.size == 1 and is_visible(result[0]) and result[0].bytes == date.in_words()
   } else {
     result == @texts()
   }
@@ -233,4 +247,21 @@ internal spec fn Value.texts(self) -> [Text] {
     ]
     :birthday(_) | :anniversary(_) => []
   }
+}
+
+// What a person has to be able to read, for a detail to count as kept in a text.
+internal spec fn Detail.readable_texts(self) -> [[u8]] {
+  @value.readable_texts() + if is_visible(@label) { [@label.bytes] } else { [] }
+}
+
+internal spec fn Value.readable_texts(self) -> [[u8]] {
+  opaque
+
+  if @date() is some(date) { return [date.in_words()] }
+  @texts().filter(text => is_visible(text)).map(text => text.bytes)
+}
+
+spec fn Date.in_words(self) -> [u8] {
+  day_and_month = signed_decimal(@day) + " " + (month_names.get(@month - 1) else "").bytes
+  if @year is some(year) { day_and_month + " " + signed_decimal(year) } else { day_and_month }
 }

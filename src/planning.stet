@@ -5,7 +5,9 @@ import ./expected { count_kind }
 import ./fitting { Fitted, fit, keeps_label, place_of, suits }
 import ./labels { Glossary }
 import ./losses { Loss, Lost, Reason, is_left_out, is_reported }
-import ./overflow { add_to_note, goes_in_note, is_needed_for, starts_as }
+import ./overflow {
+  add_to_note, belongs_in_note, goes_in_note, has_moved, is_needed_for, is_note_of, starts_as,
+}
 import ./profile { Profile }
 import ./ranking {
   Entry, entries_of, has_no_repeats, is_preferred, most_preferred, places, rivals, survives,
@@ -25,9 +27,12 @@ pub fn plan_card(details: [Detail], recipient: Profile) -> Plan {
   // The card gets only fields, labels and preferences that the recipient supports.
   claim every property in result.properties { is_taken_by(recipient, property) }
 
-  // Each loss names the right detail, and only says that it's in the note if that's allowed.
+  // Each loss names the right detail, and is in the note just if that's allowed and worth it.
   claim every loss in result.losses { details.get(loss.position) == loss.detail }
-  claim every loss in result.losses { recipient.moves_to_note or not loss.is_in_note }
+  claim every loss in result.losses { loss.is_in_note == belongs_in_note(loss.lost, recipient) }
+  claim if has_moved(result.losses) {
+    any property in result.properties { is_note_of(property, result.losses) }
+  }
 
   // A value that could be written is only left out if a more preferred one of its kind survives.
   claim every loss in result.losses {
@@ -78,7 +83,8 @@ pub fn plan_card(details: [Detail], recipient: Profile) -> Plan {
 // Whether a property has all of an entry's detail, apart from what the report says of it.
 pub spec fn stands_for(property: Property, entry: Entry, report: [Loss]) -> Bool {
   property.value.kind() == entry.kind()
-    and (starts_as(property.value, entry.detail.value)
+    and (property.value == entry.detail.value
+      or (has_moved(report) and starts_as(property.value, entry.detail.value))
       or is_reported(report, entry.position, :parts))
     and (keeps_label(property, entry.detail.label)
       or is_reported(report, entry.position, :label(property.labels)))
@@ -233,9 +239,7 @@ fn list_losses(written: [Fitted], omitted: [Entry], recipient: Profile) -> List<
     }
   }
 
-  claim every loss in result {
-    if loss.is_in_note { recipient.moves_to_note and recipient.supports(:note) }
-  }
+  claim every loss in result { loss.is_in_note == belongs_in_note(loss.lost, recipient) }
 
   claim every loss in result {
     entry = Entry { position: loss.position, detail: loss.detail }

@@ -4,6 +4,7 @@
 part proofs/rules
 
 import ./contact { Kind, Value, is_visible }
+import ./containing { cleaned_includes, includes }
 import ./escaping { cleaned, cleaned_keeps_start }
 import ./expected {
   body_fields, card_fields, count_kind, field_for, label_field, name_for, opening_fields, parts_for,
@@ -12,6 +13,7 @@ import ./expected {
 import ./fitting { are_as_typed, keeps_label }
 import ./labels { Label, says_the_same }
 import ./losses { Loss, is_reported }
+import ./overflow { has_moved, is_note_of }
 import ./planning { is_taken_by, stands_for }
 import ./profile { Profile }
 import ./ranking { Entry }
@@ -27,7 +29,7 @@ pub spec fn is_written(
 ) -> Bool {
   any field in fields {
     field.name == name_for(entry.kind(), version)
-      and (has_value(field, entry.detail.value, version)
+      and (has_value(field, entry.detail.value, losses, version)
         or is_reported(losses, entry.position, :parts))
       and (has_custom_label(field, fields, entry.detail.label) or any labels: List<Label> {
         has_just(field, labels)
@@ -55,11 +57,29 @@ spec fn is_marked(field: ReadField) -> Bool {
 }
 
 // A note may have moved details after it.
-spec fn has_value(field: ReadField, value: Value, version: Version) -> Bool {
+spec fn has_value(field: ReadField, value: Value, losses: [Loss], version: Version) -> Bool {
   field.parts == parts_for(value, version)
-    or (value is :note(text)
+    or (has_moved(losses)
+      and value is :note(text)
       and field.parts.size == 1
       and cleaned(text).is_prefix_of(field.parts[0]))
+}
+
+// Whether one note has the label and the value of each detail that's said to be in it.
+pub spec fn has_note_of(fields: [ReadField], losses: [Loss]) -> Bool {
+  any field in fields {
+    field.name == "NOTE" and every loss in losses {
+      if loss.is_in_note { shows(field.parts, loss.detail.readable_texts()) }
+    }
+  }
+}
+
+spec fn shows(parts: [[u8]], texts: [[u8]]) -> Bool {
+  opaque
+
+  any part in parts {
+    every text in texts { includes(part, cleaned(text)) }
+  }
 }
 
 // Whether the fields make one card, with nothing in it that the recipient doesn't support.

@@ -118,3 +118,30 @@ pub proof fn card_counts(properties: [Property], kind: Kind, version: Version) {
   prove count_fields(placeholders(properties, version), kind, version)
     == Int(is_required(kind, version) and count_kind(properties, kind) == 0)
 }
+
+proof fn shown_in_part(parts: [[u8]], whole: [u8], texts: [[u8]]) {
+  require parts.has(cleaned(whole)) and containing.includes_all(whole, texts)
+  claim shows(parts, texts)
+
+  prove every text in texts { includes(cleaned(whole), cleaned(text)) } by {
+    cleaned_includes(whole, text)
+  }
+}
+
+pub proof fn note_in_card(properties: [Property], losses: [Loss], version: Version) {
+  claim if any property in properties { is_note_of(property, losses) } {
+    has_note_of(card_fields(properties, version), losses)
+  }
+
+  if properties.first_where(each => is_note_of(each, losses)) is some(property)
+      and property.value is :note(text) {
+    body_has(properties, property, version)
+    prove every loss in losses {
+      if loss.is_in_note {
+        shows(parts_for(property.value, version), loss.detail.readable_texts())
+      }
+    } by {
+      shown_in_part(parts_for(property.value, version), text, loss.detail.readable_texts())
+    }
+  }
+}
