@@ -47,7 +47,7 @@ pub fn write(contact: Contact, recipient: Profile) -> Card {
   // Every detail can be read back from the text, or is reported.
   claim every position, detail in contact.details {
     is_left_out(result.losses, position)
-      or is_written(Entry { position, detail }, fields, result.losses, recipient.version)
+      or is_written(Entry { position, detail }, fields, result.losses, recipient)
   }
 
   claim every loss in result.losses { contact.details.get(loss.position) == loss.detail }
@@ -108,15 +108,10 @@ pub fn write(contact: Contact, recipient: Profile) -> Card {
         Entry { position, detail },
         card_fields(plan.properties, recipient.version),
         plan.losses,
-        recipient.version,
+        recipient,
       )
   } by {
-    rules.written_in_card(
-      Entry { position, detail },
-      plan.properties,
-      plan.losses,
-      recipient.version,
-    )
+    rules.written_in_card(Entry { position, detail }, plan.properties, plan.losses, recipient)
   }
 
   Card { text: syntax.card_text(plan.properties, recipient.version), losses: plan.losses }

@@ -116,6 +116,9 @@ pub fn Contact.add(
 internal fn Detail.has_label(self) -> Bool { not is_blank(@label) }
 
 internal fn Detail.has_unwritable(self) -> Bool {
+  claim if @loses_characters() { result }
+  claim if result and @value.date() is none { @loses_characters() }
+
   escaping.has_unwritable(@label) or @value.parts().any(part => escaping.has_unwritable(part))
 }
 
@@ -146,6 +149,22 @@ pub Value is Shown {
 }
 
 pub fn Value.kind(self) -> Kind {
+  // Other claims use this function, so it's checked from the other side.
+  claim match result {
+    :display_name => self is :display_name(_)
+    :name => self is :name(_)
+    :nickname => self is :nickname(_)
+    :organization => self is :organization(_)
+    :job_title => self is :job_title(_)
+    :phone => self is :phone(_)
+    :email => self is :email(_)
+    :address => self is :address(_)
+    :url => self is :url(_)
+    :birthday => self is :birthday(_)
+    :anniversary => self is :anniversary(_)
+    :note => self is :note(_)
+  }
+
   match self {
     :display_name(_) => :display_name
     :name(_) => :name
@@ -247,6 +266,19 @@ internal spec fn Value.texts(self) -> [Text] {
     ]
     :birthday(_) | :anniversary(_) => []
   }
+}
+
+internal spec fn Detail.loses_characters(self) -> Bool {
+  opaque
+
+  escaping.loses_characters(@label)
+    or any text in @value.texts() { escaping.loses_characters(text) }
+}
+
+internal spec fn Value.is_respelled(self) -> Bool {
+  opaque
+
+  self is :url(url) and escaping.percent_encoded(escaping.cleaned(url)) != escaping.cleaned(url)
 }
 
 // What a person has to be able to read, for a detail to count as kept in a text.

@@ -51,7 +51,11 @@ pub fn writable(text: Str) -> Text {
   kept.into_text() else panic("only ASCII characters are changed or removed")
 }
 
-pub fn has_unwritable(text: Str) -> Bool { text.bytes.any(byte => is_unwritable(Char(byte))) }
+pub fn has_unwritable(text: Str) -> Bool {
+  claim result == loses_characters(text)
+
+  text.bytes.any(byte => is_unwritable(Char(byte)))
+}
 
 fn is_unwritable(c: Char) -> Bool {
   c is '\u{0}'..='\u{1f}' | '\u{7f}' and c is not '\t' | '\n' | '\r'
@@ -109,6 +113,12 @@ pub spec fn cleaned(text: [u8]) -> [u8] {
     '\n' => if front.last() == '\r' { [] } else { ['\n'] }
     else => if is_control(last) { [] } else { [last] }
   }
+}
+
+pub spec fn loses_characters(text: [u8]) -> Bool {
+  opaque
+
+  any byte in text { is_control(byte) and byte is not '\r' | '\n' }
 }
 
 pub spec fn percent_encoded(url: [u8]) -> [u8] {

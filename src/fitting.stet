@@ -1,6 +1,7 @@
 // Finds the nearest representation of one detail, in the field that it has been given.
 
 import ./contact { Address, Name, Organization, Preference, Value, is_visible }
+import ./containing { includes_all }
 import ./escaping { url_value, writable }
 import ./labels { Glossary, Label, says_the_same }
 import ./losses { Lost }
@@ -14,9 +15,22 @@ pub data Fitted { entry: Entry, property: Property, lost: List<Lost> = [] }
 // Whether the property has the entry's value and label, apart from what it says is lost.
 pub spec fn Fitted.is_faithful(self) -> Bool {
   @property.value.kind() == @entry.kind()
-    and (@property.value == @entry.detail.value or @lost.has(:parts))
+    and (@property.value == @entry.detail.value
+      or (@lost.has(:parts) and is_joined_from(@property.value, @entry.detail.value)))
+    and (not @entry.detail.loses_characters() or @lost.has(:control_characters))
+    and (not @entry.detail.value.is_respelled() or @lost.has(:url_spelling))
     and (keeps_label(@property, @entry.detail.label) or @lost.has(:label(@property.labels)))
     and every lost in @lost { lost is not :value(_) }
+}
+
+// Whether one part of a value has all the parts of the given one.
+pub spec fn is_joined_from(value: Value, given: Value) -> Bool {
+  opaque
+
+  value is :name(Name { given: text, .. })
+      | :organization(Organization { name: text, .. })
+      | :address(Address { street: text, .. })
+    and includes_all(text, given.readable_texts())
 }
 
 pub spec fn keeps_label(property: Property, typed: Str) -> Bool {
@@ -54,6 +68,7 @@ pub fn fit(
 ) -> Fitted {
   claim result.entry == entry and result.is_faithful()
   claim suits(result.property, field)
+  claim if field.takes_parts { result.property.value == entry.detail.value }
 
   detail = entry.detail
   var fitted = Fitted { entry, property: Property { value: detail.value } }

@@ -1,8 +1,10 @@
 // Decides which of a contact's details get a field in the card, and reports the rest.
 
+part proofs/planning
+
 import ./contact { Detail, Kind, Value }
 import ./expected { count_kind }
-import ./fitting { Fitted, fit, keeps_label, place_of, suits }
+import ./fitting { Fitted, fit, is_joined_from, keeps_label, place_of, suits }
 import ./labels { Glossary }
 import ./losses { Loss, Lost, Reason, is_left_out, is_reported }
 import ./overflow {
@@ -20,7 +22,7 @@ pub fn plan_card(details: [Detail], recipient: Profile) -> Plan {
   // Every detail has a property that stands for it, or is reported as left out.
   claim every position, detail in details {
     is_left_out(result.losses, position) or any property in result.properties {
-      stands_for(property, Entry { position, detail }, result.losses)
+      stands_for(property, Entry { position, detail }, result.losses, recipient)
     }
   }
 
@@ -76,18 +78,38 @@ pub fn plan_card(details: [Detail], recipient: Profile) -> Plan {
   var properties = written.map(fitted => fitted.property)
   prove every kind: Kind { count_kind(properties, kind) == count_fitted(written, kind) }
   add_to_note(edit properties, report)
-  prove every at, fitted in written { stands_for(properties[at], fitted.entry, report) }
+  prove every at, fitted in written {
+    stands_for(properties[at], fitted.entry, report, recipient)
+  } by {
+    still_stands(properties[at], fitted, entries, report, recipient)
+  }
+
   Plan { properties, losses: report }
 }
 
 // Whether a property has all of an entry's detail, apart from what the report says of it.
-pub spec fn stands_for(property: Property, entry: Entry, report: [Loss]) -> Bool {
+pub spec fn stands_for(
+  property: Property,
+  entry: Entry,
+  report: [Loss],
+  recipient: Profile,
+) -> Bool {
   property.value.kind() == entry.kind()
     and (property.value == entry.detail.value
       or (has_moved(report) and starts_as(property.value, entry.detail.value))
-      or is_reported(report, entry.position, :parts))
+      or (not recipient.terms_for(entry.kind()).takes_parts
+        and is_reported(report, entry.position, :parts)
+        and is_joined_from(property.value, entry.detail.value)))
+    and reports_spelling(report, entry)
     and (keeps_label(property, entry.detail.label)
       or is_reported(report, entry.position, :label(property.labels)))
+}
+
+// Whether a report has each change to a detail's characters, apart from its line breaks.
+pub spec fn reports_spelling(report: [Loss], entry: Entry) -> Bool {
+  (not entry.detail.loses_characters() or is_reported(report, entry.position, :control_characters))
+    and (not entry.detail.value.is_respelled()
+      or is_reported(report, entry.position, :url_spelling))
 }
 
 pub spec fn is_taken_by(recipient: Profile, property: Property) -> Bool {
@@ -102,28 +124,6 @@ spec fn has_better_survivor(details: [Detail], report: [Loss], entry: Entry) -> 
       and is_preferred(Entry { position, detail }, entry)
       and not is_left_out(report, position)
   }
-}
-
-// Whether an entry is written, or else gave way to one of its kind that's at least as preferred.
-spec fn is_placed(entry: Entry, written: [Fitted]) -> Bool {
-  any fitted in written {
-    fitted.entry.kind() == entry.kind() and not is_preferred(entry, fitted.entry)
-  }
-}
-
-spec fn is_sound(fitted: Fitted, entries: [Entry], recipient: Profile) -> Bool {
-  entries.has(fitted.entry)
-    and fitted.is_faithful()
-    and is_taken_by(recipient, fitted.property)
-    and survives(fitted.entry, entries, recipient)
-}
-
-spec fn count_fitted(written: [Fitted], kind: Kind) -> Int {
-  written.count(fitted => fitted.property.value.kind() == kind)
-}
-
-spec fn is_among(entry: Entry, written: [Fitted]) -> Bool {
-  any fitted in written { fitted.entry == entry }
 }
 
 fn fill_fields(entries: [Entry], recipient: Profile) -> List<Fitted> {

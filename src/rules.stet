@@ -10,11 +10,11 @@ import ./expected {
   body_fields, card_fields, count_kind, field_for, label_field, name_for, opening_fields, parts_for,
   placeholders, types_for,
 }
-import ./fitting { are_as_typed, keeps_label }
+import ./fitting { are_as_typed, is_joined_from, keeps_label }
 import ./labels { Label, says_the_same }
 import ./losses { Loss, is_reported }
 import ./overflow { has_moved, is_note_of }
-import ./planning { is_taken_by, stands_for }
+import ./planning { is_taken_by, reports_spelling, stands_for }
 import ./profile { Profile }
 import ./ranking { Entry }
 import ./reading { ReadField }
@@ -25,17 +25,43 @@ pub spec fn is_written(
   entry: Entry,
   fields: [ReadField],
   losses: [Loss],
-  version: Version,
+  recipient: Profile,
 ) -> Bool {
-  any field in fields {
-    field.name == name_for(entry.kind(), version)
-      and (has_value(field, entry.detail.value, losses, version)
-        or is_reported(losses, entry.position, :parts))
-      and (has_custom_label(field, fields, entry.detail.label) or any labels: List<Label> {
-        has_just(field, labels)
-          and (are_as_typed(labels, entry.detail.label)
-            or is_reported(losses, entry.position, :label(labels)))
-      })
+  reports_spelling(losses, entry) and any field in fields {
+    field.name == name_for(entry.kind(), recipient.version)
+      and (has_value(field, entry.detail.value, losses, recipient.version)
+        or has_joined_value(field, entry, losses, recipient))
+      and (has_custom_label(field, fields, entry.detail.label)
+        or accounts_for_label(field, entry, losses))
+  }
+}
+
+// A note may have moved details after it.
+spec fn has_value(field: ReadField, value: Value, losses: [Loss], version: Version) -> Bool {
+  field.parts == parts_for(value, version)
+    or (has_moved(losses)
+      and value is :note(text)
+      and field.parts.size == 1
+      and cleaned(text).is_prefix_of(field.parts[0]))
+}
+
+spec fn has_joined_value(
+  field: ReadField,
+  entry: Entry,
+  losses: [Loss],
+  recipient: Profile,
+) -> Bool {
+  not recipient.terms_for(entry.kind()).takes_parts
+    and is_reported(losses, entry.position, :parts)
+    and shows(field.parts, entry.detail.value.readable_texts())
+}
+
+// Whether a field's standard labels say what was typed, or a loss names them as its replacement.
+spec fn accounts_for_label(field: ReadField, entry: Entry, losses: [Loss]) -> Bool {
+  any labels: List<Label> {
+    has_just(field, labels)
+      and (are_as_typed(labels, entry.detail.label)
+        or is_reported(losses, entry.position, :label(labels)))
   }
 }
 
@@ -54,15 +80,6 @@ spec fn is_marked(field: ReadField) -> Bool {
   opaque
 
   field.values_of("PREF").size > 0 or field.values_of("TYPE").has("pref")
-}
-
-// A note may have moved details after it.
-spec fn has_value(field: ReadField, value: Value, losses: [Loss], version: Version) -> Bool {
-  field.parts == parts_for(value, version)
-    or (has_moved(losses)
-      and value is :note(text)
-      and field.parts.size == 1
-      and cleaned(text).is_prefix_of(field.parts[0]))
 }
 
 // Whether one note has the label and the value of each detail that's said to be in it.

@@ -37,13 +37,15 @@ pub proof fn written_in_card(
   entry: Entry,
   properties: [Property],
   losses: [Loss],
-  version: Version,
+  recipient: Profile,
 ) {
-  claim if any property in properties { stands_for(property, entry, losses) } {
-    is_written(entry, card_fields(properties, version), losses, version)
+  claim if any property in properties { stands_for(property, entry, losses, recipient) } {
+    is_written(entry, card_fields(properties, recipient.version), losses, recipient)
   }
 
-  if properties.first_where(each => stands_for(each, entry, losses)) is some(property) {
+  version = recipient.version
+  if properties.first_where(each => stands_for(each, entry, losses, recipient)) is some(property) {
+    joined_is_shown(property.value, entry.detail.value, version)
     body_has(properties, property, version)
     prove every field in body_fields(properties, version) {
       has_just(field_for(property, version, field.group), property.labels)
@@ -143,5 +145,25 @@ pub proof fn note_in_card(properties: [Property], losses: [Loss], version: Versi
     } by {
       shown_in_part(parts_for(property.value, version), text, loss.detail.readable_texts())
     }
+  }
+}
+
+proof fn joined_is_shown(value: Value, given: Value, version: Version) {
+  claim if is_joined_from(value, given) { shows(parts_for(value, version), given.readable_texts()) }
+
+  if not is_joined_from(value, given) { return }
+  parts = parts_for(value, version)
+  if value is :name(name) {
+    prove parts[1] == cleaned(name.given)
+    shown_in_part(parts, name.given, given.readable_texts())
+  }
+
+  if value is :organization(organization) {
+    shown_in_part(parts, organization.name, given.readable_texts())
+  }
+
+  if value is :address(address) {
+    prove parts[2] == cleaned(address.street)
+    shown_in_part(parts, address.street, given.readable_texts())
   }
 }
