@@ -66,3 +66,28 @@ test "a card has the fields that its version requires, even if they're empty" {
   expect write(nobody, Profile { version: :v4 }).text
     == "BEGIN:VCARD\r\nVERSION:4.0\r\nFN:\r\nEND:VCARD\r\n"
 }
+
+test "every kind of value has its own title in the note" {
+  var ada = ada_with_every_kind(), recipient = Profile { version: :v4, moves_to_note: true }
+  recipient.fields[:note] = Field { max_values: 1 }
+  ada.add(:display_name("Ada"), preference: 1)
+  ada.add(:note("Call after six"), preference: 1)
+  note = write(ada, recipient).text.replace("\r\n ", "").lines()[3]
+  expect note.split_text(`\n`) == [
+    "NOTE:Call after six",
+    "",
+    "Display name: Ada Lovelace",
+    "Name: Lady Augusta Ada King I",
+    `Nickname: Bird\, Enchantress`,
+    `Organization: Engines\; Ltd\, Research\, Notes`,
+    "Job title: Analyst",
+    "Phone: +44 20 7946 0001",
+    "Email: ada@example.org",
+    `Address: Box 1\, Flat 2\, 12 Mill Lane\, Ockham\, Surrey\, GU23\, UK`,
+    `URL: https://example.org/a\,b`,
+    "Birthday: 10 December 1815",
+    "Anniversary: 8 July",
+    "Note: Met in 1833.",
+    "Likes horses.",
+  ]
+}

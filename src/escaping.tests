@@ -20,3 +20,10 @@ test url_value {
   "https://example.org/a,b;c?d=%20"  => "https://example.org/a,b;c?d=%20"
   "https://example.org/\\n\r\nTEL:1" => "https://example.org/%5Cn%0ATEL:1"
 }
+
+test writable {
+  "\r\r\n\n"    => "\n\n\n"
+  "\n\r"        => "\n\n"
+  "\r\u{0}\n"   => "\n\n"
+  "é\u{7f}語\r" => "é語\n"
+}

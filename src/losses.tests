@@ -5,6 +5,8 @@ fn explained(lost: Lost, is_in_note: Bool) -> Text {
 
 test explained {
   :value(:unsupported), false  => "the recipient has no such field"
+  :value(:blank), false        => "it is blank"
+  :value(:needs_year), false   => "the recipient needs a year"
   :label([]), true             => "its label was dropped (kept in the note)"
   :label([:work, :fax]), false => "its label became work, fax"
   :preference, false           => "its preference isn't marked"

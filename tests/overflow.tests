@@ -61,3 +61,13 @@ test "a text that ends in a lone CR keeps that line break" {
   for text in ["a\r", "b\r", "c"] { ada.add(:note(text)) }
   expect body(write(ada, basic_phone())) == [`NOTE:a\n\n\nNote: b\n\nNote: c`]
 }
+
+test "with room for several notes, only the most preferred one gets the moved details" {
+  var ada = Contact.new("Ada"), recipient = basic_phone()
+  recipient.fields[:note] = Field {}
+  ada.add(:note("Likes horses"))
+  ada.add(:note("Call after six"), preference: 1)
+  ada.add(:nickname("Bird"))
+  expect body(write(ada, recipient))
+    == [`NOTE:Call after six\n\nNickname: Bird`, "NOTE:Likes horses"]
+}

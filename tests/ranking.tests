@@ -16,6 +16,12 @@ test "the most preferred value survives, and the earlier wins a tie" {
   expect lost(card) == [(1, :value(:outranked)), (2, :value(:outranked)), (4, :value(:outranked))]
 }
 
+test "a recipient with room for three gets the best three" {
+  card = write(ada_with_phones(), taking(:phone, Field { max_values: 3, takes_preference: true }))
+  expect body(card) == ["TEL;PREF=2:333", "TEL;PREF=2:444", "TEL;PREF=100:222"]
+  expect lost(card) == [(1, :value(:outranked))]
+}
+
 test "values are written from the most preferred to those with no preference" {
   card = write(ada_with_phones(), taking(:phone, Field {}))
   expect body(card) == ["TEL:333", "TEL:444", "TEL:222", "TEL:111"]

@@ -3,7 +3,7 @@
 import cardwriter {
   Contact, Detail, Field, Kind, Label, Loss, Preference, Profile, Value, Version, write,
 }
-import ./reader { ReadField, read_card }
+import ./reader { ReadField, name_of, read_card }
 
 table Wording | words: Str {
   empty       | ""
@@ -65,25 +65,32 @@ fn check_card(contact: Contact, recipient: Profile) {
   for position, detail in contact.details {
     losses = card.losses.filter(loss => loss.position == position)
     expect losses.count(loss => loss.lost is :value(_)) == if kept.has(position) { 0 } else { 1 }
+    check_small_losses(detail, losses, kept.has(position))
     at = kept.find(position) else continue
     field = fields[at]
+    expect field.name == name_of(detail.value.kind(), recipient.version)
     expected = parts_of(detail.value, recipient.version)
     if at == note_at and not moved.is_empty() {
       expect field.parts[0].starts_with("{expected[0]}\n\n")
     } else if losses.any(loss => loss.lost is :parts) {
+      // Joining has to change something, though that may be a part with only control characters.
+      expect field.parts != expected or has_control(detail)
       expect expected.all(part => is_blank(part) or field.parts.join("").contains(part))
     } else if losses.any(loss => loss.lost is :url_spelling) {
+      expect field.parts != expected
       expect field.parts == [expected[0].replace("\n", "%0A").replace(`\`, "%5C")]
     } else {
       expect field.parts == expected
     }
 
-    check_label(detail, field, losses, recipient.fields.get(detail.value.kind()) else Field {})
+    support = recipient.fields.get(detail.value.kind()) else Field {}
+    check_label(detail, field, losses, support)
+    is_first = fields.find_where(other => other.name == field.name) == at
+    can_mark = support.takes_preference and (recipient.version is :v4 or is_first)
+    check_mark(field, if can_mark { detail.preference } else { none }, recipient.version)
     has_rivals = fields.count(other => other.name == field.name) > 1
-    if detail.preference is some(preference) and has_rivals {
-      is_marked = field.parameters.get("PREF") == "{preference}" or types_of(field).has("pref")
-      expect is_marked != losses.any(loss => loss.lost is :preference)
-    }
+    expect losses.any(loss => loss.lost is :preference)
+      == (detail.preference is not none and has_rivals and not can_mark)
   }
 
   for loss in moved {
@@ -91,6 +98,29 @@ fn check_card(contact: Contact, recipient: Profile) {
     var texts = [cleaned(loss.detail.label)] + parts_of(loss.detail.value, recipient.version)
     if loss.detail.value is :birthday(date) | :anniversary(date) { texts[1] = "{date}" }
     expect texts.all(text => is_blank(text) or note.contains(text))
+  }
+}
+
+// No loss is listed twice, and removed characters are reported just if the text is in the card.
+fn check_small_losses(detail: Detail, losses: [Loss], has_field: Bool) {
+  expect losses.all(loss => losses.count(other => other == loss) == 1)
+  expect has_field or losses.all(loss => loss.lost is :value(_) | :control_characters)
+  is_in_card = has_field or losses.any(loss => loss.is_in_note)
+  expect losses.any(loss => loss.lost is :control_characters)
+    == (is_in_card and has_control(detail))
+}
+
+fn has_control(detail: Detail) -> Bool {
+  text = detail.label + raw_parts_of(detail.value, :v4).join("")
+  text.bytes.any(byte => byte is 0..=8 | 11 | 12 | 14..=31 | 127)
+}
+
+fn check_mark(field: ReadField, preference: Preference?, version: Version) {
+  expect types_of(field).has("pref") == (version is :v3 and preference is not none)
+  if version is :v4 and preference is some(number) {
+    expect field.parameters.get("PREF") == "{number}"
+  } else {
+    expect not field.parameters.has("PREF")
   }
 }
 
@@ -147,7 +177,11 @@ fn can_be_written(value: Value, recipient: Profile) -> Bool {
 
 // The parts that a reader should find, in the order that the RFCs give.
 fn parts_of(value: Value, version: Version) -> List<Text> {
-  parts: List<Text> = match value {
+  raw_parts_of(value, version).map(part => cleaned(part))
+}
+
+fn raw_parts_of(value: Value, version: Version) -> List<Text> {
+  match value {
     :display_name(text) | :nickname(text) | :job_title(text) | :note(text) => [text]
     :phone(text) | :email(text) | :url(text) => [text]
     :name(name) => [name.family, name.given, name.middle, name.prefix, name.suffix]
@@ -167,8 +201,6 @@ fn parts_of(value: Value, version: Version) -> List<Text> {
       ["{start}{date.month.zero_pad(2)}{dash}{date.day.zero_pad(2)}"]
     }
   }
-
-  parts.map(part => cleaned(part))
 }
 
 fn cleaned(text: Str) -> Text {
