@@ -130,7 +130,6 @@ pub Detail is Shown {
     title = @value.kind().title
     heading = if @has_label() { "{title} ({@label}): " } else { "{title}: " }
     value = @value.text()
-    proof includes_middle(title.bytes + " (", @label, "): ".bytes + value.bytes)
     proof includes_around(heading, value, [], @value.readable_texts())
     heading + value
   }
@@ -142,7 +141,6 @@ pub Value is Shown {
 
     shown = @parts().filter(part => not is_blank(part))
     separator = if self is :name(_) { " " } else { ", " }
-    prove shown.map(part => part.bytes) == @readable_texts()
     proof join_includes(@readable_texts(), separator)
     shown.join(separator)
   }

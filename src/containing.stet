@@ -40,7 +40,6 @@ pub proof fn includes_inner(whole: [u8], middle: [u8], parts: [[u8]]) {
   if not (includes(whole, middle) and includes_all(middle, parts)) { return }
   prove every part in parts { includes(whole, part) } by {
     at = start_of(whole, middle) + start_of(middle, part)
-    prove whole == whole[..at] + part + whole[at + part.size..]
     includes_middle(whole[..at], part, whole[at + part.size..])
   }
 }
@@ -59,7 +58,6 @@ pub proof fn join_includes(parts: [[u8]], separator: [u8]) {
   if parts.last() is some(last) {
     front = parts[..parts.size - 1]
     join_includes(front, separator)
-    includes_around([], front.join(separator), separator + last, front)
     includes_middle(if front.is_empty() { [] } else { front.join(separator) + separator }, last, [])
   }
 }
@@ -74,11 +72,7 @@ proof fn cleaned_keeps_end(front: [u8], end: [u8]) {
   decreases end.size
   claim is_suffix(cleaned(end), cleaned(front + end))
 
-  if end.size > 0 {
-    cleaned_keeps_end(front, end[..end.size - 1])
-    prove (front + end)[..front.size + end.size - 1] == front + end[..end.size - 1]
-    prove if front.last() == '\r' { cleaned(front).last() == '\n' }
-  }
+  if end.size > 0 { cleaned_keeps_end(front, end[..end.size - 1]) }
 }
 
 pub proof fn cleaned_includes(whole: [u8], part: [u8]) {
@@ -87,10 +81,9 @@ pub proof fn cleaned_includes(whole: [u8], part: [u8]) {
 
   front = whole[..start_of(whole, part)]
   cleaned_keeps_end(front, part)
-  prove (front + part).is_prefix_of(whole)
   cleaned_keeps_start(front + part, whole)
-  end = cleaned(front + part).size
-  (before, after) = (cleaned(whole)[..end - cleaned(part).size], cleaned(whole)[end..])
-  prove cleaned(whole) == before + cleaned(part) + after
-  includes_middle(before, cleaned(part), after)
+
+  // So the cleaned part ends a text that the cleaned whole starts with.
+  prove cleaned(part)
+    .is_prefix_of(cleaned(whole)[cleaned(front + part).size - cleaned(part).size..])
 }

@@ -19,8 +19,6 @@ pub fn fold_lines(lines: [Line]) -> Text {
 
   var text = ""
   for line in lines {
-    invariant is_ended(text) and is_well_folded(text)
-
     folded = fold(line)
     proof unfolds_apart(text, folded)
     proof splits_apart(text, folded)

@@ -78,10 +78,7 @@ fn exact_labels(words: [Str], supported: [Label]) -> List<Label>? {
 
   if words.is_empty() { return none }
   var named = List<Label>()
-  for at, word in words {
-    invariant named.size == at
-      and every done, label in named { supported.has(label) and names(words[done], label) }
-
+  for word in words {
     label = try named_by(word)
     if not supported.has(label) { return none }
     named.push(label)

@@ -37,8 +37,6 @@ pub fn add_to_note(edit properties: List<Property>, losses: [Loss]) {
   claim every kind: Kind {
     count_kind(properties, kind)
       == max(count_kind(old properties, kind), Int(is_needed_for(losses, kind)))
-  } by {
-    prove count_kind(properties[..(old properties).size], kind) == count_kind(old properties, kind)
   }
 
   // A note then has each detail that's said to be in it. If there's none, nothing changes.

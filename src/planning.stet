@@ -71,12 +71,8 @@ pub fn plan_card(details: [Detail], recipient: Profile) -> Plan {
   prove every entry in entries { details.get(entry.position) == entry.detail }
   prove every fitted in written { details.get(fitted.entry.position) == fitted.entry.detail }
   prove every fitted in written { not is_left_out(report, fitted.entry.position) }
-  prove every entry in omitted {
-    if is_placed(entry, written) { has_better_survivor(details, report, entry) }
-  }
 
   var properties = written.map(fitted => fitted.property)
-  prove every kind: Kind { count_kind(properties, kind) == count_fitted(written, kind) }
   add_to_note(edit properties, report)
   prove every at, fitted in written {
     stands_for(properties[at], fitted.entry, report, recipient)

@@ -35,14 +35,8 @@ pub fn card_text(properties: [Property], version: Version) -> Text {
   proof reads_plain_line("BEGIN", "VCARD")
   proof reads_plain_line("VERSION", version.number)
   proof reads_plain_line("END", "VCARD")
-  prove spell(lines, opening_fields(version))
   lines.append(placeholder_lines(properties, version))
-  prove spell(lines, opening_fields(version) + placeholders(properties, version))
   lines.append(body_lines(properties, version))
-  prove spell(
-    lines,
-    opening_fields(version) + placeholders(properties, version) + body_fields(properties, version),
-  )
   lines.push("END:VCARD")
   prove spell(lines, card_fields(properties, version))
   fold_lines(lines)
@@ -69,8 +63,9 @@ fn body_lines(properties: [Property], version: Version) -> List<Line> {
 
   var lines = List<Line>(), groups = 0
   for at, property in properties {
-    invariant groups == properties[..at].count(done => done.custom_label is not none)
+    // The lines so far read back as the properties so far, and each group has its own number.
     invariant spell(lines, body_fields(properties[..at], version))
+    invariant groups == properties[..at].count(done => done.custom_label is not none)
 
     line = property_line(property, version)
     if property.custom_label is some(label) {
@@ -79,7 +74,6 @@ fn body_lines(properties: [Property], version: Version) -> List<Line> {
       spec group = group_name(groups)
       proof reads_line(label_field(label, group), [], text_value(label))
       lines.push("item{groups}.{line}")
-      prove spells(lines[lines.size - 1], field_for(property, version, group))
       lines.push("item{groups}.X-ABLabel:{text_value(label)}")
       prove spells(lines[lines.size - 1], label_field(label, group))
     } else {
@@ -103,7 +97,6 @@ fn property_line(property: Property, version: Version) -> Text {
   name = property_name(property.value.kind(), version)
   middle = parameters(property, version)
   value = value_text(property.value, version)
-  proof names_are_tokens(property.value.kind(), version)
   proof reads_line(field_for(property, version, []), middle, value)
   line = "{name}{middle}:{value}"
   prove every number: Int {

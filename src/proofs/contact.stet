@@ -5,8 +5,4 @@ part of contact
 proof fn starts_visibly(text: Str) {
   require text.size > 0 and ' ' < text[0] < 0x7f
   claim is_visible(text)
-
-  escaping.cleaned_keeps_start(text.bytes[..1], text)
-  prove escaping.cleaned(text)[0] == text[0]
-  prove utf8_chars(escaping.cleaned(text))[0] == text[0]
 }

@@ -51,7 +51,6 @@ proof fn parts_read_back_before(values: [[u8]], parts: [[u8]], rest: [u8]) {
   reads_back(parts[last], rest)
   if last > 0 {
     tail = [';'] + values[last] + rest
-    prove read_parts(tail) == [[]] + read_parts(values[last] + rest)
     prove values.join(";") + rest == values[..last].join(";") + tail
     parts_read_back_before(values[..last], parts[..last], tail)
   }
@@ -63,16 +62,8 @@ proof fn replaces_each(text: [u8], target: u8, spelling: [u8]) {
     == text.flat_map(byte => if byte == target { spelling } else { [byte] })
 
   if text.find_bytes([target]) is some(at) {
-    prove every before in 0..at {
-      not appears_at(text, [target], before) and text[before] != target
-    }
-
     replaces_none(text[..at], target, spelling)
     replaces_each(text[at + 1..], target, spelling)
-    prove text == text[..at] + [target] + text[at + 1..]
-  } else {
-    prove every at in 0..text.size { not appears_at(text, [target], at) and text[at] != target }
-    replaces_none(text, target, spelling)
   }
 }
 

@@ -21,8 +21,6 @@ spec fn is_ended(text: [u8]) -> Bool { text.is_empty() or text[text.size - 1] ==
 proof fn is_one_line(line: [u8]) {
   require not line.has('\r') and not line.has('\n')
   claim split_lines(line + ['\r', '\n']) == [line]
-
-  prove (line + ['\r', '\n'])[line.size] == '\r'
 }
 
 proof fn splits_apart(front: [u8], back: [u8]) {
@@ -33,7 +31,6 @@ proof fn splits_apart(front: [u8], back: [u8]) {
   if front.find_where(byte => byte is '\r' | '\n') is some(end) {
     prove (front + back).find_where(byte => byte is '\r' | '\n') == end
     next = end + if front[end] == '\r' and front[end + 1] == '\n' { 2 } else { 1 }
-    prove (front + back)[next..] == front[next..] + back
     splits_apart(front[next..], back)
   }
 }
@@ -59,7 +56,5 @@ proof fn continues_well(folded: [u8], piece: Str) {
   claim is_well_folded(folded + ['\r', '\n', ' '] + piece.bytes + ['\r', '\n'])
 
   line = [' '] + piece.bytes
-  utf8_join([' '], piece)
-  is_one_line(line)
   splits_apart(folded + ['\r', '\n'], line + ['\r', '\n'])
 }

@@ -12,10 +12,6 @@ proof fn ranks_are_indexes(entries: [Entry], ranked: [Entry]) {
 
   permutation_distinct(ranked, entries, each => each.position)
   prove every at, entry in ranked { rank(entry, entries) == at } by {
-    prove every other in ranked[..at] { is_preferred(other, entry) }
-    prove every other in ranked[at..] { not is_preferred(other, entry) }
     prove rank(entry, ranked[..at]) == at
-    prove rank(entry, ranked[at..]) == 0
-    prove rank(entry, ranked) == at
   }
 }

@@ -13,12 +13,7 @@ proof fn body_has(properties: [Property], property: Property, version: Version) 
   }
 
   last = properties.size - 1
-  if properties[last] != property {
-    body_has(properties[..last], property, version)
-  } else {
-    field = body_fields(properties, version)[body_fields(properties[..last], version).size]
-    prove field == field_for(property, version, field.group)
-  }
+  if properties[last] != property { body_has(properties[..last], property, version) }
 }
 
 proof fn reads_parameters(property: Property, version: Version, group: [u8]) {
@@ -27,10 +22,7 @@ proof fn reads_parameters(property: Property, version: Version, group: [u8]) {
   claim is_marked(field) == (property.preference is not none)
 
   names = property.labels.map(label => label.name.bytes)
-  prove every label: Label { label.name != "pref" }
-  prove not names.has("pref")
   prove names.filter(name => name != "pref") == names
-  prove field.values_of("TYPE") == types_for(property, version)
 }
 
 pub proof fn written_in_card(
@@ -71,8 +63,6 @@ proof fn body_is_supported(properties: [Property], recipient: Profile) {
     body_is_supported(front, recipient)
     added = body_fields(properties, recipient.version)[body_fields(front, recipient.version).size]
     reads_parameters(last, recipient.version, added.group)
-    prove added == field_for(last, recipient.version, added.group)
-    prove is_supported_value(added, recipient)
   }
 }
 
@@ -81,18 +71,10 @@ pub proof fn makes_one_card(properties: [Property], recipient: Profile) {
   claim is_one_card_for(recipient, card_fields(properties, recipient.version))
 
   body_is_supported(properties, recipient)
-  fields = card_fields(properties, recipient.version)
-  prove fields[2..fields.size - 1]
-    == placeholders(properties, recipient.version) + body_fields(properties, recipient.version)
-  prove every field in placeholders(properties, recipient.version) {
-    placeholders([], recipient.version).has(field)
-  }
 }
 
 proof fn names_differ(kind: Kind, other: Kind, version: Version) {
   claim (name_for(kind, version) == name_for(other, version)) == (kind == other)
-
-  cases kind
 }
 
 proof fn body_counts(properties: [Property], kind: Kind, version: Version) {
@@ -103,7 +85,6 @@ proof fn body_counts(properties: [Property], kind: Kind, version: Version) {
   if properties.last() is some(last) {
     body_counts(properties[..properties.size - 1], kind, version)
     names_differ(kind, last.value.kind(), version)
-    prove name_for(kind, version) != "X-ABLabel"
   }
 }
 
@@ -112,13 +93,8 @@ pub proof fn card_counts(properties: [Property], kind: Kind, version: Version) {
     == max(count_kind(properties, kind), Int(is_required(kind, version)))
 
   body_counts(properties, kind, version)
-  names_differ(kind, :display_name, version)
   names_differ(kind, :name, version)
-  name = name_for(kind, version)
-  prove name != "BEGIN" and name != "VERSION" and name != "END"
   prove count_fields(opening_fields(version), kind, version) == 0
-  prove count_fields(placeholders(properties, version), kind, version)
-    == Int(is_required(kind, version) and count_kind(properties, kind) == 0)
 }
 
 proof fn shown_in_part(parts: [[u8]], whole: [u8], texts: [[u8]]) {
@@ -137,7 +113,6 @@ pub proof fn note_in_card(properties: [Property], losses: [Loss], version: Versi
 
   if properties.first_where(each => is_note_of(each, losses)) is some(property)
       and property.value is :note(text) {
-    body_has(properties, property, version)
     prove every loss in losses {
       if loss.is_in_note {
         shows(parts_for(property.value, version), loss.detail.readable_texts())
@@ -153,17 +128,7 @@ proof fn joined_is_shown(value: Value, given: Value, version: Version) {
 
   if not is_joined_from(value, given) { return }
   parts = parts_for(value, version)
-  if value is :name(name) {
-    prove parts[1] == cleaned(name.given)
-    shown_in_part(parts, name.given, given.readable_texts())
-  }
+  if value is :name(name) { shown_in_part(parts, name.given, given.readable_texts()) }
 
-  if value is :organization(organization) {
-    shown_in_part(parts, organization.name, given.readable_texts())
-  }
-
-  if value is :address(address) {
-    prove parts[2] == cleaned(address.street)
-    shown_in_part(parts, address.street, given.readable_texts())
-  }
+  if value is :address(address) { prove parts[2] == cleaned(address.street) }
 }

@@ -41,7 +41,6 @@ proof fn reads_list(tokens: [[u8]]) {
   claim every byte in tokens.join(",") { byte is 'a'..='z' | 'A'..='Z' | '0'..='9' | '-' | ',' }
 
   front = tokens[..tokens.size - 1]
-  parts_join(front.join(","), ',', tokens[tokens.size - 1])
   if front.size > 0 { reads_list(front) }
 }
 
@@ -56,22 +55,7 @@ proof fn adds_parameter(text: [u8], before: [Parameter], name: [u8], values: [[u
   word = name + ['='] + values.join(",")
   reads_list(values)
   cut_join(name, '=', values.join(","))
-  prove read_parameter(word) == Parameter { name, values }
-  prove not word.has(';') and not word.has(':') and is_printable(word)
   parts_join(text, ';', word)
-}
-
-proof fn starts_first_part(start: [u8], text: [u8]) {
-  require not start.has(';')
-  claim (start + text).parts(';') == [start + text.parts(';')[0]] + text.parts(';')[1..]
-
-  end = text.find_or_end(';')
-  if end < text.size {
-    parts_join(start + text[..end], ';', text[end + 1..])
-    prove start + text == start + text[..end] + [';'] + text[end + 1..]
-  } else {
-    parts_join(start + text, ';', [])
-  }
 }
 
 // The start of a line, up to its parameters.
@@ -87,12 +71,8 @@ proof fn reads_line(field: ReadField, middle: [u8], value: [u8]) {
 
   start = grouped(field.group, field.name)
   line = start + middle + [':'] + value
-  prove not start.has(':') and not start.has(';') and is_printable(start)
-  cut_join(start + middle, ':', value)
-  starts_first_part(start, middle)
   cut_join(field.group, '.', field.name)
-  cut_join(field.name, '.', [])
-  prove read_field(line) == field by { unfold read_field(line) }
+  prove read_field(line) == field
   prove grouped(field.group, field.name + middle + [':'] + value) == line
 }
 
@@ -101,18 +81,6 @@ proof fn reads_plain_line(name: [u8], value: [u8]) {
   claim spells(name + [':'] + value, ReadField { name, parts: [value] })
 
   reads_plain_value(value)
-  reads_line(ReadField { name, parts: [value] }, [], value)
 }
 
-proof fn names_are_tokens(kind: Kind, version: Version) {
-  claim property_name(kind, version).bytes == name_for(kind, version)
-  claim is_token(name_for(kind, version)) and name_for(kind, version).size > 0
-
-  cases kind
-}
-
-proof fn label_is_token(label: Label) {
-  claim is_token(label.name)
-
-  cases label
-}
+proof fn label_is_token(label: Label) { claim is_token(label.name) }
