@@ -93,26 +93,6 @@ pub fn write(contact: Contact, recipient: Profile) -> Card {
   claim is_well_folded(result.text)
 
   plan = planning.plan_card(contact.details, recipient)
-  prove every kind: Kind {
-    count_fields(card_fields(plan.properties, recipient.version), kind, recipient.version)
-      == max(expected.count_kind(plan.properties, kind), Int(is_required(kind, recipient.version)))
-  } by {
-    rules.card_counts(plan.properties, kind, recipient.version)
-  }
-
-  proof rules.note_in_card(plan.properties, plan.losses, recipient.version)
-  proof rules.makes_one_card(plan.properties, recipient)
-  prove every position, detail in contact.details {
-    is_left_out(plan.losses, position)
-      or is_written(
-        Entry { position, detail },
-        card_fields(plan.properties, recipient.version),
-        plan.losses,
-        recipient,
-      )
-  } by {
-    rules.written_in_card(Entry { position, detail }, plan.properties, plan.losses, recipient)
-  }
-
+  proof rules.carries_over(contact.details, plan.properties, plan.losses, recipient)
   Card { text: syntax.card_text(plan.properties, recipient.version), losses: plan.losses }
 }

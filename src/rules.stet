@@ -3,7 +3,7 @@
 
 part proofs/rules
 
-import ./contact { Kind, Value, is_visible }
+import ./contact { Detail, Kind, Value, is_visible }
 import ./containing { cleaned_includes, includes }
 import ./escaping { cleaned, cleaned_keeps_start }
 import ./expected {

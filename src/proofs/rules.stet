@@ -2,6 +2,41 @@
 
 part of rules
 
+pub proof fn carries_over(
+  details: [Detail],
+  properties: [Property],
+  losses: [Loss],
+  recipient: Profile,
+) {
+  spec version = recipient.version
+  spec fields = card_fields(properties, version)
+
+  require every property in properties { is_taken_by(recipient, property) }
+
+  claim is_one_card_for(recipient, fields) by { makes_one_card(properties, recipient) }
+  claim every position, detail in details {
+    entry = Entry { position, detail }
+    if any property in properties { stands_for(property, entry, losses, recipient) } {
+      is_written(entry, fields, losses, recipient)
+    }
+  } by {
+    written_in_card(Entry { position, detail }, properties, losses, recipient)
+  }
+
+  claim every kind: Kind {
+    count_fields(fields, kind, version)
+      == max(count_kind(properties, kind), Int(is_required(kind, version)))
+  } by {
+    card_counts(properties, kind, version)
+  }
+
+  claim if any property in properties { is_note_of(property, losses) } {
+    has_note_of(fields, losses)
+  } by {
+    note_in_card(properties, losses, version)
+  }
+}
+
 proof fn body_has(properties: [Property], property: Property, version: Version) {
   require properties.has(property)
   decreases properties.size
@@ -25,12 +60,7 @@ proof fn reads_parameters(property: Property, version: Version, group: [u8]) {
   prove names.filter(name => name != "pref") == names
 }
 
-pub proof fn written_in_card(
-  entry: Entry,
-  properties: [Property],
-  losses: [Loss],
-  recipient: Profile,
-) {
+proof fn written_in_card(entry: Entry, properties: [Property], losses: [Loss], recipient: Profile) {
   claim if any property in properties { stands_for(property, entry, losses, recipient) } {
     is_written(entry, card_fields(properties, recipient.version), losses, recipient)
   }
@@ -66,7 +96,7 @@ proof fn body_is_supported(properties: [Property], recipient: Profile) {
   }
 }
 
-pub proof fn makes_one_card(properties: [Property], recipient: Profile) {
+proof fn makes_one_card(properties: [Property], recipient: Profile) {
   require every property in properties { is_taken_by(recipient, property) }
   claim is_one_card_for(recipient, card_fields(properties, recipient.version))
 
@@ -88,7 +118,7 @@ proof fn body_counts(properties: [Property], kind: Kind, version: Version) {
   }
 }
 
-pub proof fn card_counts(properties: [Property], kind: Kind, version: Version) {
+proof fn card_counts(properties: [Property], kind: Kind, version: Version) {
   claim count_fields(card_fields(properties, version), kind, version)
     == max(count_kind(properties, kind), Int(is_required(kind, version)))
 
@@ -106,7 +136,7 @@ proof fn shown_in_part(parts: [[u8]], whole: [u8], texts: [[u8]]) {
   }
 }
 
-pub proof fn note_in_card(properties: [Property], losses: [Loss], version: Version) {
+proof fn note_in_card(properties: [Property], losses: [Loss], version: Version) {
   claim if any property in properties { is_note_of(property, losses) } {
     has_note_of(card_fields(properties, version), losses)
   }
