@@ -87,17 +87,29 @@ Each `Loss` has the `detail`, its `position` in `contact.details`, what was `los
 | `:control_characters` | Characters that a vCard can't hold were removed |
 
 ## What's proved, and what isn't
-These are proved of the fields that are chosen for a card, and of its losses:
-- Every value gets a field, or is reported as left out or as joined into one text. Each loss names the right detail.
-- A value that could be written is left out only if a more preferred one of its kind survives. Telling a value's kind, and whether it could be written, is only tested.
-- Only supported kinds get a field, and no loss is marked as kept in the note unless the profile allows that.
+These are proved of the text and the losses that `write` returns, for every contact and profile. "Read" means by the reader in src/reading.stet, which unfolds the lines, splits them and undoes the escapes.
+- **Values.** Each value is read back from a field of its kind, or is reported as left out. Its line breaks are read as LF. If it lost control characters, or is a URL that was percent-encoded, that's reported. Parts are joined only for a recipient that doesn't take them. That's reported too, and the joined text has every part that isn't blank.
+- **Room.** Each kind fills all the room that the recipient has, as far as its writable values go, and never has more fields than `max_values`.
+- **Ranking.** A value is left out exactly if it's blank, is unsupported, lacks a year that's needed, or has lost its place to more preferred ones. The reported reason is true, and each loss names the right detail.
+- **Labels.** A written value's label is in the card as a custom label, or as just the standard labels that its words name. Otherwise a loss lists the labels that the field got in its place, which may be none.
+- **The note.** A loss is marked `is_in_note` exactly if the profile allows that and has a note, and what was lost is a label or a value that isn't blank. One note then has each such detail's label and every part of its value, apart from blank ones and control characters. If no loss is marked, no note is added or made longer.
+- **No extra fields.** The text is read as one card, with exactly the fields that were chosen, whatever the contact's texts hold. No line has an ASCII control character but a tab. Apart from the empty `FN` or `N` that the format may require, it has only the kinds, labels and preference marks that the recipient takes.
+- **Folding.** No line has more than 75 bytes or part of a character, and unfolding gives back exactly the original lines.
 
-These are proved of single steps:
-- Given a limit, the ranking fills every place that it can, with the most preferred values. Working out that limit is only tested.
-- Unfolding the folded lines gives back exactly the original ones. They're still UTF-8, so no fold is inside a character.
-- Reading an escaped text gives it back whole, whatever follows it on its line.
-- The standard labels that are chosen are all supported, and each is `other`, one that the typed label stands for, or a broader one. Working out what a typed label stands for is only tested.
+One more is proved only of the step that looks a label up. Each label that it finds is `other`, or is the same as or broader than one that `broader_labels` or one of the typed words gives.
 
-That no line holds a raw line break, which could start a field of its own, is checked on every call.
+These are only tested:
+- How a typed label is split into words, how its case is ignored, and what each built-in word such as "personal" stands for. The claims about labels take these from the code.
+- That `broader_labels` reaches the lookup, that the lookup finds the nearest label, and that the field gets what it found.
+- That `Profile.standard` follows the RFCs, and that `Contact.new` and `add` store what they're given.
+- Which values are marked as preferred, and the report of a lost preference.
+- The report of control characters in a value that was left out and moved to the note.
+- That no loss is listed twice, and that nothing is reported of a written value without need.
+- The order of the fields and of the losses, and that two equal values each get a field of their own.
+- The note's titles and layout, and the wording of the losses.
 
-The rest is only tested. That includes spelling the chosen fields as lines, the limit of 75 bytes, the note's contents, and the reports of lost labels, preferences and characters. The tests read generated cards back with a separate strict reader, and compare them with a slow model. No card has been tried in a real address book.
+The tests read generated cards back with a second, strict reader, and compare them with a slow model. Both readers were written for this package from the RFCs. No card has been tried in a real address book.
+
+The proofs are about calls that return, so they don't say that `write` ends or never panics. Each call checks that its texts are still UTF-8 after escaping, and checks again that no line holds a raw line break. A `Date` is checked when it's made.
+
+The claims on `write` are in cardwriter.stet, and most of their terms are in src/rules.stet and src/expected.stet.
