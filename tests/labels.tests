@@ -38,3 +38,12 @@ test "a profile can say what the caller's own labels fall under" {
   expect body(card) == ["EMAIL;TYPE=work:ada@example.org"]
   expect lost(card) == [(1, :label([:work]))]
 }
+
+test "a private office isn't a home" {
+  var ada = Contact.new("Ada")
+  ada.add(:phone("111"), "Private office")
+  card = write(ada, taking(:phone, Field { labels: [:home] }))
+  expect body(card) == ["TEL:111"]
+  expect lost(card) == [(1, :label([]))]
+  expect body(write(ada, Profile.standard(:v4))) == ["TEL;TYPE=work:111"]
+}
