@@ -1,0 +1,48 @@
+// Builds a label from words that are all true of a known number, and checks that the card says
+// nothing false of it. The words are sorted by what they mean in English, and not by the code.
+
+import cardwriter { Contact, Field, Label, Version, write }
+import sim
+import ./helpers { taking }
+import ./reader { read_card }
+
+// Each of these words says where a number is.
+table Place | label: Label | words: Str {
+  home      | :home        | "Home house apartment flat cottage residence"
+  work      | :work        | "Work office business company desk job"
+}
+
+// These may be said of a number in either place.
+const anywhere = "Private personal direct second summer line phone 2 main mobile landline fax sms"
+
+type WordCount = Int where 0 <= it <= 3
+
+test "a number is labeled with the place that it's in, and never with the other" (
+  place: Place,
+  count: WordCount,
+  unknown: List<Label>,
+  takes_custom_labels: Bool,
+  version: Version,
+) {
+  field = Field { labels: Label.all.filter(label => not unknown.has(label)), takes_custom_labels }
+  written = labels_for(described(place.words, anywhere, count), field, version)
+  for other in Place.all {
+    expect written.has(other.label) == (other == place and field.labels.has(other.label))
+  }
+}
+
+// One of the telling words and some of the others, in any order.
+fn described(telling: Str, others: Str, count: WordCount) -> Text {
+  var words = List.filled_by(count, _ => sim.one_of(others.words().list()))
+  words.insert(Sim.below(count + 1), sim.one_of(telling.words().list()))
+  words.join(sim.one_of([" ", ", ", " - ", " (", "_"]))
+}
+
+fn labels_for(typed: Str, field: Field, version: Version) -> List<Label> {
+  var ada = Contact.new("Ada")
+  ada.add(:phone("111"), typed)
+  card = write(ada, taking(:phone, field, version))
+  phone = read_card(card.text).first_where(read => read.name == "TEL") else panic("it has no phone")
+  types = phone.parameters.get("TYPE") else return []
+  types.split(',').map(name => Label.from_name(name) else panic("an unknown type"))
+}
