@@ -4,7 +4,6 @@
 - Should the most preferred value survive even if it can't be written? Today a blank value, or a date with no year for a recipient that needs one, is reported as lost, and the next one takes its place.
 - Is a detail that was moved to the note lost? Today it's reported, with `is_in_note`, since the recipient can no longer use it as a field.
 - Is a "character" a code point? Today it is, as in the RFCs. A fold may fall between a letter and its combining accent, and unfolding joins them again.
-- Should "Private office" be labeled `home` as well as `work`? Today each known word counts by itself, so it gets both, as "Work/personal" does, and that's reported. `home` is hardly broader than that label, as rule 6 asks. An entry in `broader_labels` overrides it.
 - Is vCard 2.1 needed, or are photos? Today only 3.0 and 4.0 are written, with the kinds that README.md lists.
 
 ## Rules that must always hold
@@ -24,6 +23,7 @@
 - A label made only of supported standard words loses nothing, whatever its case and the separators between them. "Mobile" and "cellular" are the same as `cell`.
 - Any other label is looked up in `broader_labels`, and then word by word. If one word is unknown, as in "Not work", nothing is guessed from the others.
 - "Personal" and "private" fall under `home`, like words for a dwelling. "Office", "business", "company", "desk" and "job" fall under `work`.
+- Beside a word for work, "personal" and "private" add nothing, so "Private office" is just `work`. A slash keeps words apart, so "Work/personal" is both.
 - A label with no supported broader one becomes `other` if the field has that, and is otherwise dropped. So a fax number may be written as a plain number, which is reported.
 - Moved details follow the most preferred note after an empty line, in the contact's order and with English titles. Blank values and preferences are never moved.
 - Joined parts go in the given name, the organization's name or the street.

@@ -62,7 +62,7 @@ pub fn Glossary.nearest(self, typed: Str, supported: [Label]) -> Match {
     return Match { labels: fit(named, supported), is_exact: true }
   }
 
-  meanings = @by_key.get(key) else implied_by(words)
+  meanings = @by_key.get(key) else implied_by(phrases_of(key))
   prove every meaning in meanings { @gives(meaning, key, words) }
   Match { labels: fit(meanings, supported), is_exact: false }
 }
@@ -87,11 +87,16 @@ fn exact_labels(words: [Str], supported: [Label]) -> List<Label>? {
   named
 }
 
-fn words_of(key: Str) -> List<Str> {
-  unicode.split_where(key, is_separator).filter(word => not word.is_empty())
+fn words_of(key: Str) -> List<Str> { phrases_of(key).flat_map(words => words) }
+
+// The words between slashes. Those of one phrase describe one thing, as in "private office", while
+// "work/personal" names two.
+fn phrases_of(key: Str) -> List<List<Str>> {
+  key.split('/')
+    .map(phrase => unicode.split_where(phrase, is_separator).filter(word => not word.is_empty()))
 }
 
-fn is_separator(c: Char) -> Bool { c.is_space() or c is ',' | '/' | '-' | '_' | '(' | ')' }
+fn is_separator(c: Char) -> Bool { c.is_space() or c is ',' | '-' | '_' | '(' | ')' }
 
 fn named_by(word: Str) -> Label? {
   claim every label: Label { (result == label) == names(word, label) }
@@ -101,20 +106,28 @@ fn named_by(word: Str) -> Label? {
 
 // One unknown word can change what the others mean, as in "not work" or "post office". So a label
 // that has one implies nothing.
-fn implied_by(words: [Str]) -> List<Label> {
+fn implied_by(phrases: [List<Str>]) -> List<Label> {
   claim every meaning in result {
-    any word in words { implies(word, meaning) }
+    any words in phrases {
+      any word in words { implies(word, meaning) }
+    }
   }
 
   var meanings = List<Label>()
-  for word in words {
-    if is_filler(word) { continue }
-    meaning = named_by(word) else category_of(word) else return []
-    meanings.push(meaning)
+  for words in phrases {
+    is_at_work = words.any(word => meaning_of(word) == :work)
+    for word in words {
+      // These suggest a home only if nothing says otherwise.
+      if is_at_work and word is "personal" | "private" { continue }
+      if is_filler(word) { continue }
+      meanings.push(meaning_of(word) else return [])
+    }
   }
 
   meanings
 }
+
+fn meaning_of(word: Str) -> Label? { named_by(word) else category_of(word) }
 
 table category_of(word: Str) -> Label? {
   "house" or "apartment" or "flat" or "cottage" or "residence" => :home

@@ -4,20 +4,25 @@ fn nearest_of(typed: Str, supported: [Label]) -> (List<Label>, Bool) {
 }
 
 test nearest_of {
-  " WORK ", [:home, :work]        => ([:work], true)
-  "Mobile", [:voice, :cell]       => ([:cell], true)
-  "Fax (work)", [:work, :fax]     => ([:fax, :work], true)
-  "cell/mobile", [:cell]          => ([:cell], true)
-  "Work fax", [:work, :voice]     => ([:work], false)
-  "iPhone", [:voice, :cell]       => ([:cell], false)
-  "iPhone", [:voice]              => ([:voice], false)
-  "cell", [:iphone]               => ([], false)
-  "fax", [:voice]                 => ([], false)
-  "Summer house", [:home, :other] => ([:home], false)
-  "Office phone 2", [:work]       => ([:work], false)
-  "Not work", [:work]             => ([], false)
-  "Post office", [:work, :other]  => ([:other], false)
-  "--", [:work]                   => ([], false)
+  " WORK ", [:home, :work]                   => ([:work], true)
+  "Mobile", [:voice, :cell]                  => ([:cell], true)
+  "Fax (work)", [:work, :fax]                => ([:fax, :work], true)
+  "cell/mobile", [:cell]                     => ([:cell], true)
+  "Work fax", [:work, :voice]                => ([:work], false)
+  "iPhone", [:voice, :cell]                  => ([:cell], false)
+  "iPhone", [:voice]                         => ([:voice], false)
+  "cell", [:iphone]                          => ([], false)
+  "fax", [:voice]                            => ([], false)
+  "Summer house", [:home, :other]            => ([:home], false)
+  "Office phone 2", [:work]                  => ([:work], false)
+  "Not work", [:work]                        => ([], false)
+  "Post office", [:work, :other]             => ([:other], false)
+  "Work (private)", [:home, :work]           => ([:work], false)
+  "Work/personal", [:home, :work]            => ([:work, :home], false)
+  "Private office/fax", [:home, :work, :fax] => ([:work, :fax], false)
+  "Private home office", [:home, :work]      => ([:home, :work], false)
+  "Not home/work", [:home, :work]            => ([], false)
+  "--", [:work]                              => ([], false)
 }
 
 test "a caller's own broader labels come before the usual ones, but after an exact match" {
