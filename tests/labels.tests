@@ -47,3 +47,13 @@ test "a private office isn't a home" {
   expect lost(card) == [(1, :label([]))]
   expect body(write(ada, Profile.standard(:v4))) == ["TEL;TYPE=work:111"]
 }
+
+test "a fax isn't a number to call" {
+  var ada = Contact.new("Ada")
+  ada.add(:phone("111"), "Landline fax")
+  ada.add(:phone("222"), "Mobile fax")
+  expect body(write(ada, taking(:phone, Field { labels: [:voice] }))) == ["TEL:111", "TEL:222"]
+  card = write(ada, Profile.standard(:v4))
+  expect body(card) == ["TEL;TYPE=fax:111", "TEL;TYPE=cell,fax:222"]
+  expect lost(card) == [(1, :label([:fax]))]
+}
