@@ -15,6 +15,17 @@ table Place | label: Label | words: Str {
 // These may be said of a number in either place.
 const anywhere = "Private personal direct second summer line phone 2 main mobile landline fax sms"
 
+// Each of these words says that a number isn't for spoken calls.
+table Service | label: Label | words: Str {
+  fax         | :fax         | "Fax"
+  pager       | :pager       | "Pager beeper"
+  text        | :text        | "Text SMS"
+  textphone   | :textphone   | "Textphone TTY"
+}
+
+// These may be said of a number whatever it's for.
+const any_service = "Landline mobile cell cellular cellphone smartphone Android iPhone car work 2"
+
 type WordCount = Int where 0 <= it <= 3
 
 test "a number is labeled with the place that it's in, and never with the other" (
@@ -28,6 +39,21 @@ test "a number is labeled with the place that it's in, and never with the other"
   written = labels_for(described(place.words, anywhere, count), field, version)
   for other in Place.all {
     expect written.has(other.label) == (other == place and field.labels.has(other.label))
+  }
+}
+
+test "a number is labeled with what it's for, and never with another use" (
+  service: Service,
+  count: WordCount,
+  unknown: List<Label>,
+  takes_custom_labels: Bool,
+  version: Version,
+) {
+  field = Field { labels: Label.all.filter(label => not unknown.has(label)), takes_custom_labels }
+  written = labels_for(described(service.words, any_service, count), field, version)
+  expect not written.has(:voice)
+  for other in Service.all {
+    expect written.has(other.label) == (other == service and field.labels.has(other.label))
   }
 }
 
