@@ -24,6 +24,7 @@
 - Any other label is looked up in `broader_labels`, and then word by word. If one word is unknown, as in "Not work", nothing is guessed from the others.
 - "Personal" and "private" fall under `home`, like words for a dwelling. "Office", "business", "company", "desk" and "job" fall under `work`.
 - Beside a word for work, "personal" and "private" add nothing, so "Private office" is just `work`. A slash keeps words apart, so "Work/personal" is both.
+- A landline or a mobile falls under `voice`, unless it's beside a word for a fax, a pager, text messages or a textphone. So "Landline fax" is just `fax`, and "Landline/fax" is both.
 - A label with no supported broader one becomes `other` if the field has that, and is otherwise dropped. So a fax number may be written as a plain number, which is reported.
 - Moved details follow the most preferred note after an empty line, in the contact's order and with English titles. Blank values and preferences are never moved.
 - Joined parts go in the given name, the organization's name or the street.

@@ -26,6 +26,9 @@ table broader(label: Label) -> Label? {
   _               => none
 }
 
+// Whether a label names a use other than spoken calls.
+fn is_unspoken(label: Label) -> Bool { label is :fax | :pager | :text | :textphone }
+
 // If it's exact, the labels say all that the typed one did.
 pub data Match { labels: List<Label>, is_exact: Bool }
 
@@ -62,9 +65,15 @@ pub fn Glossary.nearest(self, typed: Str, supported: [Label]) -> Match {
     return Match { labels: fit(named, supported), is_exact: true }
   }
 
-  meanings = @by_key.get(key) else implied_by(phrases_of(key))
-  prove every meaning in meanings { @gives(meaning, key, words) }
-  Match { labels: fit(meanings, supported), is_exact: false }
+  readings = if @by_key.get(key) is some(given) { [given] } else { implied_by(phrases_of(key)) }
+  prove every meanings in readings {
+    every meaning in meanings { @gives(meaning, key, words) }
+  }
+
+  var labels = List<Label>()
+  for label in readings.flat_map(meanings => fit(meanings, supported)) { labels.push_unique(label) }
+  if labels.is_empty() and supported.has(:other) { labels.push(:other) }
+  Match { labels, is_exact: false }
 }
 
 // The label that each word names, if they all name supported ones.
@@ -104,27 +113,40 @@ fn named_by(word: Str) -> Label? {
   if word is "mobile" | "cellular" { :cell } else { Label.from_name(word) }
 }
 
-// One unknown word can change what the others mean, as in "not work" or "post office". So a label
-// that has one implies nothing.
-fn implied_by(phrases: [List<Str>]) -> List<Label> {
-  claim every meaning in result {
-    any words in phrases {
-      any word in words { implies(word, meaning) }
+// The meanings of each phrase. One unknown word can change what the others mean, as in "not work"
+// or "post office". So a label that has one implies nothing.
+fn implied_by(phrases: [List<Str>]) -> List<List<Label>> {
+  claim every meanings in result {
+    every meaning in meanings {
+      any words in phrases {
+        any word in words { implies(word, meaning) }
+      }
     }
   }
 
-  var meanings = List<Label>()
+  var readings = List<List<Label>>()
   for words in phrases {
-    is_at_work = words.any(word => meaning_of(word) == :work)
+    beside = Set.of(words.filter_map(word => meaning_of(word)))
+    var meanings = List<Label>()
     for word in words {
-      // These suggest a home only if nothing says otherwise.
-      if is_at_work and word is "personal" | "private" { continue }
-      if is_filler(word) { continue }
+      if is_filler(word) or gives_way(word, beside) { continue }
       meanings.push(meaning_of(word) else return [])
     }
+
+    readings.push(meanings)
   }
 
-  meanings
+  readings
+}
+
+// Some words suggest their label only if nothing beside them says otherwise. A private office isn't
+// a home, and a landline fax takes no spoken calls.
+fn gives_way(word: Str, beside: Set<Label>) -> Bool {
+  match word {
+    "personal" | "private" => beside.has(:work)
+    "landline" => beside.any(label => is_unspoken(label))
+    else => false
+  }
 }
 
 fn meaning_of(word: Str) -> Label? { named_by(word) else category_of(word) }
@@ -150,16 +172,17 @@ fn is_filler(word: Str) -> Bool {
     or word.bytes.all(byte => byte.is_digit())
 }
 
+// The supported labels that come nearest to the meanings of one phrase.
 fn fit(meanings: [Label], supported: [Label]) -> List<Label> {
   claim every label in result { supported.has(label) }
 
-  // A supported label is kept. Apart from `other`, none is added unless it covers a given one.
+  // A supported label is kept. None is added unless it covers a given one.
   claim every meaning in meanings {
     if supported.has(meaning) { result.has(meaning) }
   }
 
   claim every label in result {
-    label == :other or any meaning in meanings { covers(label, meaning) }
+    any meaning in meanings { covers(label, meaning) }
   }
 
   // If they're all supported, none is added at all.
@@ -167,12 +190,14 @@ fn fit(meanings: [Label], supported: [Label]) -> List<Label> {
     every label in result { meanings.has(label) }
   }
 
+  // A mobile is taken to be for spoken calls, but a mobile fax isn't.
+  is_spoken = meanings.has(:voice) or not meanings.any(meaning => is_unspoken(meaning))
   var labels = List<Label>()
   for meaning in meanings {
-    if widen(meaning, supported) is some(label) { labels.push_unique(label) }
+    label = widen(meaning, supported) else continue
+    if label is not :voice or is_spoken { labels.push_unique(label) }
   }
 
-  if labels.is_empty() and supported.has(:other) { labels.push(:other) }
   labels
 }
 

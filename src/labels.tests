@@ -21,6 +21,10 @@ test nearest_of {
   "Work/personal", [:home, :work]            => ([:work, :home], false)
   "Private office/fax", [:home, :work, :fax] => ([:work, :fax], false)
   "Private home office", [:home, :work]      => ([:home, :work], false)
+  "Car pager", [:voice, :other]              => ([:other], false)
+  "Mobile/fax", [:voice, :fax]               => ([:voice, :fax], false)
+  "Landline/fax", [:voice, :fax]             => ([:voice, :fax], false)
+  "Mobile voice, SMS", [:voice]              => ([:voice], false)
   "Not home/work", [:home, :work]            => ([], false)
   "--", [:work]                              => ([], false)
 }
@@ -34,6 +38,12 @@ test "a caller's own broader labels come before the usual ones, but after an exa
   expect glossary.nearest("BÜRO", [:home, :work]) == Match { labels: [:work], is_exact: false }
   expect glossary.nearest("desk", [:home, :work]) == Match { labels: [:home], is_exact: false }
   expect glossary.nearest("home", [:home, :work]) == Match { labels: [:home], is_exact: true }
+}
+
+test "a caller's own label for a mobile fax doesn't become `voice` either" {
+  var own = Map<Text, List<Label>>()
+  own["Handyfax"] = [:cell, :fax]
+  expect Glossary.new(own).nearest("Handyfax", [:voice, :fax]).labels == [:fax]
 }
 
 // The built-in words that fall under each standard label, without meaning quite the same.
