@@ -84,6 +84,7 @@ fn check_card(contact: Contact, recipient: Profile) {
     }
 
     support = recipient.fields.get(detail.value.kind()) else Field {}
+    if not support.takes_parts { check_one_part(field) }
     check_label(detail, field, losses, support)
     is_first = fields.find_where(other => other.name == field.name) == at
     can_mark = support.takes_preference and (recipient.version is :v4 or is_first)
@@ -115,6 +116,12 @@ fn has_control(detail: Detail) -> Bool {
   text.bytes.any(byte => byte is 0..=8 | 11 | 12 | 14..=31 | 127)
 }
 
+// A recipient that takes no parts reads only the given name, the street or the first part.
+fn check_one_part(field: ReadField) {
+  read_at = if field.name == "N" { 1 } else if field.name == "ADR" { 2 } else { 0 }
+  for at, part in field.parts { expect at == read_at or part.is_empty() }
+}
+
 fn check_mark(field: ReadField, preference: Preference?, version: Version) {
   expect types_of(field).has("pref") == (version is :v3 and preference is not none)
   if version is :v4 and preference is some(number) {
@@ -129,6 +136,7 @@ fn check_label(detail: Detail, field: ReadField, losses: [Loss], support: Field)
     .filter(name => name != "pref")
     .map(name => Label.from_name(name) else panic("an unknown type"))
   expect labels.all(label => support.labels.has(label))
+  if support.takes_custom_labels { expect losses.all(loss => loss.lost is not :label(_)) }
 
   typed = cleaned(detail.label)
   if field.custom_label is some(custom) {
