@@ -45,7 +45,7 @@ Birthday: 10 December 1815 - the recipient has no such field (kept in the note)
 Save `card.text` as a .vcf file. For several contacts, join their texts.
 
 ## The contact
-`contact.add(value, label, preference)` adds a detail, and any kind may be repeated. The label is any text. The preference goes from 1, the most preferred, to 100. Both are optional.
+`contact.add(value, label, preference)` adds a detail, and any kind may be repeated. The label is any text. The preference goes from 1, the most preferred, to 100. Any other number panics, so for outside input use `Preference.of(number)`, which returns none. Both are optional.
 
 | Value | What it holds |
 |-|-|
@@ -68,7 +68,7 @@ Save `card.text` as a .vcf file. For several contacts, join their texts.
 
 | In a `Field` | Meaning | Default |
 |-|-|-|
-| `max_values` | How many values it takes | Any number |
+| `max_values` | How many values it takes, from 1 up. A card never has more than one structured name, birthday or anniversary | Any number |
 | `labels` | Which it knows of `:home`, `:work`, `:voice`, `:cell`, `:fax`, `:pager`, `:text`, `:video`, `:textphone`, `:car`, `:iphone`, `:main`, `:postal`, `:parcel` and `:other` | None |
 | `takes_custom_labels` | It reads any label from an `X-ABLabel` line | false |
 | `takes_preference` | It reads `PREF` in 4.0, or `TYPE=pref` in 3.0 | false |
@@ -89,9 +89,9 @@ Each `Loss` has the `detail`, its `position` in `contact.details`, what was `los
 ## What's proved, and what isn't
 These are proved of the text and the losses that `write` returns, for every contact and profile. "Read" means by the reader in src/reading.stet, which unfolds the lines, splits them and undoes the escapes.
 - **Values.** Each value is read back from a field of its kind, or is reported as left out. Its line breaks are read as LF. If it lost control characters, or is a URL that was percent-encoded, that's reported. Parts are joined only for a recipient that doesn't take them. That's reported too, and the joined text has every part that isn't blank.
-- **Room.** Each kind fills all the room that the recipient has, as far as its writable values go, and never has more fields than `max_values`.
+- **Room.** Each kind fills all the room that the recipient has, as far as its writable values go, and never has more fields than `max_values`. There's room for at most one structured name, birthday and anniversary.
 - **Ranking.** A value is left out exactly if it's blank, is unsupported, lacks a year that's needed, or has lost its place to more preferred ones. The reported reason is true, and each loss names the right detail.
-- **Labels.** A written value's label is in the card as a custom label, or as just the standard labels that its words name. Otherwise a loss lists the labels that the field got in its place, which may be none.
+- **Labels.** A written value's label is in the card as a custom label, or as just the standard labels that its words name. Otherwise a loss lists the labels that the field got in its place, which may be none. Of those, and of any standard labels beside a custom one, it's proved only that the recipient knows them.
 - **The note.** A loss is marked `is_in_note` exactly if the profile allows that and has a note, and what was lost is a label or a value that isn't blank. One note then has each such detail's label and every part of its value, apart from blank ones and control characters. If no loss is marked, no note is added or made longer.
 - **No extra fields.** The text is read as one card, with exactly the fields that were chosen, whatever the contact's texts hold. No line has an ASCII control character but a tab. Apart from the empty `FN` or `N` that the format may require, it has only the kinds, labels and preference marks that the recipient takes.
 - **Folding.** No line has more than 75 bytes or part of a character, and unfolding gives back exactly the original lines.
@@ -100,8 +100,10 @@ One more is proved only of the step that looks a label up. Each label that it fi
 
 These are only tested:
 - How a typed label is split into words, how its case is ignored, and what each built-in word such as "personal" stands for. The claims about labels take these from the code.
+- That a label is true of the words together, so that "Private office" isn't `home` and "Landline fax" isn't `voice`.
 - That `broader_labels` reaches the lookup, that the lookup finds the nearest label, and that the field gets what it found.
 - That `Profile.standard` follows the RFCs, and that `Contact.new` and `add` store what they're given.
+- That parts are always joined for a recipient that doesn't take them.
 - Which values are marked as preferred, and the report of a lost preference.
 - The report of control characters in a value that was left out and moved to the note.
 - That no loss is listed twice, and that nothing is reported of a written value without need.
