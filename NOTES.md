@@ -4,6 +4,12 @@
 - Should the most preferred value survive even if it can't be written? Today a blank value, or a date with no year for a recipient that needs one, is reported as lost, and the next one takes its place.
 - Is a detail that was moved to the note lost? Today it's reported, with `is_in_note`, since the recipient can no longer use it as a field.
 - Is a "character" a code point? Today it is, as in the RFCs. A fold may fall between a letter and its combining accent, and unfolding joins them again.
+- Should a structured name stand in for a missing display name? Today it doesn't, so the card has an empty `FN`, and has no name at all if the recipient takes no structured one. That name is reported as lost.
+- Should U+0085, U+2028 and U+2029 be written as line breaks? Today they're kept as they are, which the RFCs allow. But a reader that ends lines at them would see a name of "Ada", U+2028 and "TEL:666" as two fields, against rule 4.
+- Should a value of only invisible characters, such as a zero-width space, count as blank? Today it doesn't, so it can outrank a real number, which is reported.
+- Should `broader_labels` apply to each word too? Today it matches only a whole label. With "Desk" listed under `home`, "Desk 2" is still `work`, and with "Büro" listed, "Büro 2" is dropped.
+- Should a label of several words be guessed at all? Today each known word counts, apart from the exceptions below. So "Car company" gets `car` and `work`, as "Company car" does. That's reported, unless it's also written as a custom label.
+- Should moved details get a note of their own, where there's room? Today they join the most preferred one, even if it's labeled `work`. A note whose own label is lost appears there twice.
 - Is vCard 2.1 needed, or are photos? Today only 3.0 and 4.0 are written, with the kinds that README.md lists.
 
 ## Rules that must always hold
@@ -21,7 +27,7 @@
 - vCard 3.0 marks only the first value of a kind as preferred. A preference isn't reported as lost if its value is the only one of its kind in the card.
 - An anniversary in 3.0 is written as `X-ANNIVERSARY`, and only if the profile lists it.
 - A label made only of supported standard words loses nothing, whatever its case and the separators between them. "Mobile" and "cellular" are the same as `cell`.
-- Any other label is looked up in `broader_labels`, and then word by word. If one word is unknown, as in "Not work", nothing is guessed from the others.
+- Any other label is looked up whole in `broader_labels`, where the later of two entries that differ only in case wins. If it isn't there, it's looked up word by word among the built-in ones. If one word is unknown, as in "Not work", nothing is guessed from the others.
 - "Personal" and "private" fall under `home`, like words for a dwelling. "Office", "business", "company", "desk" and "job" fall under `work`.
 - Beside a word for work, "personal" and "private" add nothing, so "Private office" is just `work`. A slash keeps words apart, so "Work/personal" is both.
 - A landline or a mobile falls under `voice`, unless it's beside a word for a fax, a pager, text messages or a textphone. So "Landline fax" is just `fax`, and "Landline/fax" is both.
