@@ -123,7 +123,6 @@ proof fn card_counts(properties: [Property], kind: Kind, version: Version) {
     == max(count_kind(properties, kind), Int(is_required(kind, version)))
 
   body_counts(properties, kind, version)
-  names_differ(kind, :name, version)
   prove count_fields(opening_fields(version), kind, version) == 0
 }
 

@@ -73,7 +73,6 @@ proof fn reads_line(field: ReadField, middle: [u8], value: [u8]) {
   line = start + middle + [':'] + value
   cut_join(field.group, '.', field.name)
   prove read_field(line) == field
-  prove grouped(field.group, field.name + middle + [':'] + value) == line
 }
 
 proof fn reads_plain_line(name: [u8], value: [u8]) {
