@@ -5,10 +5,15 @@ pub fn taking(kind: Kind, field: Field, version: Version = :v4) -> Profile {
   Profile { version, fields: Map.of_pairs([(kind, field)]) }
 }
 
-// The unfolded lines of a card for "Ada", apart from those that every such card has.
+// The unfolded lines between a card's version and its end.
+pub fn lines_of(card: Card) -> List<Text> {
+  lines = card.text.replace("\r\n ", "").lines().map(line => copy line)
+  lines[2..lines.size - 1]
+}
+
+// The lines of a card for "Ada", apart from those that every such card has.
 pub fn body(card: Card) -> List<Text> {
-  usual = ["BEGIN:VCARD", "VERSION:3.0", "VERSION:4.0", "FN:Ada", "N:;;;;", "END:VCARD"]
-  card.text.replace("\r\n ", "").lines().filter(line => not usual.has(line)).map(line => copy line)
+  lines_of(card).filter(line => line is not "FN:Ada" | "N:;;;;")
 }
 
 pub fn lost(card: Card) -> List<(Int, Lost)> {
