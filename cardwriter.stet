@@ -8,12 +8,15 @@ import ./src/expected { card_fields }
 import ./src/folding { is_well_folded, split_lines, unfolded }
 import ./src/labels
 import ./src/losses { is_left_out }
+import ./src/naming { is_named, stands_in }
 import ./src/overflow { belongs_in_note, has_moved, is_needed_for }
 import ./src/planning { is_true_of }
 import ./src/profile
 import ./src/ranking { Entry, entries_of, places, survives }
-import ./src/reading { read_card }
-import ./src/rules { count_fields, has_note_of, is_one_card_for, is_required, is_written }
+import ./src/reading { ReadField, read_card }
+import ./src/rules {
+  count_fields, has_note_of, is_one_card_for, is_required, is_shown_as, is_written, shows_a_name,
+}
 import ./src/syntax
 
 pub type Contact = contacts.Contact
@@ -73,6 +76,13 @@ pub fn write(contact: Contact, recipient: Profile) -> Card {
     if recipient.fields.get(kind) is some(field) and field.max_values is some(limit) {
       count_fields(fields, kind, recipient.version) <= limit
     }
+  }
+
+  // The card says whose it is if the contact does, even without a display name.
+  claim if is_named(entries) { shows_a_name(fields) }
+  claim if not is_named(entries) { fields.has(ReadField { name: "FN", parts: [""] }) }
+  claim every entry in entries {
+    if stands_in(entry, entries) { is_shown_as(fields, entry.detail.value) }
   }
 
   // Lost values and labels go in the note just if that's allowed, and can then be read there.

@@ -228,7 +228,7 @@ internal spec fn is_visible(text: [u8]) -> Bool {
   has_non_space(escaping.cleaned(text))
 }
 
-spec fn has_non_space(text: [u8]) -> Bool {
+internal spec fn has_non_space(text: [u8]) -> Bool {
   any code in utf8_chars(text) { not is_white_space(code) }
 }
 
@@ -289,6 +289,13 @@ internal spec fn Value.readable_texts(self) -> [[u8]] {
 
   if @date() is some(date) { return [date.in_words()] }
   @texts().filter(text => is_visible(text)).map(text => text.bytes)
+}
+
+// A value as one text, as the note has it.
+internal spec fn Value.joined(self) -> [u8] {
+  opaque
+
+  @readable_texts().join(if self is :name(_) { " " } else { ", " })
 }
 
 spec fn Date.in_words(self) -> [u8] {

@@ -3,7 +3,7 @@
 
 part proofs/rules
 
-import ./contact { Detail, Kind, Value, is_visible }
+import ./contact { Detail, Kind, Value, has_non_space, is_visible }
 import ./containing { cleaned_includes, includes }
 import ./escaping { cleaned, cleaned_keeps_start }
 import ./expected {
@@ -97,6 +97,18 @@ spec fn shows(parts: [[u8]], texts: [[u8]]) -> Bool {
   any part in parts {
     every text in texts { includes(part, cleaned(text)) }
   }
+}
+
+// Whether a card has a display name, and none that's blank.
+pub spec fn shows_a_name(fields: [ReadField]) -> Bool {
+  any field in fields { field.name == "FN" } and every field in fields {
+    if field.name == "FN" { field.parts.size == 1 and has_non_space(field.parts[0]) }
+  }
+}
+
+// Whether a card has a value as its display name, with no label or preference mark.
+pub spec fn is_shown_as(fields: [ReadField], value: Value) -> Bool {
+  fields.has(ReadField { name: "FN", parts: [cleaned(value.joined())] })
 }
 
 // Whether the fields make one card, with nothing in it that the recipient doesn't support.

@@ -1,7 +1,8 @@
 // Writes generated contacts, reads the cards back, and compares them with a slow model.
 
 import cardwriter {
-  Contact, Detail, Field, Kind, Label, Loss, Preference, Profile, Value, Version, write,
+  Contact, Detail, Field, Kind, Label, Loss, Name, Organization, Preference, Profile, Value,
+  Version, write,
 }
 import ./reader { ReadField, name_of, read_card }
 
@@ -16,7 +17,14 @@ table Wording | words: Str {
 }
 
 // Most samples are of a few kinds, so that values often compete for a field.
-type Sample = phone(Wording) | note(Wording) | url(Wording) | anything(Value)
+type Sample =
+  | display_name(Wording)
+  | name(Wording, Wording)
+  | organization(Wording, Wording)
+  | phone(Wording)
+  | note(Wording)
+  | url(Wording)
+  | anything(Value)
 
 test "every detail is read back or reported" (
   samples: List<(Sample, Wording, Preference?)>,
@@ -33,6 +41,10 @@ test "every detail is read back or reported" (
 
   for (sample, label, preference) in samples {
     value: Value = match sample {
+      :display_name(wording) => :display_name(wording.words)
+      :name(given, family) => :name(Name { given: given.words, family: family.words })
+      :organization(name, unit) =>
+        :organization(Organization { name: name.words, units: [unit.words] })
       :phone(wording) => :phone(wording.words)
       :note(wording) => :note(wording.words)
       :url(wording) => :url(wording.words)
@@ -54,7 +66,12 @@ test "any contact is read back or reported, for any recipient" (
 
 fn check_card(contact: Contact, recipient: Profile) {
   card = write(contact, recipient)
-  fields = read_card(card.text).filter(field => not field.parts.all(part => part.is_empty()))
+  var fields = read_card(card.text).filter(field => not field.parts.all(part => part.is_empty()))
+  if stand_in_name(contact.details) is some(name) {
+    expect fields.remove(0)
+      == ReadField { group: none, name: "FN", parameters: Map(), parts: [name] }
+  }
+
   kept = Kind.all.flat_map(kind => survivors(contact.details, kind, recipient))
   moved = card.losses.filter(loss => loss.is_in_note)
   has_own_note = kept.any(position => contact.details[position].value is :note(_))
@@ -173,6 +190,21 @@ fn survivors(details: [Detail], kind: Kind, recipient: Profile) -> List<Int> {
   }
 
   kept
+}
+
+// The name to show for a contact that has no display name, whatever the recipient takes.
+fn stand_in_name(details: [Detail]) -> Text? {
+  kinds: List<Kind> = [:display_name, :name, :organization]
+  position = try kinds.flat_map(kind => survivors(details, kind, Profile.standard(:v4))).first()
+  match details[position].value {
+    :name(name) => joined([name.prefix, name.given, name.middle, name.family, name.suffix], " ")
+    :organization(organization) => joined([organization.name] + organization.units, ", ")
+    else => none
+  }
+}
+
+fn joined(parts: [Text], separator: Str) -> Text {
+  parts.map(part => cleaned(part)).filter(part => not is_blank(part)).join(separator)
 }
 
 fn can_be_written(value: Value, recipient: Profile) -> Bool {
