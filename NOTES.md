@@ -4,7 +4,6 @@
 - Should the most preferred value survive even if it can't be written? Today a blank value, or a date with no year for a recipient that needs one, is reported as lost, and the next one takes its place.
 - Is a detail that was moved to the note lost? Today it's reported, with `is_in_note`, since the recipient can no longer use it as a field.
 - Is a "character" a code point? Today it is, as in the RFCs. A fold may fall between a letter and its combining accent, and unfolding joins them again.
-- Should a structured name stand in for a missing display name? Today it doesn't, so the card has an empty `FN`, and has no name at all if the recipient takes no structured one. That name is reported as lost.
 - Should U+0085, U+2028 and U+2029 be written as line breaks? Today they're kept as they are, which the RFCs allow. But a reader that ends lines at them would see a name of "Ada", U+2028 and "TEL:666" as two fields, against rule 4.
 - Should a value of only invisible characters, such as a zero-width space, count as blank? Today it doesn't, so it can outrank a real number, which is reported.
 - Should `broader_labels` apply to each word too? Today it matches only a whole label. With "Desk" listed under `home`, "Desk 2" is still `work`, and with "Büro" listed, "Büro 2" is dropped.
@@ -19,11 +18,13 @@
 4. No text in a contact can add a field to the card, spill into another field or end the card early.
 5. The card uses only the fields and labels that the recipient supports, and nothing is moved to the note unless I allow it.
 6. A label that the recipient doesn't know is only replaced by a broader one, and I am told.
+7. If my contact has a display name, a structured name or an organization that isn't blank, its card's `FN` isn't blank.
 
 ## Other rules
 - Values are written by kind, with the most preferred first. One with no preference comes after any that has one, and the earlier wins a tie.
 - A card has at most one structured name, birthday and anniversary, whatever the profile says.
-- A card with no display name gets an empty `FN`, and in 3.0 one with no structured name gets an empty `N`, even if the profile doesn't list names. The format requires them, and neither is guessed from the other.
+- In 3.0, a card with no structured name gets an empty `N`, even if the profile doesn't list names. The format requires it, and it's never guessed.
+- Standing in for a display name adds no loss. So if a name is only in `FN`, it's reported as unsupported, and control characters that it lost there aren't reported apart from that.
 - vCard 3.0 marks only the first value of a kind as preferred. A preference isn't reported as lost if its value is the only one of its kind in the card.
 - An anniversary in 3.0 is written as `X-ANNIVERSARY`, and only if the profile lists it.
 - A label made only of supported standard words loses nothing, whatever its case and the separators between them. "Mobile" and "cellular" are the same as `cell`.

@@ -55,6 +55,8 @@ Save `card.text` as a .vcf file. For several contacts, join their texts.
 | `:address` | `Address { po_box, apartment, street, city, region, postal_code, country }` |
 | `:birthday`, `:anniversary` | `Date { year, month, day }`, whose year is optional. An impossible one panics, so for outside input use `Date.checked(year, month, day)`, which returns none |
 
+With no display name, or only blank ones, `FN` holds the most preferred structured name that isn't blank, or else the most preferred such organization, whether or not the recipient takes that kind. Its parts are joined as in the note, and it has no label or preference mark. That changes no other field and no loss. With neither, `FN` is empty.
+
 ## The recipient
 `Profile.standard(:v3)` and `Profile.standard(:v4)` describe programs that follow the RFCs. Edit one of those, or start from nothing as the example does.
 
@@ -91,6 +93,7 @@ These are proved of the text and the losses that `write` returns, for every cont
 - **Values.** Each value is read back from a field of its kind, or is reported as left out. Its line breaks are read as LF. If it lost control characters, or is a URL that was percent-encoded, that's reported. Parts are joined only for a recipient that doesn't take them. That's reported too, and the joined text has every part that isn't blank.
 - **Room.** Each kind fills all the room that the recipient has, as far as its writable values go, and never has more fields than `max_values`. There's room for at most one structured name, birthday and anniversary.
 - **Ranking.** A value is left out exactly if it's blank, is unsupported, lacks a year that's needed, or has lost its place to more preferred ones. The reported reason is true, and each loss names the right detail.
+- **The name.** If the contact has a display name, a structured name or an organization that isn't blank, the card has an `FN` and none that's blank. Without a display name, it's the stand-in described above, or else is empty.
 - **Labels.** A written value's label is in the card as a custom label, or as just the standard labels that its words name. Otherwise a loss lists the labels that the field got in its place, which may be none. Of those, and of any standard labels beside a custom one, it's proved only that the recipient knows them.
 - **The note.** A loss is marked `is_in_note` exactly if the profile allows that and has a note, and what was lost is a label or a value that isn't blank. One note then has each such detail's label and every part of its value, apart from blank ones and control characters. If no loss is marked, no note is added or made longer.
 - **No extra fields.** The text is read as one card, with exactly the fields that were chosen, whatever the contact's texts hold. No line has an ASCII control character but a tab. Apart from the empty `FN` or `N` that the format may require, it has only the kinds, labels and preference marks that the recipient takes.

@@ -104,5 +104,6 @@ pub fn write(contact: Contact, recipient: Profile) -> Card {
 
   plan = planning.plan_card(contact.details, recipient)
   proof rules.carries_over(contact.details, plan.properties, plan.losses, recipient)
+  proof rules.names_carry_over(plan.properties, recipient.version)
   Card { text: syntax.card_text(plan.properties, recipient.version), losses: plan.losses }
 }

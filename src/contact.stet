@@ -138,10 +138,13 @@ pub Detail is Shown {
 pub Value is Shown {
   fn text(self) -> Text {
     claim includes_all(result, @readable_texts())
+    claim result.bytes == @joined()
+    claim if @is_visible() { is_visible(result) }
 
     shown = @parts().filter(part => not is_blank(part))
     separator = if self is :name(_) { " " } else { ", " }
     proof join_includes(@readable_texts(), separator)
+    proof joins_visibly(shown, separator)
     shown.join(separator)
   }
 }

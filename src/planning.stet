@@ -7,6 +7,7 @@ import ./expected { count_kind }
 import ./fitting { Fitted, fit, is_joined_from, keeps_label, place_of, suits }
 import ./labels { Glossary }
 import ./losses { Loss, Lost, Reason, is_left_out, is_reported }
+import ./naming { has_visible, is_made_from, is_named, stand_in, stands_in }
 import ./overflow {
   add_to_note, belongs_in_note, goes_in_note, has_moved, is_needed_for, is_note_of, starts_as,
 }
@@ -57,8 +58,22 @@ pub fn plan_card(details: [Detail], recipient: Profile) -> Plan {
 
   // Each kind gets as many fields as there's room for, and no more.
   claim every kind: Kind {
+    needs_one = is_needed_for(result.losses, kind)
+      or (kind is :display_name and is_named(entries_of(details)))
     count_kind(result.properties, kind)
-      == max(places(kind, entries_of(details), recipient), Int(is_needed_for(result.losses, kind)))
+      == max(places(kind, entries_of(details), recipient), Int(needs_one))
+  }
+
+  // There's a display name just if the contact has a name of any kind, and it's never blank.
+  claim (count_kind(result.properties, :display_name) > 0) == is_named(entries_of(details))
+  claim every property in result.properties {
+    if property.value is :display_name(_) { property.value.is_visible() }
+  }
+
+  claim every entry in entries_of(details) {
+    if stands_in(entry, entries_of(details)) {
+      any property in result.properties { is_made_from(property, entry.detail.value) }
+    }
   }
 
   entries = List.filled_by(details.size, position => Entry { position, detail: details[position] })
@@ -80,6 +95,8 @@ pub fn plan_card(details: [Detail], recipient: Profile) -> Plan {
     still_stands(properties[at], fitted, entries, report, recipient)
   }
 
+  proof display_name_has_place(entries, recipient)
+  if stand_in(entries) is some(name) { properties.insert(0, name) }
   Plan { properties, losses: report }
 }
 

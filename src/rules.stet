@@ -13,6 +13,7 @@ import ./expected {
 import ./fitting { are_as_typed, is_joined_from, keeps_label }
 import ./labels { Label, says_the_same }
 import ./losses { Loss, is_reported }
+import ./naming { is_made_from }
 import ./overflow { has_moved, is_note_of }
 import ./planning { is_taken_by, reports_spelling, stands_for }
 import ./profile { Profile }

@@ -41,3 +41,7 @@ proof fn still_stands(
   require has_moved(report) or property == fitted.property
   claim stands_for(property, fitted.entry, report, recipient)
 }
+
+proof fn display_name_has_place(entries: [Entry], recipient: Profile) {
+  claim (places(:display_name, entries, recipient) > 0) == has_visible(entries, :display_name)
+}

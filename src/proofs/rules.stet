@@ -37,6 +37,47 @@ pub proof fn carries_over(
   }
 }
 
+pub proof fn names_carry_over(properties: [Property], version: Version) {
+  spec fields = card_fields(properties, version)
+
+  require every property in properties {
+    if property.value is :display_name(_) { property.value.is_visible() }
+  }
+
+  claim if count_kind(properties, :display_name) > 0 {
+    shows_a_name(fields)
+  } else {
+    fields.has(ReadField { name: "FN", parts: [""] })
+  }
+
+  claim every property in properties {
+    every value: Value {
+      if is_made_from(property, value) { is_shown_as(fields, value) }
+    }
+  } by {
+    body_has(properties, property, version)
+  }
+
+  body_counts(properties, :display_name, version)
+  body_shows_names(properties, version)
+}
+
+proof fn body_shows_names(properties: [Property], version: Version) {
+  require every property in properties {
+    if property.value is :display_name(_) { property.value.is_visible() }
+  }
+
+  decreases properties.size
+  claim every field in body_fields(properties, version) {
+    if field.name == "FN" { field.parts.size == 1 and has_non_space(field.parts[0]) }
+  }
+
+  if properties.last() is some(last) {
+    body_shows_names(properties[..properties.size - 1], version)
+    names_differ(:display_name, last.value.kind(), version)
+  }
+}
+
 proof fn body_has(properties: [Property], property: Property, version: Version) {
   require properties.has(property)
   decreases properties.size
@@ -44,6 +85,8 @@ proof fn body_has(properties: [Property], property: Property, version: Version) 
     field == field_for(property, version, field.group)
       and if property.custom_label is some(typed) {
         has_custom_label(field, body_fields(properties, version), typed)
+      } else {
+        field.group.is_empty()
       }
   }
 
