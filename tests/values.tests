@@ -1,5 +1,5 @@
 import cardwriter { Address, Contact, Field, Name, Organization, Profile, write }
-import ./helpers { body, lost }
+import ./helpers { body, lines_of, lost, taking }
 
 test "parts are joined for a recipient that reads only one" {
   var ada = Contact.new("Ada"), recipient = Profile.standard(:v4)
@@ -33,4 +33,21 @@ test "a URL can't end the card" {
   card = write(ada, Profile.standard(:v4))
   expect body(card) == ["URL:https://example.org/%0AEND:VCARD"]
   expect lost(card) == [(1, :url_spelling)]
+}
+
+test "Unicode's line breaks can't add a field" {
+  var ada = Contact.new("Ada\u{2028}TEL:666")
+  ada.add(:url("http://a.example/\u{2029}x"))
+  ada.add(:note("a\u{85}b\r\u{2028}c"))
+  card = write(ada, Profile.standard(:v4))
+  expect lines_of(card) == [`FN:Ada\nTEL:666`, "URL:http://a.example/%0Ax", `NOTE:a\nb\n\nc`]
+  expect lost(card) == [(1, :url_spelling)]
+}
+
+test "a line break in a custom label can't add a field" {
+  var ada = Contact.new("Ada")
+  ada.add(:phone("111"), "Boat{each("\u{85}", "\u{2028}", "\u{2029}")}TEL:666")
+  card = write(ada, taking(:phone, Field { takes_custom_labels: true }))
+  expect body(card) == ["item1.TEL:111", `item1.X-ABLabel:Boat\nTEL:666`]
+  expect card.losses.is_empty()
 }
