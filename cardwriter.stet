@@ -3,7 +3,7 @@
 pub module
 
 import ./src/contact as contacts
-import ./src/escaping { is_printable }
+import ./src/escaping { has_unicode_break, is_printable }
 import ./src/expected { card_fields }
 import ./src/folding { is_well_folded, split_lines, unfolded }
 import ./src/labels
@@ -98,6 +98,10 @@ pub fn write(contact: Contact, recipient: Profile) -> Card {
 
   claim is_one_card_for(recipient, fields)
   claim every line in split_lines(unfolded(result.text)) { is_printable(line) }
+
+  // A reader that also ends lines at U+0085, U+2028 and U+2029 finds the same fields, whether it
+  // looks for them before or after it unfolds.
+  claim not has_unicode_break(result.text) and not has_unicode_break(unfolded(result.text))
 
   // No line has more than 75 bytes, or part of a character.
   claim is_well_folded(result.text)

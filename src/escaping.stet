@@ -135,6 +135,23 @@ pub spec fn is_printable(text: [u8]) -> Bool {
   every byte in text { not is_control(byte) }
 }
 
+// Whether a text has U+0085, U+2028 or U+2029, at which some readers end a line.
+pub spec fn has_unicode_break(text: [u8]) -> Bool {
+  any at in 0..text.size { unicode_break_size(text, at) > 0 }
+}
+
+// The size of the one that ends with this byte, or 0 if none does.
+pub spec fn unicode_break_size(text: [u8], last: Int) -> Int {
+  require 0 <= last < text.size
+
+  if last >= 1 and text[last - 1] == 0xc2 and text[last] == 0x85 { return 2 }
+  if last >= 2 and text[last - 2] == 0xe2 and text[last - 1] == 0x80 and text[last] is 0xa8 | 0xa9 {
+    3
+  } else {
+    0
+  }
+}
+
 spec fn is_clean(text: [u8]) -> Bool {
   every byte in text { byte == '\n' or not is_control(byte) }
 }

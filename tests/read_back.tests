@@ -13,6 +13,7 @@ table Wording | words: Str {
   iphone      | "iPhone"
   boat        | "Boat"
   hostile     | "x\\;,:\"\r\nEND:VCARD\r \u{0}\\"
+  breaks      | "\u{2029}a\u{2028}TEL:666\r\u{85}\nÅ…\u{2028}"
   long        | "語🦊é, 語🦊é; 語🦊é\n語🦊é 語🦊é 語🦊é 語🦊é 語🦊é 語🦊é 語🦊é 語🦊é 語🦊é 語🦊é 語🦊é 語🦊é"
 }
 
@@ -250,7 +251,7 @@ fn cleaned(text: Str) -> Text {
     if byte is '\t' | '\n' or (byte >= ' ' and byte != 0x7f) { kept.push(byte) }
   }
 
-  kept.utf8_lossy()
+  kept.utf8_lossy().replace("\u{85}", "\n").replace("\u{2028}", "\n").replace("\u{2029}", "\n")
 }
 
 fn is_blank(text: Str) -> Bool { text.char_list().all(c => c.is_space()) }

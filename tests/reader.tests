@@ -32,6 +32,7 @@ pub fn read_card(text: Str) -> List<ReadField> {
   for line in ended.split_text("\r\n") {
     expect line.size <= 75
     expect line.bytes.all(byte => byte == '\t' or (byte >= ' ' and byte != 0x7f))
+    expect line.char_list().all(c => c is not '\u{85}' | '\u{2028}' | '\u{2029}')
     if line[0] is ' ' | '\t' { lines[lines.size - 1].add(line[1..]) } else { lines.push(line) }
   }
 
