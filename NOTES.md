@@ -4,7 +4,6 @@
 - Should the most preferred value survive even if it can't be written? Today a blank value, or a date with no year for a recipient that needs one, is reported as lost, and the next one takes its place.
 - Is a detail that was moved to the note lost? Today it's reported, with `is_in_note`, since the recipient can no longer use it as a field.
 - Is a "character" a code point? Today it is, as in the RFCs. A fold may fall between a letter and its combining accent, and unfolding joins them again.
-- Should U+0085, U+2028 and U+2029 be written as line breaks? Today they're kept as they are, which the RFCs allow. But a reader that ends lines at them would see a name of "Ada", U+2028 and "TEL:666" as two fields, against rule 4.
 - Should a value of only invisible characters, such as a zero-width space, count as blank? Today it doesn't, so it can outrank a real number, which is reported.
 - Should `broader_labels` apply to each word too? Today it matches only a whole label. With "Desk" listed under `home`, "Desk 2" is still `work`, and with "Büro" listed, "Büro 2" is dropped.
 - Should a label of several words be guessed at all? Today each known word counts, apart from the exceptions below. So "Car company" gets `car` and `work`, as "Company car" does. That's reported, unless it's also written as a custom label.
@@ -15,7 +14,7 @@
 1. Every detail that I supply is either written in the card or reported as lost.
 2. When the recipient takes only one value of a kind, or only a few, the ones that I prefer most survive.
 3. Folding a long line never splits a character or changes the value that is read back.
-4. No text in a contact can add a field to the card, spill into another field or end the card early.
+4. No text in a contact can add a field to the card, spill into another field or end the card early, even for a reader that also ends lines at U+0085, U+2028 and U+2029.
 5. The card uses only the fields and labels that the recipient supports, and nothing is moved to the note unless I allow it.
 6. A label that the recipient doesn't know is only replaced by a broader one, and I am told.
 7. If my contact has a display name, a structured name or an organization that isn't blank, its card's `FN` isn't blank.
@@ -35,5 +34,5 @@
 - A label with no supported broader one becomes `other` if the field has that, and is otherwise dropped. So a fax number may be written as a plain number, which is reported.
 - Moved details follow the most preferred note after an empty line, in the contact's order and with English titles. Blank values and preferences are never moved.
 - Joined parts go in the given name, the organization's name or the street.
-- CR LF and a lone CR are read back as LF, which isn't reported as a loss.
+- CR LF, a lone CR, U+0085, U+2028 and U+2029 are each one line break, in every value and label. Only CR LF makes one of two characters. Each is read back as LF, which isn't reported as a loss. In a URL it becomes `%0A`, which is.
 - Numbers, e-mail addresses and URLs aren't validated or trimmed, and duplicates aren't merged.

@@ -96,7 +96,7 @@ These are proved of the text and the losses that `write` returns, for every cont
 - **The name.** If the contact has a display name, a structured name or an organization that isn't blank, the card has an `FN` and none that's blank. Without a display name, it's the stand-in described above, or else is empty.
 - **Labels.** A written value's label is in the card as a custom label, or as just the standard labels that its words name. Otherwise a loss lists the labels that the field got in its place, which may be none. Of those, and of any standard labels beside a custom one, it's proved only that the recipient knows them.
 - **The note.** A loss is marked `is_in_note` exactly if the profile allows that and has a note, and what was lost is a label or a value that isn't blank. One note then has each such detail's label and every part of its value, apart from blank ones and control characters. If no loss is marked, no note is added or made longer.
-- **No extra fields.** The text is read as one card, with exactly the fields that were chosen, whatever the contact's texts hold. No line has an ASCII control character but a tab. Apart from the empty `FN` or `N` that the format may require, it has only the kinds, labels and preference marks that the recipient takes.
+- **No extra fields.** The text is read as one card, with exactly the fields that were chosen, whatever the contact's texts hold. No line has an ASCII control character but a tab, or has U+0085, U+2028 or U+2029, at which some readers end one. Apart from the empty `FN` or `N` that the format may require, it has only the kinds, labels and preference marks that the recipient takes.
 - **Folding.** No line has more than 75 bytes or part of a character, and unfolding gives back exactly the original lines.
 
 One more is proved only of the step that looks a label up. Each label that it finds is `other`, or is the same as or broader than one that `broader_labels` or one of the typed words gives.

@@ -290,6 +290,8 @@ internal spec fn Detail.readable_texts(self) -> [[u8]] {
 internal spec fn Value.readable_texts(self) -> [[u8]] {
   opaque
 
+  claim every text in result { is_utf8(text) }
+
   if @date() is some(date) { return [date.in_words()] }
   @texts().filter(text => is_visible(text)).map(text => text.bytes)
 }

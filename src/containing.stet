@@ -1,6 +1,6 @@
 // Terms and lemmas for claims that one text is inside another.
 
-import ./escaping { cleaned, cleaned_keeps_start }
+import ./escaping { cleaned, cleaned_keeps_start, unicode_break_size }
 
 pub spec fn includes(whole: [u8], part: [u8]) -> Bool {
   opaque
@@ -69,16 +69,20 @@ spec fn is_suffix(end: [u8], whole: [u8]) -> Bool {
 // This holds even where a CR and an LF meet, since the one line break then ends the first text and
 // starts the second.
 proof fn cleaned_keeps_end(front: [u8], end: [u8]) {
+  require not is_continuation_byte(end, 0)
   decreases end.size
   claim is_suffix(cleaned(end), cleaned(front + end))
 
-  if end.size > 0 { cleaned_keeps_end(front, end[..end.size - 1]) }
+  if end.size > 0 {
+    cleaned_keeps_end(front, end[..end.size - max(1, unicode_break_size(end, end.size - 1))])
+  }
 }
 
 pub proof fn cleaned_includes(whole: [u8], part: [u8]) {
-  require includes(whole, part)
+  require includes(whole, part) and is_utf8(part)
   claim includes(cleaned(whole), cleaned(part))
 
+  if part.is_empty() { return }
   front = whole[..start_of(whole, part)]
   cleaned_keeps_end(front, part)
   cleaned_keeps_start(front + part, whole)

@@ -26,7 +26,7 @@ pub fn structured_value(parts: [Text]) -> Text {
 // percent-encoded, like a line break, and both kinds of reader get the same link.
 pub fn url_value(url: Str) -> Text {
   claim result.bytes == percent_encoded(cleaned(url)) by { encodes_by_replacing(cleaned(url)) }
-  claim is_printable(result)
+  claim is_printable(result) by { encoding_adds_no_break(cleaned(url)) }
 
   writable(url).replace(`\`, "%5C").replace("\n", "%0A")
 }
@@ -35,20 +35,38 @@ pub fn url_value(url: Str) -> Text {
 // way to write any other control character but a tab.
 pub fn writable(text: Str) -> Text {
   claim result.bytes == cleaned(text)
+  claim not has_unicode_break(result) by { cleans_every_break(text, text.size) }
 
-  var kept = List<u8>(), follows_cr = false
-  for at, byte in text.bytes {
-    invariant kept == cleaned(text.bytes[..at])
-    invariant follows_cr == (at > 0 and text.bytes[at - 1] == '\r')
+  var kept = List<u8>(), at = 0
+  kept.reserve(text.size)
+  while at < text.size {
+    invariant 0 <= at <= text.size and kept == cleaned(text.bytes[..at])
+    invariant not is_inside_break(text, at)
+    decreases text.size - at
 
-    is_dropped = is_unwritable(Char(byte)) or (follows_cr and byte == '\n')
-    follows_cr = byte == '\r'
-    if not is_dropped {
-      kept.push(if byte == '\r' { '\n' } else { byte })
+    if line_break_size(text, at) is some(size) {
+      kept.push('\n')
+      at += size
+    } else {
+      if not is_unwritable(Char(text[at])) { kept.push(text[at]) }
+      at += 1
     }
   }
 
-  kept.into_text() else panic("only ASCII characters are changed or removed")
+  kept.into_text() else panic("only whole characters are changed or removed")
+}
+
+// The size of the line break that starts at an offset, if one does.
+fn line_break_size(text: Str, at: Int) -> Int? {
+  require 0 <= at < text.size
+
+  match text[at] {
+    '\n' => 1
+    '\r' => if text.get(at + 1) == '\n' { 2 } else { 1 }
+    0xc2 if text[at + 1] == 0x85 => 2                                  // U+0085
+    0xe2 if text[at + 1] == 0x80 and text[at + 2] is 0xa8 | 0xa9 => 3  // U+2028 and U+2029
+    else => none
+  }
 }
 
 pub fn has_unwritable(text: Str) -> Bool {
@@ -104,9 +122,11 @@ spec fn prefixed(start: [u8], parts: [[u8]]) -> [[u8]] {
 // character but a tab is gone.
 pub spec fn cleaned(text: [u8]) -> [u8] {
   claim is_clean(result)
-  claim if is_clean(text) { result == text }
+  claim if is_clean(text) and not has_unicode_break(text) { result == text }
 
   last = text.last() else return []
+  break_size = unicode_break_size(text, text.size - 1)
+  if break_size > 0 { return cleaned(text[..text.size - break_size]) + ['\n'] }
   front = text[..text.size - 1]
   cleaned(front) + match last {
     '\r' => ['\n']
@@ -131,8 +151,9 @@ pub spec fn percent_encoded(url: [u8]) -> [u8] {
 
 pub spec fn is_control(byte: u8) -> Bool { (byte < ' ' and byte != '\t') or byte == 0x7f }
 
+// Whether a text can be on one line, for every reader.
 pub spec fn is_printable(text: [u8]) -> Bool {
-  every byte in text { not is_control(byte) }
+  not has_unicode_break(text) and every byte in text { not is_control(byte) }
 }
 
 // Whether a text has U+0085, U+2028 or U+2029, at which some readers end a line.

@@ -2,6 +2,8 @@
 
 part proofs/folding
 
+import ./escaping { has_unicode_break }
+
 // A line of a card before it's folded, without its ending. A line break would end it early, and
 // leading whitespace would make it part of the line above.
 pub type Line = Text
@@ -16,6 +18,12 @@ pub fn fold_lines(lines: [Line]) -> Text {
   claim unfolded(result) == lines.flat_map(line => line.bytes + ['\r', '\n'])
   claim split_lines(unfolded(result)) == lines.map(line => line.bytes) by { splits_back(lines) }
   claim is_well_folded(result)
+  claim if every line in lines { not has_unicode_break(line) } {
+    not has_unicode_break(result) and not has_unicode_break(unfolded(result))
+  } by {
+    joining_adds_no_break(lines)
+    unfolding_hides_no_break(result)
+  }
 
   var text = ""
   for line in lines {

@@ -3,7 +3,9 @@
 part proofs/syntax
 
 import ./contact { Date, Kind, Name, Preference, Value }
-import ./escaping { is_printable, read_parts, structured_value, text_value, url_value }
+import ./escaping {
+  has_unicode_break, is_printable, read_parts, structured_value, text_value, url_value,
+}
 import ./expected {
   body_fields, card_fields, count_kind, digits_for, field_for, group_name, label_field, name_for,
   opening_fields, parameters_for, parts_for, placeholders, types_for,
@@ -29,6 +31,7 @@ pub fn card_text(properties: [Property], version: Version) -> Text {
   // A reader finds each property, and no other field, whatever their texts hold.
   claim read_card(result) == card_fields(properties, version)
   claim every line in split_lines(unfolded(result)) { is_printable(line) }
+  claim not has_unicode_break(result) and not has_unicode_break(unfolded(result))
   claim is_well_folded(result)
 
   var lines: List<Line> = ["BEGIN:VCARD", "VERSION:{version.number}"]

@@ -5,6 +5,8 @@ part of contact
 proof fn starts_visibly(text: Str) {
   require text.size > 0 and ' ' < text[0] < 0x7f
   claim is_visible(text)
+
+  escaping.cleaned_keeps_start(text.bytes[..1], text)
 }
 
 proof fn chars_keep_start(start: [u8], whole: [u8]) {

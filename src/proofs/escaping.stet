@@ -4,7 +4,9 @@ part of escaping
 
 spec fn escaped(text: [u8]) -> [u8] {
   claim not result.has('\n')
-  claim if is_clean(text) { is_printable(result) }
+  claim if is_clean(text) { is_clean(result) }
+  claim break_so_far(result) == break_so_far(text)
+  claim if not has_unicode_break(text) { not has_unicode_break(result) }
 
   last = text.last() else return []
   escaped(text[..text.size - 1]) + escaped_byte(last)
@@ -29,7 +31,7 @@ proof fn reads_back(text: [u8], rest: [u8]) {
 
 proof fn parts_read_back(values: [[u8]], parts: [[u8]]) {
   require values.size == parts.size
-  require every at, part in parts { is_clean(part) and values[at] == escaped(part) }
+  require every at, part in parts { is_printable(values[at]) and values[at] == escaped(part) }
   claim is_printable(values.join(";"))
   claim if parts.size > 0 { read_parts(values.join(";")) == parts }
 
@@ -38,7 +40,7 @@ proof fn parts_read_back(values: [[u8]], parts: [[u8]]) {
 
 proof fn parts_read_back_before(values: [[u8]], parts: [[u8]], rest: [u8]) {
   require values.size == parts.size and parts.size > 0
-  require every at, part in parts { is_clean(part) and values[at] == escaped(part) }
+  require every at, part in parts { is_printable(values[at]) and values[at] == escaped(part) }
 
   spec last = parts.size - 1
 
@@ -86,8 +88,54 @@ proof fn encodes_by_replacing(url: [u8]) {
 }
 
 pub proof fn cleaned_keeps_start(start: [u8], whole: [u8]) {
+  require break_so_far(start) == 0
   decreases whole.size
   claim if start.is_prefix_of(whole) { cleaned(start).is_prefix_of(cleaned(whole)) }
 
   if whole.size > start.size { cleaned_keeps_start(start, whole[..whole.size - 1]) }
+}
+
+// Whether a line break has bytes on both sides of an offset.
+spec fn is_inside_break(text: [u8], at: Int) -> Bool {
+  0 < at < text.size
+    and ((text[at - 1] == '\r' and text[at] == '\n')
+      or unicode_break_size(text, at) > 0
+      or (at + 1 < text.size and unicode_break_size(text, at + 1) == 3))
+}
+
+// The bytes at the end of a text that could start U+0085, U+2028 or U+2029, as one number.
+pub spec fn break_so_far(text: [u8]) -> Int {
+  match text {
+    [.., 0xc2] => 0xc2
+    [.., 0xe2] => 0xe2
+    [.., 0xe2, 0x80] => 0xe280
+    else => 0
+  }
+}
+
+// Removing a control character can't bring the bytes of a line break together, since UTF-8 has none
+// inside a character.
+proof fn cleans_every_break(text: Str, end: Int) {
+  require 0 <= end <= text.size
+
+  spec kept = cleaned(text.bytes[..end])
+
+  decreases end
+
+  claim not has_unicode_break(kept)
+  claim break_so_far(kept) == break_so_far(text.bytes[..end])
+
+  if end > 0 {
+    if text[end - 1] < 0x80 { utf8_part(text, 0, end - 1) }
+    cleans_every_break(text, end - max(1, unicode_break_size(text, end - 1)))
+  }
+}
+
+proof fn encoding_adds_no_break(url: [u8]) {
+  require not has_unicode_break(url)
+  decreases url.size
+  claim not has_unicode_break(percent_encoded(url))
+  claim break_so_far(percent_encoded(url)) == break_so_far(url)
+
+  if url.size > 0 { encoding_adds_no_break(url[..url.size - 1]) }
 }

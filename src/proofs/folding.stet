@@ -58,3 +58,22 @@ proof fn continues_well(folded: [u8], piece: Str) {
   line = [' '] + piece.bytes
   splits_apart(folded + ['\r', '\n'], line + ['\r', '\n'])
 }
+
+proof fn joining_adds_no_break(lines: [Line]) {
+  spec text = lines.flat_map(line => line.bytes + ['\r', '\n'])
+
+  require every line in lines { not has_unicode_break(line) }
+  decreases lines.size
+
+  claim is_ended(text) and not has_unicode_break(text)
+
+  if lines.size > 0 { joining_adds_no_break(lines[..lines.size - 1]) }
+}
+
+proof fn unfolding_hides_no_break(text: [u8]) {
+  decreases text.size
+  claim if has_unicode_break(text) { has_unicode_break(unfolded(text)) }
+
+  if text.size >= 1 { unfolding_hides_no_break(text[1..]) }
+  if text.size >= 3 { unfolding_hides_no_break(text[3..]) }
+}

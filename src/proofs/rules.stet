@@ -171,6 +171,7 @@ proof fn card_counts(properties: [Property], kind: Kind, version: Version) {
 
 proof fn shown_in_part(parts: [[u8]], whole: [u8], texts: [[u8]]) {
   require parts.has(cleaned(whole)) and containing.includes_all(whole, texts)
+  require every text in texts { is_utf8(text) }
   claim shows(parts, texts)
 
   prove every text in texts { includes(cleaned(whole), cleaned(text)) } by {
