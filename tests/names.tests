@@ -12,7 +12,7 @@ test "a structured name stands in for a display name, even if the recipient take
 }
 
 test "the most preferred structured name stands in for a blank one, before any organization" {
-  var ada = Contact.new(" ")
+  var ada = Contact.new(each(" ", "\u{200b}"))
   ada.add(:organization(Organization { name: "Acme" }), preference: 1)
   ada.add(:name(Name { given: "Ada", family: "Byron" }))
   ada.add(:name(Name { given: "Ada", family: "Lovelace" }), preference: 2)
@@ -44,4 +44,13 @@ test "a name that stands in is still moved to the note" {
   card = write(ada, recipient)
   expect lines_of(card) == ["FN:Ada Byron", "NOTE:Name (Birth name): Ada Byron"]
   expect lost(card) == [(0, :value(:unsupported))] and card.losses[0].is_in_note
+}
+
+test "an invisible name or part isn't shown" {
+  var acme = Contact { details: [] }
+  acme.add(:name(Name { given: "\u{2060}" }), preference: 1)
+  acme.add(:organization(Organization { name: "\u{200e}", units: ["Sales"] }))
+  card = write(acme, Profile.standard(:v4))
+  expect lines_of(card) == ["FN:Sales", "ORG:\u{200e};Sales"]
+  expect lost(card) == [(0, :value(:blank))]
 }

@@ -1,5 +1,5 @@
 import cardwriter { Contact, Date, Field, Name, Profile, write }
-import ./helpers { body, lost, taking }
+import ./helpers { body, lines_of, lost, taking }
 
 fn ada_with_phones() -> Contact {
   var ada = Contact.new("Ada")
@@ -56,6 +56,17 @@ test "a blank value doesn't push out a real one" {
   card = write(ada, taking(:phone, Field { max_values: 1 }))
   expect body(card) == ["TEL:111"]
   expect lost(card) == [(1, :value(:blank))]
+}
+
+test "an invisible value doesn't push out a real one, which keeps its own invisible characters" {
+  var ada = Contact.new("Ada"), recipient = taking(:phone, Field { max_values: 1 })
+  recipient.fields[:note] = Field {}
+  recipient.moves_to_note = true
+  ada.add(:phone("\u{202a}\u{202c}"), preference: 1)
+  ada.add(:phone("\u{202a}555 0100\u{202c}"), "\u{feff}")
+  card = write(ada, recipient)
+  expect lines_of(card) == ["FN:Ada", "TEL:\u{202a}555 0100\u{202c}"]
+  expect lost(card) == [(1, :value(:blank))] and not card.losses[0].is_in_note
 }
 
 test "a card has one structured name, whatever the profile says" {
