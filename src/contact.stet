@@ -212,7 +212,7 @@ internal fn is_blank(text: Str) -> Bool {
 
   shown = escaping.writable(text)
   for c in shown.chars {
-    invariant has_non_space(shown) == has_non_space(_rest)
+    invariant has_visible_char(shown) == has_visible_char(_rest)
 
     if not c.is_space() { return false }
   }
@@ -228,17 +228,22 @@ internal fn Value.lacks_year(self) -> Bool {
 internal spec fn is_visible(text: [u8]) -> Bool {
   opaque
 
-  has_non_space(escaping.cleaned(text))
+  has_visible_char(escaping.cleaned(text))
 }
 
-internal spec fn has_non_space(text: [u8]) -> Bool {
-  any code in utf8_chars(text) { not is_white_space(code) }
+internal spec fn has_visible_char(text: [u8]) -> Bool {
+  any code in utf8_chars(text) { not is_white_space(code) and not is_invisible(code) }
 }
 
 // Unicode's White_Space property.
 spec fn is_white_space(code: Int) -> Bool {
   code is 0x9..=0xd | 0x20 | 0x85 | 0xa0 | 0x1680 | 0x2000..=0x200a
     or code is 0x2028 | 0x2029 | 0x202f | 0x205f | 0x3000
+}
+
+// The other characters that README.md counts as whitespace.
+spec fn is_invisible(code: Int) -> Bool {
+  code is 0x200b..=0x200f | 0x202a..=0x202e | 0x2060 | 0x2066..=0x2069 | 0xfeff
 }
 
 internal spec fn Value.is_visible(self) -> Bool {

@@ -3,7 +3,7 @@
 
 part proofs/rules
 
-import ./contact { Detail, Kind, Value, has_non_space, is_visible }
+import ./contact { Detail, Kind, Value, has_visible_char, is_visible }
 import ./containing { cleaned_includes, includes }
 import ./escaping { cleaned, cleaned_keeps_start }
 import ./expected {
@@ -103,7 +103,7 @@ spec fn shows(parts: [[u8]], texts: [[u8]]) -> Bool {
 // Whether a card has a display name, and none that's blank.
 pub spec fn shows_a_name(fields: [ReadField]) -> Bool {
   any field in fields { field.name == "FN" } and every field in fields {
-    if field.name == "FN" { field.parts.size == 1 and has_non_space(field.parts[0]) }
+    if field.name == "FN" { field.parts.size == 1 and has_visible_char(field.parts[0]) }
   }
 }
 

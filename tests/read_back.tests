@@ -14,6 +14,8 @@ table Wording | words: Str {
   boat        | "Boat"
   hostile     | "x\\;,:\"\r\nEND:VCARD\r \u{0}\\"
   breaks      | "\u{2029}a\u{2028}TEL:666\r\u{85}\nÅ…\u{2028}"
+  invisible   | "\u{202a} \u{200b}\u{2060}\u{2069}\u{feff}"
+  pasted      | "\u{202a}555 0100\u{202c}"
   long        | "語🦊é, 語🦊é; 語🦊é\n語🦊é 語🦊é 語🦊é 語🦊é 語🦊é 語🦊é 語🦊é 語🦊é 語🦊é 語🦊é 語🦊é 語🦊é"
 }
 
@@ -157,7 +159,10 @@ fn check_label(detail: Detail, field: ReadField, losses: [Loss], support: Field)
   if support.takes_custom_labels { expect losses.all(loss => loss.lost is not :label(_)) }
 
   typed = cleaned(detail.label)
-  if field.custom_label is some(custom) {
+  if is_blank(typed) {
+    expect labels.is_empty() and field.custom_label is none
+    expect losses.all(loss => loss.lost is not :label(_))
+  } else if field.custom_label is some(custom) {
     expect support.takes_custom_labels and custom == typed
   } else if not losses.any(loss => loss.lost == :label(labels)) {
     // The types have to account for every word of the label.
@@ -254,4 +259,9 @@ fn cleaned(text: Str) -> Text {
   kept.utf8_lossy().replace("\u{85}", "\n").replace("\u{2028}", "\n").replace("\u{2029}", "\n")
 }
 
-fn is_blank(text: Str) -> Bool { text.char_list().all(c => c.is_space()) }
+const invisible_characters = "\u{200b}\u{200c}\u{200d}\u{200e}\u{200f}\u{202a}\u{202b}\u{202c}"
+  + "\u{202d}\u{202e}\u{2060}\u{2066}\u{2067}\u{2068}\u{2069}\u{feff}"
+
+fn is_blank(text: Str) -> Bool {
+  text.char_list().all(c => c.is_space() or invisible_characters.contains("{c}"))
+}

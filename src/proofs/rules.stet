@@ -69,7 +69,7 @@ proof fn body_shows_names(properties: [Property], version: Version) {
 
   decreases properties.size
   claim every field in body_fields(properties, version) {
-    if field.name == "FN" { field.parts.size == 1 and has_non_space(field.parts[0]) }
+    if field.name == "FN" { field.parts.size == 1 and has_visible_char(field.parts[0]) }
   }
 
   if properties.last() is some(last) {
