@@ -4,7 +4,6 @@
 - Should the most preferred value survive even if it can't be written? Today a blank value, or a date with no year for a recipient that needs one, is reported as lost, and the next one takes its place.
 - Is a detail that was moved to the note lost? Today it's reported, with `is_in_note`, since the recipient can no longer use it as a field.
 - Is a "character" a code point? Today it is, as in the RFCs. A fold may fall between a letter and its combining accent, and unfolding joins them again.
-- Should a value of only invisible characters, such as a zero-width space, count as blank? Today it doesn't, so it can outrank a real number, which is reported.
 - Should `broader_labels` apply to each word too? Today it matches only a whole label. With "Desk" listed under `home`, "Desk 2" is still `work`, and with "Büro" listed, "Büro 2" is dropped.
 - Should a label of several words be guessed at all? Today each known word counts, apart from the exceptions below. So "Car company" gets `car` and `work`, as "Company car" does. That's reported, unless it's also written as a custom label.
 - Should moved details get a note of their own, where there's room? Today they join the most preferred one, even if it's labeled `work`. A note whose own label is lost appears there twice.
@@ -18,6 +17,7 @@
 5. The card uses only the fields and labels that the recipient supports, and nothing is moved to the note unless I allow it.
 6. A label that the recipient doesn't know is only replaced by a broader one, and I am told.
 7. If my contact has a display name, a structured name or an organization that isn't blank, its card's `FN` isn't blank.
+8. A blank value never takes the place of a real one, and is still reported.
 
 ## Other rules
 - Values are written by kind, with the most preferred first. One with no preference comes after any that has one, and the earlier wins a tie.

@@ -55,6 +55,8 @@ Save `card.text` as a .vcf file. For several contacts, join their texts.
 | `:address` | `Address { po_box, apartment, street, city, region, postal_code, country }` |
 | `:birthday`, `:anniversary` | `Date { year, month, day }`, whose year is optional. An impossible one panics, so for outside input use `Date.checked(year, month, day)`, which returns none |
 
+A value, a part or a label is blank if it has only whitespace, ASCII control characters and these invisible ones: U+200B to U+200F, U+202A to U+202E, U+2060, U+2066 to U+2069, and U+FEFF. That list is the limit, so any other character counts as visible, even a soft hyphen. The invisible ones aren't removed from text that is written.
+
 With no display name, or only blank ones, `FN` holds the most preferred structured name that isn't blank, or else the most preferred such organization, whether or not the recipient takes that kind. Its parts are joined as in the note, and it has no label or preference mark. That changes no other field and no loss. With neither, `FN` is empty.
 
 ## The recipient

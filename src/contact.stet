@@ -214,10 +214,17 @@ internal fn is_blank(text: Str) -> Bool {
   for c in shown.chars {
     invariant has_visible_char(shown) == has_visible_char(_rest)
 
-    if not c.is_space() { return false }
+    if not counts_as_space(c) { return false }
   }
 
   true
+}
+
+// Zero-width characters and marks of direction are often left over from pasting.
+fn counts_as_space(c: Char) -> Bool {
+  c.is_space()
+    or c is '\u{200b}'..='\u{200f}' | '\u{202a}'..='\u{202e}'
+    or c is '\u{2060}' | '\u{2066}'..='\u{2069}' | '\u{feff}'
 }
 
 internal fn Value.lacks_year(self) -> Bool {

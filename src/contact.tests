@@ -12,3 +12,14 @@ test "each month is shown by its own name" {
   expect names.join(" ")
     == "January February March April May June July August September October November December"
 }
+
+test "besides whitespace and control characters, just the listed ones are blank" {
+  var found = List<Text>()
+  for code in 0x80..=0x10_ffff {
+    c = Char.of(u32(code)) else continue
+    if is_blank("{c}") and not c.is_space() { found.push(code.hex(4)) }
+  }
+
+  expect found.join(" ")
+    == "200b 200c 200d 200e 200f 202a 202b 202c 202d 202e 2060 2066 2067 2068 2069 feff"
+}
