@@ -1,4 +1,6 @@
-import cardwriter { Card, Field, Kind, Lost, Profile, Version }
+import cardwriter {
+  Address, Card, Date, Field, Kind, Lost, Name, Organization, Profile, Value, Version,
+}
 
 // A recipient that takes one kind of detail besides the display name.
 pub fn taking(kind: Kind, field: Field, version: Version = :v4) -> Profile {
@@ -18,4 +20,21 @@ pub fn body(card: Card) -> List<Text> {
 
 pub fn lost(card: Card) -> List<(Int, Lost)> {
   card.losses.map(loss => (Int(loss.position), loss.lost))
+}
+
+pub fn sample(kind: Kind) -> Value {
+  match kind {
+    :display_name => :display_name("Ada")
+    :name => :name(Name { given: "Ada", family: "King" })
+    :nickname => :nickname("Bird")
+    :organization => :organization(Organization { name: "Engines", units: ["Research"] })
+    :job_title => :job_title("Analyst")
+    :phone => :phone("111")
+    :email => :email("ada@example.org")
+    :address => :address(Address { street: "12 Mill Lane", city: "Ockham" })
+    :url => :url("https://example.org")
+    :birthday => :birthday(Date { year: 1815, month: 12, day: 10 })
+    :anniversary => :anniversary(Date { year: 1835, month: 7, day: 8 })
+    :note => :note("Likes horses")
+  }
 }

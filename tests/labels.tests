@@ -1,5 +1,5 @@
-import cardwriter { Contact, Field, Profile, write }
-import ./helpers { body, lost, taking }
+import cardwriter { Address, Contact, Field, Profile, write }
+import ./helpers { body, lines_of, lost, taking }
 
 fn ada_with_labels() -> Contact {
   var ada = Contact.new("Ada")
@@ -56,4 +56,22 @@ test "a fax isn't a number to call" {
   card = write(ada, Profile.standard(:v4))
   expect body(card) == ["TEL;TYPE=fax:111", "TEL;TYPE=cell,fax:222"]
   expect lost(card) == [(1, :label([:fax]))]
+}
+
+test "a warehouse isn't a home" {
+  var ada = Contact.new("Ada")
+  ada.add(:address(Address { street: "1 Dock Road" }), "Warehouse")
+  card = write(ada, Profile.standard(:v4))
+  expect lines_of(card) == ["FN:Ada", "ADR:;;1 Dock Road;;;;"]
+  expect lost(card) == [(1, :label([]))]
+}
+
+test "the profile's broader label overrides the guess beside a custom label too" {
+  var ada = Contact.new("Ada")
+  var recipient = taking(:phone, Field { labels: [:home, :work], takes_custom_labels: true })
+  recipient.broader_labels["Desk"] = [:home]
+  ada.add(:phone("111"), "Desk")
+  card = write(ada, recipient)
+  expect lines_of(card) == ["FN:Ada", "item1.TEL;TYPE=home:111", "item1.X-ABLabel:Desk"]
+  expect card.losses.is_empty()
 }

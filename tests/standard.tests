@@ -1,28 +1,8 @@
 // Checks what the standard profiles write against RFC 2426 (3.0) and RFC 6350 (4.0).
 
-import cardwriter {
-  Address, Card, Contact, Date, Detail, Kind, Label, Name, Organization, Profile, Value, Version,
-  write,
-}
-import ./helpers { lost }
+import cardwriter { Card, Contact, Detail, Kind, Label, Profile, Version, write }
+import ./helpers { lost, sample }
 import ./reader { ReadField, name_of, read_card }
-
-fn sample(kind: Kind) -> Value {
-  match kind {
-    :display_name => :display_name("Ada")
-    :name => :name(Name { given: "Ada", family: "King" })
-    :nickname => :nickname("Bird")
-    :organization => :organization(Organization { name: "Engines", units: ["Research"] })
-    :job_title => :job_title("Analyst")
-    :phone => :phone("111")
-    :email => :email("ada@example.org")
-    :address => :address(Address { street: "12 Mill Lane", city: "Ockham" })
-    :url => :url("https://example.org")
-    :birthday => :birthday(Date { year: 1815, month: 12, day: 10 })
-    :anniversary => :anniversary(Date { year: 1835, month: 7, day: 8 })
-    :note => :note("Likes horses")
-  }
-}
 
 fn standard_card(take details: List<Detail>, version: Version) -> Card {
   write(Contact { details }, Profile.standard(version))
