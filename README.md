@@ -96,17 +96,15 @@ These are proved of the text and the losses that `write` returns, for every cont
 - **Room.** Each kind fills all the room that the recipient has, as far as its writable values go, and never has more fields than `max_values`. There's room for at most one structured name, birthday and anniversary.
 - **Ranking.** A value is left out exactly if it's blank, is unsupported, lacks a year that's needed, or has lost its place to more preferred ones. The reported reason is true, and each loss names the right detail.
 - **The name.** If the contact has a display name, a structured name or an organization that isn't blank, the card has an `FN` and none that's blank. Without a display name, it's the stand-in described above, or else is empty.
-- **Labels.** A written value's label is in the card as a custom label, or as just the standard labels that its words name. Otherwise a loss lists the labels that the field got in its place, which may be none. Of those, and of any standard labels beside a custom one, it's proved only that the recipient knows them.
+- **Labels.** A written value's label is in the card as a custom label, or as just the standard labels that its words name. Otherwise a loss lists the labels that the field got in its place, which may be none. Each of those, and each standard label beside a custom one, is `other`, or is the same as or broader than a meaning of the typed label. Its meanings are those that `broader_labels` lists for it, and only if it isn't listed, those of its words. A blank label gives no standard one.
 - **The note.** A loss is marked `is_in_note` exactly if the profile allows that and has a note, and what was lost is a label or a value that isn't blank. One note then has each such detail's label and every part of its value, apart from blank ones and control characters. If no loss is marked, no note is added or made longer.
 - **No extra fields.** The text is read as one card, with exactly the fields that were chosen, whatever the contact's texts hold. No line has an ASCII control character but a tab, or has U+0085, U+2028 or U+2029, at which some readers end one. Apart from the empty `FN` or `N` that the format may require, it has only the kinds, labels and preference marks that the recipient takes.
 - **Folding.** No line has more than 75 bytes or part of a character, and unfolding gives back exactly the original lines.
 
-One more is proved only of the step that looks a label up. Each label that it finds is `other`, or is the same as or broader than one that `broader_labels` or one of the typed words gives.
-
 These are only tested:
 - How a typed label is split into words, how its case is ignored, and what each built-in word such as "personal" stands for. The claims about labels take these from the code.
-- That a label is true of the words together, so that "Private office" isn't `home` and "Landline fax" isn't `voice`.
-- That `broader_labels` reaches the lookup, that the lookup finds the nearest label, and that the field gets what it found.
+- That a label is true of the words together, so that "Not work" isn't `work`, "Private office" isn't `home` and "Landline fax" isn't `voice`.
+- That the field gets the nearest broader label, and not a still broader one, `other` or none.
 - That `Profile.standard` follows the RFCs, and that `Contact.new` and `add` store what they're given.
 - That parts are always joined for a recipient that doesn't take them.
 - Which values are marked as preferred, and the report of a lost preference.

@@ -47,7 +47,8 @@ pub fn write(contact: Contact, recipient: Profile) -> Card {
   spec fields = read_card(result.text)
   spec entries = entries_of(contact.details)
 
-  // Every detail can be read back from the text, or is reported.
+  // Every detail can be read back from the text, with no label but its own or broader ones, or is
+  // reported.
   claim every position, detail in contact.details {
     is_left_out(result.losses, position)
       or is_written(Entry { position, detail }, fields, result.losses, recipient)

@@ -3,7 +3,7 @@
 import ./contact { Address, Name, Organization, Preference, Value, is_visible }
 import ./containing { includes_all }
 import ./escaping { url_value, writable }
-import ./labels { Glossary, Label, says_the_same }
+import ./labels { Glossary, Label, are_broader, says_the_same }
 import ./losses { Lost }
 import ./profile { Field }
 import ./ranking { Entry }
@@ -45,6 +45,17 @@ pub spec fn are_as_typed(labels: [Label], typed: Str) -> Bool {
   if is_visible(typed) { says_the_same(labels, typed) } else { labels.is_empty() }
 }
 
+// Whether labels say nothing of a detail that its typed label doesn't.
+pub spec fn follow_from(
+  labels: [Label],
+  typed: Str,
+  broader_labels: Map<Text, List<Label>>,
+) -> Bool {
+  opaque
+
+  are_as_typed(labels, typed) or (is_visible(typed) and are_broader(labels, typed, broader_labels))
+}
+
 // Whether a property uses only what a recipient's field takes.
 pub spec fn suits(property: Property, field: Field) -> Bool {
   (property.custom_label is none or field.takes_custom_labels)
@@ -69,6 +80,11 @@ pub fn fit(
   claim result.entry == entry and result.is_faithful()
   claim suits(result.property, field)
   claim if field.takes_parts { result.property.value == entry.detail.value }
+  claim every broader_labels: Map<Text, List<Label>> {
+    if glossary.is_made_from(broader_labels) {
+      follow_from(result.property.labels, entry.detail.label, broader_labels)
+    }
+  }
 
   detail = entry.detail
   var fitted = Fitted { entry, property: Property { value: detail.value } }

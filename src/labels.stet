@@ -36,6 +36,8 @@ pub data Match { labels: List<Label>, is_exact: Bool }
 pub type Glossary { by_key: Map<Text, List<Label>> }
 
 pub fn Glossary.new(broader_labels: Map<Text, List<Label>>) -> Glossary {
+  claim result.is_made_from(broader_labels)
+
   Glossary {
     by_key: Map.of(
       broader_labels.entry_list(),
@@ -51,11 +53,10 @@ pub fn Glossary.nearest(self, typed: Str, supported: [Label]) -> Match {
   claim result.is_exact == has_every_word(supported, words_of(unicode.name_key(typed)))
   claim result.is_exact == says_the_same(result.labels, typed)
 
-  // Otherwise each label is `other`, or covers one that the glossary or a word gives.
-  claim every label in result.labels {
-    label == :other or any meaning: Label {
-      covers(label, meaning)
-        and @gives(meaning, unicode.name_key(typed), words_of(unicode.name_key(typed)))
+  // Otherwise each label is a broader one.
+  claim every broader_labels: Map<Text, List<Label>> {
+    if @is_made_from(broader_labels) and not result.is_exact {
+      are_broader(result.labels, typed, broader_labels)
     }
   }
 
@@ -66,8 +67,12 @@ pub fn Glossary.nearest(self, typed: Str, supported: [Label]) -> Match {
   }
 
   readings = if @by_key.get(key) is some(given) { [given] } else { implied_by(phrases_of(key)) }
-  prove every meanings in readings {
-    every meaning in meanings { @gives(meaning, key, words) }
+  prove every broader_labels: Map<Text, List<Label>> {
+    if @is_made_from(broader_labels) {
+      every meanings in readings {
+        every meaning in meanings { is_meant(meaning, key, words, broader_labels) }
+      }
+    }
   }
 
   var labels = List<Label>()
@@ -250,9 +255,57 @@ spec fn implies(word: Str, meaning: Label) -> Bool {
   names(word, meaning) or category_of(word) == meaning
 }
 
-spec fn Glossary.gives(self, meaning: Label, key: Str, words: [Str]) -> Bool {
+// Whether each label is `other`, or covers one of the meanings of a typed label.
+pub spec fn are_broader(
+  labels: [Label],
+  typed: Str,
+  broader_labels: Map<Text, List<Label>>,
+) -> Bool {
   opaque
 
-  (@by_key.get(key) is some(given) and given.has(meaning))
-    or any word in words { implies(word, meaning) }
+  if not (unicode.name_key(typed) returns _ and words_of(unicode.name_key(typed)) returns _) {
+    return false
+  }
+
+  key = unicode.name_key(typed)
+  words = words_of(key)
+  every label in labels {
+    label == :other or any meaning: Label {
+      covers(label, meaning) and is_meant(meaning, key, words, broader_labels)
+    }
+  }
+}
+
+// A label that the caller lists means only what it's listed under. Any other means what its words
+// do.
+spec fn is_meant(
+  meaning: Label,
+  key: Str,
+  words: [Str],
+  broader_labels: Map<Text, List<Label>>,
+) -> Bool {
+  opaque
+
+  if any own, _ in broader_labels { has_key(own, key) } {
+    any own, given in broader_labels { has_key(own, key) and given.has(meaning) }
+  } else {
+    any word in words { implies(word, meaning) }
+  }
+}
+
+spec fn has_key(own: Str, key: Str) -> Bool {
+  unicode.name_key(own) returns _ and unicode.name_key(own) == key
+}
+
+// Whether a glossary has each of the caller's labels, and nothing that the caller didn't give.
+pub spec fn Glossary.is_made_from(self, broader_labels: Map<Text, List<Label>>) -> Bool {
+  opaque
+
+  every key: Text {
+    if @by_key.get(key) is some(meanings) {
+      any own, given in broader_labels { has_key(own, key) and given == meanings }
+    } else {
+      every own, _ in broader_labels { not has_key(own, key) }
+    }
+  }
 }

@@ -4,7 +4,7 @@ part proofs/planning
 
 import ./contact { Detail, Kind, Value }
 import ./expected { count_kind }
-import ./fitting { Fitted, fit, is_joined_from, keeps_label, place_of, suits }
+import ./fitting { Fitted, fit, follow_from, is_joined_from, keeps_label, place_of, suits }
 import ./labels { Glossary }
 import ./losses { Loss, Lost, Reason, is_left_out, is_reported }
 import ./naming { has_visible, is_made_from, is_named, stand_in, stands_in }
@@ -116,6 +116,7 @@ pub spec fn stands_for(
     and reports_spelling(report, entry)
     and (keeps_label(property, entry.detail.label)
       or is_reported(report, entry.position, :label(property.labels)))
+    and follow_from(property.labels, entry.detail.label, recipient.broader_labels)
 }
 
 // Whether a report has each change to a detail's characters, apart from its line breaks.
@@ -185,7 +186,10 @@ fn fill_field(
   glossary: Glossary,
 ) -> List<Fitted> {
   proved require has_no_repeats(entries)
-  claim every fitted in result { is_sound(fitted, entries, recipient) }
+  claim if glossary.is_made_from(recipient.broader_labels) {
+    every fitted in result { is_sound(fitted, entries, recipient) }
+  }
+
   claim every other: Kind {
     count_fitted(result, other) == if other == kind { places(kind, entries, recipient) } else { 0 }
   }

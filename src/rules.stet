@@ -10,7 +10,7 @@ import ./expected {
   body_fields, card_fields, count_kind, field_for, label_field, name_for, opening_fields, parts_for,
   placeholders, types_for,
 }
-import ./fitting { are_as_typed, is_joined_from, keeps_label }
+import ./fitting { are_as_typed, follow_from, is_joined_from, keeps_label }
 import ./labels { Label, says_the_same }
 import ./losses { Loss, is_reported }
 import ./naming { is_made_from }
@@ -34,6 +34,7 @@ pub spec fn is_written(
         or has_joined_value(field, entry, losses, recipient))
       and (has_custom_label(field, fields, entry.detail.label)
         or accounts_for_label(field, entry, losses))
+      and has_true_labels(field, entry.detail.label, recipient)
   }
 }
 
@@ -63,6 +64,13 @@ spec fn accounts_for_label(field: ReadField, entry: Entry, losses: [Loss]) -> Bo
     has_just(field, labels)
       and (are_as_typed(labels, entry.detail.label)
         or is_reported(losses, entry.position, :label(labels)))
+  }
+}
+
+// Whether a field's standard labels are the typed ones or broader, even beside a custom label.
+spec fn has_true_labels(field: ReadField, typed: Str, recipient: Profile) -> Bool {
+  any labels: List<Label> {
+    has_just(field, labels) and follow_from(labels, typed, recipient.broader_labels)
   }
 }
 
