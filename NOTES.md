@@ -1,13 +1,7 @@
 # Notes
 
 ## Open questions
-- Should the most preferred value survive even if it can't be written? Today a blank value, or a date with no year for a recipient that needs one, is reported as lost, and the next one takes its place.
-- Is a detail that was moved to the note lost? Today it's reported, with `is_in_note`, since the recipient can no longer use it as a field.
-- Is a "character" a code point? Today it is, as in the RFCs. A fold may fall between a letter and its combining accent, and unfolding joins them again.
-- Should `broader_labels` apply to each word too? Today it matches only a whole label. With "Desk" listed under `home`, "Desk 2" is still `work`, and with "Büro" listed, "Büro 2" is dropped.
-- Should a label of several words be guessed at all? Today each known word counts, apart from the exceptions below. So "Car company" gets `car` and `work`, as "Company car" does. That's reported, unless it's also written as a custom label.
-- Should moved details get a note of their own, where there's room? Today they join the most preferred one, even if it's labeled `work`. A note whose own label is lost appears there twice.
-- Is vCard 2.1 needed, or are photos? Today only 3.0 and 4.0 are written, with the kinds that README.md lists.
+None.
 
 ## Rules that must always hold
 1. Every detail that I supply is either written in the card or reported as lost.
@@ -21,18 +15,20 @@
 
 ## Other rules
 - Values are written by kind, with the most preferred first. One with no preference comes after any that has one, and the earlier wins a tie.
+- A value that can't be written, such as a date with no year for a recipient that needs one, is reported and gives way to the next.
 - A card has at most one structured name, birthday and anniversary, whatever the profile says.
 - In 3.0, a card with no structured name gets an empty `N`, even if the profile doesn't list names. The format requires it, and it's never guessed.
 - Standing in for a display name adds no loss. So if a name is only in `FN`, it's reported as unsupported, and control characters that it lost there aren't reported apart from that.
 - vCard 3.0 marks only the first value of a kind as preferred. A preference isn't reported as lost if its value is the only one of its kind in the card.
 - An anniversary in 3.0 is written as `X-ANNIVERSARY`, and only if the profile lists it.
 - A label made only of supported standard words loses nothing, whatever its case and the separators between them. "Mobile" and "cellular" are the same as `cell`.
-- Any other label is looked up whole in `broader_labels`, where the later of two entries that differ only in case wins. If it isn't there, it's looked up word by word among the built-in ones. If one word is unknown, as in "Not work", nothing is guessed from the others.
+- Any other label is looked up whole in `broader_labels`, where the later of two entries that differ only in case wins. An entry for "Desk" doesn't apply to "Desk 2". If a label isn't there, it's looked up word by word among the built-in ones. If one word is unknown, as in "Not work", nothing is guessed from the others.
 - "Personal" and "private" fall under `home`, like words for a dwelling. "Office", "business", "company", "desk" and "job" fall under `work`.
 - Beside a word for work, "personal" and "private" add nothing, so "Private office" is just `work`. A slash keeps words apart, so "Work/personal" is both.
 - A landline or a mobile falls under `voice`, unless it's beside a word for a fax, a pager, text messages or a textphone. So "Landline fax" is just `fax`, and "Landline/fax" is both.
 - A label with no supported broader one becomes `other` if the field has that, and is otherwise dropped. So a fax number may be written as a plain number, which is reported.
-- Moved details follow the most preferred note after an empty line, in the contact's order and with English titles. Blank values and preferences are never moved.
+- Moved details follow the most preferred note after an empty line, whatever its label, in the contact's order and with English titles. They're still reported. A note whose own label is lost appears there twice. Blank values and preferences are never moved.
 - Joined parts go in the given name, the organization's name or the street.
 - CR LF, a lone CR, U+0085, U+2028 and U+2029 are each one line break, in every value and label. Only CR LF makes one of two characters. Each is read back as LF, which isn't reported as a loss. In a URL it becomes `%0A`, which is.
+- A character is a code point. So a fold may fall between a letter and its combining accent, and unfolding joins them again.
 - Numbers, e-mail addresses and URLs aren't validated or trimmed, and duplicates aren't merged.

@@ -78,6 +78,8 @@ With no display name, or only blank ones, `FN` holds the most preferred structur
 | `takes_preference` | It reads `PREF` in 4.0, or `TYPE=pref` in 3.0 | false |
 | `takes_parts` | It reads each part of a name, an organization or an address | true |
 
+A label that the recipient doesn't know is guessed word by word. That can misread one: "Car company" gets `car` and `work`, as "Company car" does. An entry for the whole label in `broader_labels` overrides the guess.
+
 ## The losses
 Each `Loss` has the `detail`, its `position` in `contact.details`, what was `lost`, and whether that `is_in_note`. One detail can have several. Printing a loss shows the contact's data, so for a log use `loss.lost.explanation()`.
 

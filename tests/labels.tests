@@ -75,3 +75,11 @@ test "the profile's broader label overrides the guess beside a custom label too"
   expect lines_of(card) == ["FN:Ada", "item1.TEL;TYPE=home:111", "item1.X-ABLabel:Desk"]
   expect card.losses.is_empty()
 }
+
+test "a guess can misread a label, and the profile can correct it" {
+  var ada = Contact.new("Ada"), recipient = Profile.standard(:v3)
+  ada.add(:phone("111"), "Car company")
+  expect body(write(ada, recipient)) == ["TEL;TYPE=car,work:111"]
+  recipient.broader_labels["Car company"] = [:work]
+  expect body(write(ada, recipient)) == ["TEL;TYPE=work:111"]
+}
