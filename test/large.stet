@@ -1,10 +1,16 @@
-// Writes a contact far larger than any real one, and checks that all of it is accounted for.
+// Writes contacts far larger than any real one, and checks that all of each is accounted for.
 
-import cardwriter { Contact, Field, Profile }
+import cardwriter { Contact, Field, Name, Profile }
 
 const phone_count = 100_000
+const name_count = 100_000
 
 fn main() {
+  check_overflowing_contact()
+  check_nameless_contact()
+}
+
+fn check_overflowing_contact() {
   var contact = Contact.new("Ada"), recipient = Profile.standard(:v4)
   recipient.fields[:phone] = Field { max_values: 1 }
   recipient.moves_to_note = true
@@ -29,4 +35,18 @@ fn main() {
 
   if card.text.lines().any(line => line.size > 75) { panic("a line is too long") }
   if card.losses.size != phone_count { panic("a loss wasn't reported") }
+}
+
+fn check_nameless_contact() {
+  var contact = Contact.new("\u{200b}".repeat(500_000))
+  for number in 0..name_count { contact.add(:name(Name { given: "{number}" })) }
+  contact.add(:name(Name { given: "a\u{85}\u{2028}".repeat(500_000) }), preference: 100)
+
+  card = cardwriter.write(contact, Profile { version: :v4 })
+  name = `a\n\n`.repeat(500_000)
+  if card.text.replace("\r\n ", "") != "BEGIN:VCARD\r\nVERSION:4.0\r\nFN:{name}\r\nEND:VCARD\r\n" {
+    panic("the name doesn't read back")
+  }
+
+  if card.losses.size != contact.details.size { panic("a loss wasn't reported") }
 }
