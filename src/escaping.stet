@@ -35,11 +35,12 @@ pub fn url_value(url: Str) -> Text {
 // way to write any other control character but a tab.
 pub fn writable(text: Str) -> Text {
   claim result.bytes == cleaned(text)
-  claim not has_unicode_break(result) by { cleans_every_break(text, text.size) }
+  claim not has_unicode_break(result)
 
   var kept = List<u8>(), at = 0
   kept.reserve(text.size)
   while at < text.size {
+    // What's been read is cleaned, and each line break is read whole.
     invariant 0 <= at <= text.size and kept == cleaned(text.bytes[..at])
     invariant not is_inside_break(text, at)
     decreases text.size - at

@@ -113,24 +113,6 @@ pub spec fn break_so_far(text: [u8]) -> Int {
   }
 }
 
-// Removing a control character can't bring the bytes of a line break together, since UTF-8 has none
-// inside a character.
-proof fn cleans_every_break(text: Str, end: Int) {
-  require 0 <= end <= text.size
-
-  spec kept = cleaned(text.bytes[..end])
-
-  decreases end
-
-  claim not has_unicode_break(kept)
-  claim break_so_far(kept) == break_so_far(text.bytes[..end])
-
-  if end > 0 {
-    if text[end - 1] < 0x80 { utf8_part(text, 0, end - 1) }
-    cleans_every_break(text, end - max(1, unicode_break_size(text, end - 1)))
-  }
-}
-
 proof fn encoding_adds_no_break(url: [u8]) {
   require not has_unicode_break(url)
   decreases url.size

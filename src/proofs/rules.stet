@@ -58,7 +58,6 @@ pub proof fn names_carry_over(properties: [Property], version: Version) {
     body_has(properties, property, version)
   }
 
-  body_counts(properties, :display_name, version)
   body_shows_names(properties, version)
 }
 
@@ -74,7 +73,6 @@ proof fn body_shows_names(properties: [Property], version: Version) {
 
   if properties.last() is some(last) {
     body_shows_names(properties[..properties.size - 1], version)
-    names_differ(:display_name, last.value.kind(), version)
   }
 }
 
@@ -166,7 +164,6 @@ proof fn card_counts(properties: [Property], kind: Kind, version: Version) {
     == max(count_kind(properties, kind), Int(is_required(kind, version)))
 
   body_counts(properties, kind, version)
-  prove count_fields(opening_fields(version), kind, version) == 0
 }
 
 proof fn shown_in_part(parts: [[u8]], whole: [u8], texts: [[u8]]) {
@@ -202,6 +199,4 @@ proof fn joined_is_shown(value: Value, given: Value, version: Version) {
   if not is_joined_from(value, given) { return }
   parts = parts_for(value, version)
   if value is :name(name) { shown_in_part(parts, name.given, given.readable_texts()) }
-
-  if value is :address(address) { prove parts[2] == cleaned(address.street) }
 }
