@@ -12,15 +12,23 @@ None.
 6. A label that the recipient doesn't know is only replaced by a broader one, and I am told.
 7. If my contact has a display name, a structured name or an organization that isn't blank, its card's `FN` isn't blank.
 8. A blank value never takes the place of a real one, and is still reported.
+9. A 2.1 card is all ASCII, and each value that I supply is read back from it just as from a 3.0 card for the same recipient, with the same losses.
+10. No text in a contact can add a field to a 2.1 card or end it early, even for a reader that looks at each line alone: a line that continues a value never has a colon.
+11. If my contact has a display name, a structured name or an organization that isn't blank, its 2.1 card's `N` isn't blank.
 
 ## Other rules
 - Values are written by kind, with the most preferred first. One with no preference comes after any that has one, and the earlier wins a tie.
 - A value that can't be written, such as a date with no year for a recipient that needs one, is reported and gives way to the next.
 - A card has at most one structured name, birthday and anniversary, whatever the profile says.
 - In 3.0, a card with no structured name gets an empty `N`, even if the profile doesn't list names. The format requires it, and it's never guessed.
+- In 2.1, that `N` is in the same place, and its given name is the whole text of the card's first `FN`. Its other parts are empty, it has no label or preference mark, and it changes no loss.
 - Standing in for a display name adds no loss. So if a name is only in `FN`, it's reported as unsupported, and control characters that it lost there aren't reported apart from that.
-- vCard 3.0 marks only the first value of a kind as preferred. A preference isn't reported as lost if its value is the only one of its kind in the card.
-- An anniversary in 3.0 is written as `X-ANNIVERSARY`, and only if the profile lists it.
+- vCard 2.1 and 3.0 mark only the first value of a kind as preferred. A preference isn't reported as lost if its value is the only one of its kind in the card.
+- An anniversary in 2.1 or 3.0 is written as `X-ANNIVERSARY`, and a nickname in 2.1 as `X-NICKNAME`. Each is written only if the profile lists it.
+- In 2.1, labels are bare words in capitals, in the same order as in 3.0, and `PREF` comes last. Dates are spelled as in 4.0.
+- A 2.1 value is written plainly if it has only the characters from space to `~`, doesn't end in `=`, and its whole line fits in 75 bytes. Any other, a custom label's too, is quoted-printable UTF-8. There the characters from `!` to `~` stand for themselves, except `=` and `:`, and a line break is `=0D=0A`.
+- Each line of an encoded field takes as many whole characters as fit in 74 bytes, and each but the last then ends with `=`. A break may fall between CR and LF, or after an escaping backslash.
+- What comes before a 2.1 value is never broken. If it leaves no room for the first character, the line ends with `=` straight after the colon. Only such a line may be longer than 75 bytes.
 - A label made only of supported standard words loses nothing, whatever its case and the separators between them. "Mobile" and "cellular" are the same as `cell`.
 - Any other label is looked up whole in `broader_labels`, where the later of two entries that differ only in case wins. An entry for "Desk" doesn't apply to "Desk 2". If a label isn't there, it's looked up word by word among the built-in ones. If one word is unknown, as in "Not work", nothing is guessed from the others.
 - "Personal" and "private" fall under `home`, like words for a dwelling. "Office", "business", "company", "desk" and "job" fall under `work`.
