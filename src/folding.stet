@@ -4,6 +4,11 @@ part proofs/folding
 
 import ./escaping { has_unicode_break }
 
+// A field of a card before it's laid out. The head is its group, its name and its parameters.
+pub data ContentLine { head: Text, value: Text }
+
+pub spec fn ContentLine.whole(self) -> [u8] { @head.bytes + [':'] + @value.bytes }
+
 // A line of a card before it's folded, without its ending. A line break would end it early, and
 // leading whitespace would make it part of the line above.
 pub type Line = Text

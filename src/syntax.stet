@@ -10,7 +10,7 @@ import ./expected {
   body_fields, card_fields, count_kind, digits_for, field_for, group_name, label_field, name_for,
   opening_fields, parameters_for, parts_for, placeholders, types_for,
 }
-import ./folding { Line, fold_lines, is_well_folded, split_lines, unfolded }
+import ./folding { ContentLine, Line, fold_lines, is_well_folded, split_lines, unfolded }
 import ./labels { Label }
 import ./reading { Parameter, ReadField, read_card, read_field, read_parameter, read_value }
 
@@ -34,22 +34,26 @@ pub fn card_text(properties: [Property], version: Version) -> Text {
   claim not has_unicode_break(result) and not has_unicode_break(unfolded(result))
   claim is_well_folded(result)
 
-  var lines: List<Line> = ["BEGIN:VCARD", "VERSION:{version.number}"]
+  var lines: List<ContentLine> = [
+    ContentLine { head: "BEGIN", value: "VCARD" },
+    ContentLine { head: "VERSION", value: version.number },
+  ]
+
   proof reads_plain_line("BEGIN", "VCARD")
   proof reads_plain_line("VERSION", version.number)
   proof reads_plain_line("END", "VCARD")
   lines.append(placeholder_lines(properties, version))
   lines.append(body_lines(properties, version))
-  lines.push("END:VCARD")
+  lines.push(ContentLine { head: "END", value: "VCARD" })
   prove spell(lines, card_fields(properties, version))
-  fold_lines(lines)
+  fold_lines(lines.map(line => Line("{line.head}:{line.value}")))
 }
 
 // Empty lines for the missing fields without which a card is invalid.
-fn placeholder_lines(properties: [Property], version: Version) -> List<Line> {
+fn placeholder_lines(properties: [Property], version: Version) -> List<ContentLine> {
   claim spell(result, placeholders(properties, version))
 
-  var lines = List<Line>()
+  var lines = List<ContentLine>()
   if not properties.any(property => property.value.kind() == :display_name) {
     lines.push(property_line(Property { value: :display_name("") }, version))
   }
@@ -61,10 +65,10 @@ fn placeholder_lines(properties: [Property], version: Version) -> List<Line> {
   lines
 }
 
-fn body_lines(properties: [Property], version: Version) -> List<Line> {
+fn body_lines(properties: [Property], version: Version) -> List<ContentLine> {
   claim spell(result, body_fields(properties, version))
 
-  var lines = List<Line>(), groups = 0
+  var lines = List<ContentLine>(), groups = 0
   for at, property in properties {
     // The lines so far read back as the properties so far, and each group has its own number.
     invariant spell(lines, body_fields(properties[..at], version))
@@ -76,9 +80,9 @@ fn body_lines(properties: [Property], version: Version) -> List<Line> {
       groups += 1
       spec group = group_name(groups)
       proof reads_line(label_field(label, group), [], text_value(label))
-      lines.push("item{groups}.{line}")
-      lines.push("item{groups}.X-ABLabel:{text_value(label)}")
-      prove spells(lines[lines.size - 1], label_field(label, group))
+      lines.push(ContentLine { ..line, head: "item{groups}.{line.head}" })
+      lines.push(ContentLine { head: "item{groups}.X-ABLabel", value: text_value(label) })
+      prove spells(lines[lines.size - 1].whole(), label_field(label, group))
     } else {
       lines.push(line)
     }
@@ -87,12 +91,12 @@ fn body_lines(properties: [Property], version: Version) -> List<Line> {
   lines
 }
 
-fn property_line(property: Property, version: Version) -> Text {
+fn property_line(property: Property, version: Version) -> ContentLine {
   // It reads back, both by itself and after a group's name.
-  claim spells(result, field_for(property, version, []))
+  claim spells(result.whole(), field_for(property, version, []))
   claim every number: Int {
     spells(
-      group_name(number) + ['.'] + result.bytes,
+      group_name(number) + ['.'] + result.whole(),
       field_for(property, version, group_name(number)),
     )
   }
@@ -101,14 +105,14 @@ fn property_line(property: Property, version: Version) -> Text {
   middle = parameters(property, version)
   value = value_text(property.value, version)
   proof reads_line(field_for(property, version, []), middle, value)
-  line = "{name}{middle}:{value}"
+  line = ContentLine { head: "{name}{middle}", value }
   prove every number: Int {
     spells(
-      group_name(number) + ['.'] + line.bytes,
+      group_name(number) + ['.'] + line.whole(),
       field_for(property, version, group_name(number)),
     )
   } by {
-    reads_line(field_for(property, version, group_name(number)), middle, value)
+    reads_line(field_for(property, version, group_name(number)), middle, line.value)
   }
 
   line

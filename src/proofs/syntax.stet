@@ -20,8 +20,8 @@ spec fn spells(line: [u8], field: ReadField) -> Bool {
   line.size > 0 and line[0] > ' ' and is_printable(line) and read_field(line) == field
 }
 
-spec fn spell(lines: [Line], fields: [ReadField]) -> Bool {
-  lines.size == fields.size and every at, line in lines { spells(line, fields[at]) }
+spec fn spell(lines: [ContentLine], fields: [ReadField]) -> Bool {
+  lines.size == fields.size and every at, line in lines { spells(line.whole(), fields[at]) }
 }
 
 // Whether a text needs no escapes in a value.
