@@ -15,7 +15,7 @@ pub type Line = Text
   where it.size > 0 and it[0] != ' ' and it[0] != '\t' and not it.has('\r') and not it.has('\n')
 
 // The most bytes that a folded line may have, not counting its ending.
-const max_line_size = 75
+pub const max_line_size = 75
 
 // Folds each line, and ends it with CR LF.
 pub fn fold_lines(lines: [Line]) -> Text {
@@ -38,6 +38,13 @@ pub fn fold_lines(lines: [Line]) -> Text {
     text.add(folded)
   }
 
+  text
+}
+
+// Ends each line with CR LF, and folds none.
+pub fn end_lines(lines: [Line]) -> Text {
+  var text = ""
+  for line in lines { text.add("{line}\r\n") }
   text
 }
 
