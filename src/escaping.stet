@@ -22,6 +22,11 @@ pub fn structured_value(parts: [Text]) -> Text {
   values.join(";")
 }
 
+// The same for vCard 2.1, which escapes only what could end a part. Line breaks are left as LFs.
+pub fn structured_value_2_1(parts: [Text]) -> Text {
+  parts.map(part => writable(part).replace(`\`, `\\`).replace(";", `\;`)).join(";")
+}
+
 // A URL is written without escapes, though some readers undo them anyway. So a backslash is
 // percent-encoded, like a line break, and both kinds of reader get the same link.
 pub fn url_value(url: Str) -> Text {

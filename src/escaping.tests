@@ -12,6 +12,10 @@ test "a part can't spill into the next one" {
   expect structured_value(["a;b", `c\`, "", "d"]) == `a\;b;c\\;;d`
 }
 
+test "in 2.1, a part has only its semicolons and backslashes escaped" {
+  expect structured_value_2_1(["a;b,", `c\`, "", "d\r\u{0}e"]) == "a\\;b,;c\\\\;;d\ne"
+}
+
 test "a value has no control characters but tabs" (text: Text) {
   expect text_value(text).bytes.all(byte => byte == '\t' or (byte >= ' ' and byte != 0x7f))
 }

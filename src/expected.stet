@@ -1,4 +1,4 @@
-// The fields that a reader should find in a card, by RFC 2426 and RFC 6350. Only claims use this.
+// The fields that a reader should find in a card, by its version's standard. Only claims use this.
 // It repeats facts from syntax.stet on purpose, so that a slip there can't change both.
 
 import ./contact { Date, Kind, Value }
@@ -14,10 +14,13 @@ pub spec fn card_fields(properties: [Property], version: Version) -> [ReadField]
 }
 
 pub spec fn opening_fields(version: Version) -> [ReadField] {
-  [
-    ReadField { name: "BEGIN", parts: ["VCARD"] },
-    ReadField { name: "VERSION", parts: [if version is :v3 { "3.0" } else { "4.0" }] },
-  ]
+  number: [u8] = match version {
+    :v2_1 => "2.1"
+    :v3 => "3.0"
+    :v4 => "4.0"
+  }
+
+  [ReadField { name: "BEGIN", parts: ["VCARD"] }, ReadField { name: "VERSION", parts: [number] }]
 }
 
 // The empty fields that stand in for required ones.
@@ -25,7 +28,7 @@ pub spec fn placeholders(properties: [Property], version: Version) -> [ReadField
   display_name = ReadField { name: "FN", parts: [""] }
   name = ReadField { name: "N", parts: ["", "", "", "", ""] }
   (if count_kind(properties, :display_name) == 0 { [display_name] } else { [] })
-    + if version is :v3 and count_kind(properties, :name) == 0 { [name] } else { [] }
+    + if version is not :v4 and count_kind(properties, :name) == 0 { [name] } else { [] }
 }
 
 pub spec fn count_kind(properties: [Property], kind: Kind) -> Int {
@@ -60,7 +63,7 @@ pub spec fn name_for(kind: Kind, version: Version) -> [u8] {
   match kind {
     :display_name => "FN"
     :name => "N"
-    :nickname => "NICKNAME"
+    :nickname => if version is :v2_1 { "X-NICKNAME" } else { "NICKNAME" }
     :organization => "ORG"
     :job_title => "TITLE"
     :phone => "TEL"
@@ -68,7 +71,7 @@ pub spec fn name_for(kind: Kind, version: Version) -> [u8] {
     :address => "ADR"
     :url => "URL"
     :birthday => "BDAY"
-    :anniversary => if version is :v3 { "X-ANNIVERSARY" } else { "ANNIVERSARY" }
+    :anniversary => if version is :v4 { "ANNIVERSARY" } else { "X-ANNIVERSARY" }
     :note => "NOTE"
   }
 }
@@ -90,7 +93,11 @@ pub spec fn parameters_for(property: Property, version: Version) -> [Parameter] 
 
 pub spec fn types_for(property: Property, version: Version) -> [[u8]] {
   names = property.labels.map(label => label.name.bytes)
-  if version is :v3 and property.preference is not none { names + ["pref".bytes] } else { names }
+  if version is not :v4 and property.preference is not none {
+    names + ["pref".bytes]
+  } else {
+    names
+  }
 }
 
 pub spec fn parts_for(value: Value, version: Version) -> [[u8]] {
@@ -119,8 +126,8 @@ pub spec fn digits_for(date: Date, version: Version) -> [u8] {
   (month, day) = (zero_padded(date.month, 2), zero_padded(date.day, 2))
   match (date.year, version) {
     (some(year), :v3) => zero_padded(year, 4) + "-" + month + "-" + day
-    (some(year), :v4) => zero_padded(year, 4) + month + day
+    (some(year), :v2_1 | :v4) => zero_padded(year, 4) + month + day
     (none, :v3) => "--".bytes + month + "-" + day
-    (none, :v4) => "--".bytes + month + day
+    (none, :v2_1 | :v4) => "--".bytes + month + day
   }
 }

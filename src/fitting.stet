@@ -133,7 +133,7 @@ fn Fitted.add_preference(
   field: Field,
   version: Version,
 ) {
-  // vCard 3.0 has no degrees of preference, so it can only mark the favorite.
+  // vCard 2.1 and 3.0 have no degrees of preference, so they can only mark the favorite.
   if field.takes_preference and (version is :v4 or place is not :later) {
     @property.preference = preference
   } else if place is not :only {

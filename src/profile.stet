@@ -27,7 +27,7 @@ pub data Field {
   takes_parts: Bool = true,
 }
 
-// A recipient that follows a version's RFC, and understands no extensions.
+// A recipient that follows a version's standard, and understands no extensions.
 pub fn Profile.standard(version: Version) -> Profile {
   var profile = Profile { version, takes_dates_without_year: version is :v4 }
   for kind in Kind.all {
@@ -39,6 +39,8 @@ pub fn Profile.standard(version: Version) -> Profile {
 
 fn standard_field(version: Version, kind: Kind) -> Field? {
   match (version, kind) {
+    (:v2_1, :nickname) => none
+    (:v2_1, _) => standard_field(:v3, kind)
     (:v3, :anniversary) => none
     (:v3, :display_name) => Field { max_values: 1 }
     (:v3, :phone) => ranked_field([:home, :work, :voice, :cell, :fax, :pager, :video, :car])

@@ -158,5 +158,5 @@ pub spec fn count_fields(fields: [ReadField], kind: Kind, version: Version) -> I
 
 // Whether a card is invalid without a field of this kind.
 pub spec fn is_required(kind: Kind, version: Version) -> Bool {
-  kind is :display_name or (kind is :name and version is :v3)
+  kind is :display_name or (kind is :name and version is not :v4)
 }

@@ -1,10 +1,11 @@
-// Spells a card as vCard 3.0 (RFC 2426) or 4.0 (RFC 6350). What goes in it is decided elsewhere.
+// Spells a card as vCard 2.1, 3.0 (RFC 2426) or 4.0 (RFC 6350). Its content is chosen elsewhere.
 
 part proofs/syntax
 
 import ./contact { Date, Kind, Name, Preference, Value }
 import ./escaping {
-  has_unicode_break, is_printable, read_parts, structured_value, text_value, url_value,
+  has_unicode_break, is_printable, read_parts, structured_value, structured_value_2_1, text_value,
+  url_value, writable,
 }
 import ./expected {
   body_fields, card_fields, count_kind, digits_for, field_for, group_name, label_field, name_for,
@@ -12,11 +13,13 @@ import ./expected {
 }
 import ./folding { ContentLine, Line, fold_lines, is_well_folded, split_lines, unfolded }
 import ./labels { Label }
+import ./quoting { quote_lines }
 import ./reading { Parameter, ReadField, read_card, read_field, read_parameter, read_value }
 
 pub table Version | number: Str {
   v3              | "3.0"
   v4              | "4.0"
+  v2_1            | "2.1"
 }
 
 // One field of a card.
@@ -46,7 +49,10 @@ pub fn card_text(properties: [Property], version: Version) -> Text {
   lines.append(body_lines(properties, version))
   lines.push(ContentLine { head: "END", value: "VCARD" })
   prove spell(lines, card_fields(properties, version))
-  fold_lines(lines.map(line => Line("{line.head}:{line.value}")))
+  match version {
+    :v2_1 => quote_lines(lines)
+    :v3 | :v4 => fold_lines(lines.map(line => Line("{line.head}:{line.value}")))
+  }
 }
 
 // Empty lines for the missing fields without which a card is invalid.
@@ -58,7 +64,7 @@ fn placeholder_lines(properties: [Property], version: Version) -> List<ContentLi
     lines.push(property_line(Property { value: :display_name("") }, version))
   }
 
-  if version is :v3 and not properties.any(property => property.value.kind() == :name) {
+  if version is :v2_1 | :v3 and not properties.any(property => property.value.kind() == :name) {
     lines.push(property_line(Property { value: :name(Name {}) }, version))
   }
 
@@ -81,7 +87,11 @@ fn body_lines(properties: [Property], version: Version) -> List<ContentLine> {
       spec group = group_name(groups)
       proof reads_line(label_field(label, group), [], text_value(label))
       lines.push(ContentLine { ..line, head: "item{groups}.{line.head}" })
-      lines.push(ContentLine { head: "item{groups}.X-ABLabel", value: text_value(label) })
+      lines.push(ContentLine {
+        head: "item{groups}.X-ABLabel",
+        value: single_value(label, version),
+      })
+
       prove spells(lines[lines.size - 1].whole(), label_field(label, group))
     } else {
       lines.push(line)
@@ -125,14 +135,16 @@ fn parameters(property: Property, version: Version) -> Text {
   var text = "", types = property.labels.map(label => label.name)
   if property.preference is some(preference) {
     match version {
-      :v3 => types.push("pref")
+      :v2_1 | :v3 => types.push("pref")
       :v4 => text.add(";PREF={preference}")
     }
 
     proof adds_parameter([], [], "PREF", [signed_decimal(preference)])
   }
 
-  if not types.is_empty() {
+  if version is :v2_1 {
+    for name in types { text.add(";{name.upper_ascii()}") }
+  } else if not types.is_empty() {
     spec all = parameters_for(property, version)
     prove every label in property.labels { is_token(label.name) } by { label_is_token(label) }
     prove types.map(name => name.bytes) == types_for(property, version)
@@ -144,19 +156,20 @@ fn parameters(property: Property, version: Version) -> Text {
 }
 
 table property_name(kind: Kind, version: Version) -> Str {
-  :display_name | _   => "FN"
-  :name         | _   => "N"
-  :nickname     | _   => "NICKNAME"
-  :organization | _   => "ORG"
-  :job_title    | _   => "TITLE"
-  :phone        | _   => "TEL"
-  :email        | _   => "EMAIL"
-  :address      | _   => "ADR"
-  :url          | _   => "URL"
-  :birthday     | _   => "BDAY"
-  :anniversary  | :v3 => "X-ANNIVERSARY"
-  :anniversary  | :v4 => "ANNIVERSARY"
-  :note         | _   => "NOTE"
+  :display_name | _            => "FN"
+  :name         | _            => "N"
+  :nickname     | :v2_1        => "X-NICKNAME"
+  :nickname     | :v3 or :v4   => "NICKNAME"
+  :organization | _            => "ORG"
+  :job_title    | _            => "TITLE"
+  :phone        | _            => "TEL"
+  :email        | _            => "EMAIL"
+  :address      | _            => "ADR"
+  :url          | _            => "URL"
+  :birthday     | _            => "BDAY"
+  :anniversary  | :v2_1 or :v3 => "X-ANNIVERSARY"
+  :anniversary  | :v4          => "ANNIVERSARY"
+  :note         | _            => "NOTE"
 }
 
 fn value_text(value: Value, version: Version) -> Text {
@@ -169,14 +182,23 @@ fn value_text(value: Value, version: Version) -> Text {
       | :job_title(text)
       | :phone(text)
       | :email(text)
-      | :note(text) => text_value(text)
+      | :note(text) => single_value(text, version)
     :name(name) =>
-      structured_value([name.family, name.given, name.middle, name.prefix, name.suffix])
-    :organization(organization) => structured_value([organization.name] + organization.units)
-    :address(address) => structured_value(address.parts())
+      value_of_parts([name.family, name.given, name.middle, name.prefix, name.suffix], version)
+    :organization(organization) => value_of_parts([organization.name] + organization.units, version)
+    :address(address) => value_of_parts(address.parts(), version)
     :url(url) => url_value(url)
     :birthday(date) | :anniversary(date) => date_value(date, version)
   }
+}
+
+// vCard 2.1 has no escapes in a value that has no parts.
+fn single_value(text: Str, version: Version) -> Text {
+  if version is :v2_1 { writable(text) } else { text_value(text) }
+}
+
+fn value_of_parts(parts: [Text], version: Version) -> Text {
+  if version is :v2_1 { structured_value_2_1(parts) } else { structured_value(parts) }
 }
 
 fn date_value(date: Date, version: Version) -> Text {
@@ -185,7 +207,7 @@ fn date_value(date: Date, version: Version) -> Text {
 
   separator = match version {
     :v3 => "-"
-    :v4 => ""
+    :v2_1 | :v4 => ""
   }
 
   month_and_day = "{date.month.zero_pad(2)}{separator}{date.day.zero_pad(2)}"

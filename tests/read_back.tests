@@ -143,7 +143,7 @@ fn check_one_part(field: ReadField) {
 }
 
 fn check_mark(field: ReadField, preference: Preference?, version: Version) {
-  expect types_of(field).has("pref") == (version is :v3 and preference is not none)
+  expect types_of(field).has("pref") == (version is not :v4 and preference is not none)
   if version is :v4 and preference is some(number) {
     expect field.parameters.get("PREF") == "{number}"
   } else {

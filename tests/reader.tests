@@ -21,7 +21,8 @@ pub fn name_of(kind: Kind, version: Version) -> Text {
     :phone => "TEL"
     :address => "ADR"
     :birthday => "BDAY"
-    :anniversary if version is :v3 => "X-ANNIVERSARY"
+    :nickname if version is :v2_1 => "X-NICKNAME"
+    :anniversary if version is not :v4 => "X-ANNIVERSARY"
     :nickname | :email | :url | :anniversary | :note => kind.name.upper_ascii()
   }
 }

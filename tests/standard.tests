@@ -1,4 +1,5 @@
-// Checks what the standard profiles write against RFC 2426 (3.0) and RFC 6350 (4.0).
+// Checks what the standard profiles write against RFC 2426 (3.0) and RFC 6350 (4.0). The one for
+// 2.1 is that of 3.0 without nicknames.
 
 import cardwriter { Card, Contact, Detail, Kind, Label, Profile, Version, write }
 import ./helpers { lost, sample }
@@ -13,20 +14,21 @@ fn fields_of(card: Card, kind: Kind, version: Version) -> List<ReadField> {
 }
 
 table room(version: Version, kind: Kind) -> Int? {
-  :v3 | :anniversary                       => 0
-  :v3 | :display_name                      => 1
-  _   | :name or :birthday or :anniversary => 1
-  _   | _                                  => none
+  :v2_1        | :nickname                          => 0
+  :v2_1 or :v3 | :anniversary                       => 0
+  :v2_1 or :v3 | :display_name                      => 1
+  _            | :name or :birthday or :anniversary => 1
+  _            | _                                  => none
 }
 
 table types(version: Version, kind: Kind) -> Str {
-  :v3 | :phone                             => "pref home work voice cell fax pager video car"
-  :v3 | :address                           => "pref home work postal parcel"
-  :v3 | :email                             => "pref"
-  :v3 | _                                  => ""
-  :v4 | :phone                             => "pref home work voice cell fax pager text video textphone"
-  :v4 | :name or :birthday or :anniversary => ""
-  :v4 | _                                  => "pref home work"
+  :v2_1 or :v3 | :phone                             => "pref home work voice cell fax pager video car"
+  :v2_1 or :v3 | :address                           => "pref home work postal parcel"
+  :v2_1 or :v3 | :email                             => "pref"
+  :v2_1 or :v3 | _                                  => ""
+  :v4          | :phone                             => "pref home work voice cell fax pager text video textphone"
+  :v4          | :name or :birthday or :anniversary => ""
+  :v4          | _                                  => "pref home work"
 }
 
 test "vCard 3.0 gets only the most preferred display name" {
@@ -52,7 +54,8 @@ test "each kind gets just the labels that its version defines, and the others ar
   for label in Label.all {
     card = standard_card([Detail { value: sample(kind), label: label.name }], version)
     is_defined = types(version, kind).words().has(label.name)
-    expect card.text.contains(";TYPE={label.name}:") == is_defined
+    word = if version is :v2_1 { label.name.upper_ascii() } else { "TYPE={label.name}" }
+    expect card.text.contains(";{word}:") == is_defined
     expect card.losses.is_empty() == is_defined
   }
 }
@@ -60,6 +63,11 @@ test "each kind gets just the labels that its version defines, and the others ar
 test "a preference is marked just where its version defines one" {
   (version, kind) = (each(Version.all), each(Kind.all))
   card = standard_card([Detail { value: sample(kind), preference: 1 }], version)
-  mark = if version is :v3 { ";TYPE=pref:" } else { ";PREF=1:" }
+  mark = match version {
+    :v2_1 => ";PREF:"
+    :v3 => ";TYPE=pref:"
+    :v4 => ";PREF=1:"
+  }
+
   expect card.text.contains(mark) == types(version, kind).words().has("pref")
 }
