@@ -23,12 +23,22 @@ pub spec fn opening_fields(version: Version) -> [ReadField] {
   [ReadField { name: "BEGIN", parts: ["VCARD"] }, ReadField { name: "VERSION", parts: [number] }]
 }
 
-// The empty fields that stand in for required ones.
+// The fields that stand in for required ones. They're empty, apart from the N of 2.1.
 pub spec fn placeholders(properties: [Property], version: Version) -> [ReadField] {
   display_name = ReadField { name: "FN", parts: [""] }
-  name = ReadField { name: "N", parts: ["", "", "", "", ""] }
+  name = name_field(if version is :v2_1 { first_shown(properties) } else { "" })
   (if count_kind(properties, :display_name) == 0 { [display_name] } else { [] })
     + if version is not :v4 and count_kind(properties, :name) == 0 { [name] } else { [] }
+}
+
+pub spec fn name_field(given: [u8]) -> ReadField {
+  ReadField { name: "N", parts: ["", given, "", "", ""] }
+}
+
+// What a reader finds in the first FN.
+pub spec fn first_shown(properties: [Property]) -> [u8] {
+  first = properties.first_where(property => property.value is :display_name(_)) else return ""
+  if first.value is :display_name(text) { cleaned(text) } else { "" }
 }
 
 pub spec fn count_kind(properties: [Property], kind: Kind) -> Int {

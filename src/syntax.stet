@@ -55,7 +55,7 @@ pub fn card_text(properties: [Property], version: Version) -> Text {
   }
 }
 
-// Empty lines for the missing fields without which a card is invalid.
+// Lines for the missing fields without which a card is invalid.
 fn placeholder_lines(properties: [Property], version: Version) -> List<ContentLine> {
   claim spell(result, placeholders(properties, version))
 
@@ -65,10 +65,21 @@ fn placeholder_lines(properties: [Property], version: Version) -> List<ContentLi
   }
 
   if version is :v2_1 | :v3 and not properties.any(property => property.value.kind() == :name) {
-    lines.push(property_line(Property { value: :name(Name {}) }, version))
+    // A recipient of 2.1 lists people by this field, so there it mustn't be empty.
+    given = if version is :v2_1 { first_display_name(properties) } else { "" }
+    lines.push(property_line(Property { value: :name(Name { given }) }, version))
   }
 
   lines
+}
+
+// The text of a card's first FN, which is empty if no property gives it one.
+fn first_display_name(properties: [Property]) -> Text {
+  for property in properties {
+    if property.value is :display_name(text) { return text }
+  }
+
+  ""
 }
 
 fn body_lines(properties: [Property], version: Version) -> List<ContentLine> {

@@ -70,12 +70,14 @@ test "any contact is read back or reported, for any recipient" (
 fn check_card(contact: Contact, recipient: Profile) {
   card = write(contact, recipient)
   var fields = read_card(card.text).filter(field => not field.parts.all(part => part.is_empty()))
+  kept = Kind.all.flat_map(kind => survivors(contact.details, kind, recipient))
+  has_own_name = kept.any(position => contact.details[position].value is :name(_))
+  if recipient.version is :v2_1 and not has_own_name { remove_made_up_name(edit fields) }
   if stand_in_name(contact.details) is some(name) {
     expect fields.remove(0)
       == ReadField { group: none, name: "FN", parameters: Map(), parts: [name] }
   }
 
-  kept = Kind.all.flat_map(kind => survivors(contact.details, kind, recipient))
   moved = card.losses.filter(loss => loss.is_in_note)
   has_own_note = kept.any(position => contact.details[position].value is :note(_))
   expect fields.size == kept.size + if moved.is_empty() or has_own_note { 0 } else { 1 }
@@ -120,6 +122,13 @@ fn check_card(contact: Contact, recipient: Profile) {
     if loss.detail.value is :birthday(date) | :anniversary(date) { texts[1] = "{date}" }
     expect texts.all(text => is_blank(text) or note.contains(text))
   }
+}
+
+// Where 3.0 has an empty N, 2.1 has one with the text of the first FN.
+fn remove_made_up_name(edit fields: List<ReadField>) {
+  shown = fields.first_where(field => field.name == "FN") else return
+  parts: List<Text> = ["", shown.parts[0], "", "", ""]
+  expect fields.remove(0) == ReadField { group: none, name: "N", parameters: Map(), parts }
 }
 
 // No loss is listed twice, and removed characters are reported just if the text is in the card.
