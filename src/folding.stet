@@ -43,8 +43,21 @@ pub fn fold_lines(lines: [Line]) -> Text {
 
 // Ends each line with CR LF, and folds none.
 pub fn end_lines(lines: [Line]) -> Text {
+  claim result.bytes == lines.flat_map(line => line.bytes + ['\r', '\n'])
+  claim split_lines(result) == lines.map(line => line.bytes) by { splits_back(lines) }
+  claim unfolded(result) == result
+
   var text = ""
-  for line in lines { text.add("{line}\r\n") }
+  for at, line in lines {
+    invariant text.bytes == lines[..at].flat_map(done => done.bytes + ['\r', '\n'])
+    invariant unfolded(text) == text
+
+    proof has_no_folds(line)
+    proof unfolds_apart(line, ['\r', '\n'])
+    proof unfolds_apart(text, line.bytes + ['\r', '\n'])
+    text.add("{line}\r\n")
+  }
+
   text
 }
 

@@ -58,7 +58,7 @@ proof fn parts_read_back_before(values: [[u8]], parts: [[u8]], rest: [u8]) {
   }
 }
 
-proof fn replaces_each(text: [u8], target: u8, spelling: [u8]) {
+pub proof fn replaces_each(text: [u8], target: u8, spelling: [u8]) {
   decreases text.size
   claim text.replace([target], spelling)
     == text.flat_map(byte => if byte == target { spelling } else { [byte] })
