@@ -39,14 +39,12 @@ pub fn Profile.standard(version: Version) -> Profile {
 
 fn standard_field(version: Version, kind: Kind) -> Field? {
   match (version, kind) {
-    (:v2_1, :nickname) => none
-    (:v2_1, _) => standard_field(:v3, kind)
-    (:v3, :anniversary) => none
-    (:v3, :display_name) => Field { max_values: 1 }
-    (:v3, :phone) => ranked_field([:home, :work, :voice, :cell, :fax, :pager, :video, :car])
-    (:v3, :address) => ranked_field([:home, :work, :postal, :parcel])
-    (:v3, :email) => ranked_field([])
-    (:v3, _) | (:v4, :name | :birthday | :anniversary) => Field {}
+    (:v2_1 | :v3, :anniversary) | (:v2_1, :nickname) => none
+    (:v2_1 | :v3, :display_name) => Field { max_values: 1 }
+    (:v2_1 | :v3, :phone) => ranked_field([:home, :work, :voice, :cell, :fax, :pager, :video, :car])
+    (:v2_1 | :v3, :address) => ranked_field([:home, :work, :postal, :parcel])
+    (:v2_1 | :v3, :email) => ranked_field([])
+    (:v2_1 | :v3, _) | (:v4, :name | :birthday | :anniversary) => Field {}
     (:v4, :phone) =>
       ranked_field([:home, :work, :voice, :cell, :fax, :pager, :text, :video, :textphone])
     (:v4, _) => ranked_field([:home, :work])
