@@ -12,6 +12,7 @@ import ./src/naming { is_named, stands_in }
 import ./src/overflow { belongs_in_note, has_moved, is_needed_for }
 import ./src/planning { is_true_of }
 import ./src/profile
+import ./src/quoting { continues_safely, is_well_quoted }
 import ./src/ranking { Entry, entries_of, places, survives }
 import ./src/reading { ReadField, read_card }
 import ./src/rules {
@@ -44,7 +45,7 @@ pub data Card { text: Text, losses: List<Loss> }
 
 // Writes as much of a contact as the recipient can take, and reports the rest.
 pub fn write(contact: Contact, recipient: Profile) -> Card {
-  spec fields = read_card(result.text)
+  spec fields = read_card(result.text, recipient.version)
   spec entries = entries_of(contact.details)
 
   // Every detail can be read back from the text, with no label but its own or broader ones, or is
@@ -105,7 +106,13 @@ pub fn write(contact: Contact, recipient: Profile) -> Card {
   claim not has_unicode_break(result.text) and not has_unicode_break(unfolded(result.text))
 
   // No line has more than 75 bytes, or part of a character.
-  claim is_well_folded(result.text)
+  claim if recipient.version is not :v2_1 { is_well_folded(result.text) }
+
+  // The same goes for 2.1, except that what comes before a value is never broken. It's all ASCII.
+  claim if recipient.version is :v2_1 { is_well_quoted(result.text) }
+
+  // Even a reader that looks at each line alone finds no field in one that continues a value.
+  claim if recipient.version is :v2_1 { continues_safely(split_lines(result.text)) }
 
   plan = planning.plan_card(contact.details, recipient)
   proof rules.carries_over(contact.details, plan.properties, plan.losses, recipient)

@@ -24,7 +24,16 @@ pub fn structured_value(parts: [Text]) -> Text {
 
 // The same for vCard 2.1, which escapes only what could end a part. Line breaks are left as LFs.
 pub fn structured_value_2_1(parts: [Text]) -> Text {
-  parts.map(part => writable(part).replace(`\`, `\\`).replace(";", `\;`)).join(";")
+  claim if not parts.is_empty() { read_parts_2_1(result) == parts.map(part => cleaned(part)) }
+
+  values = parts.map(part => escape_2_1(writable(part)))
+  prove if not parts.is_empty() {
+    read_parts_2_1(values.join(";")) == parts.map(part => cleaned(part))
+  } by {
+    parts_read_back_2_1(values.map(value => value.bytes), parts.map(part => cleaned(part)), [])
+  }
+
+  values.join(";")
 }
 
 // A URL is written without escapes, though some readers undo them anyway. So a backslash is
@@ -108,6 +117,12 @@ fn escape(text: Str) -> Text {
   bytes.into_text() else panic("escaping changes only ASCII characters")
 }
 
+fn escape_2_1(text: Str) -> Text {
+  claim result.bytes == escaped_2_1(text) by { escapes_by_replacing(text) }
+
+  text.replace(`\`, `\\`).replace(";", `\;`)
+}
+
 // What a reader makes of a value: it undoes each escape, and starts a part at each bare separator.
 pub spec fn read_parts(value: [u8]) -> [[u8]] {
   claim result.size > 0
@@ -116,6 +131,19 @@ pub spec fn read_parts(value: [u8]) -> [[u8]] {
   if first is ',' | ';' | '\n' { return [[]] + read_parts(value[1..]) }
   if first != '\\' or value.size == 1 { return prefixed([first], read_parts(value[1..])) }
   prefixed([if value[1] is 'n' | 'N' { '\n' } else { value[1] }], read_parts(value[2..]))
+}
+
+// The same for a reader of 2.1, which knows only `\;` and `\\`.
+pub spec fn read_parts_2_1(value: [u8]) -> [[u8]] {
+  claim result.size > 0
+
+  first = value.first() else return [[]]
+  if first == ';' { return [[]] + read_parts_2_1(value[1..]) }
+  if first == '\\' and value.size > 1 and value[1] is ';' | '\\' {
+    prefixed([value[1]], read_parts_2_1(value[2..]))
+  } else {
+    prefixed([first], read_parts_2_1(value[1..]))
+  }
 }
 
 spec fn prefixed(start: [u8], parts: [[u8]]) -> [[u8]] {

@@ -7,8 +7,8 @@ import ./contact { Detail, Kind, Value, has_visible_char, is_visible }
 import ./containing { cleaned_includes, includes }
 import ./escaping { cleaned, cleaned_keeps_start }
 import ./expected {
-  body_fields, card_fields, count_kind, field_for, label_field, name_for, opening_fields, parts_for,
-  placeholders, types_for,
+  body_fields, card_fields, count_kind, field_for, first_shown, label_field, name_field, name_for,
+  opening_fields, parts_for, placeholders, types_for,
 }
 import ./fitting { are_as_typed, follow_from, is_joined_from, keeps_label }
 import ./labels { Label, says_the_same }
@@ -131,10 +131,18 @@ pub spec fn is_one_card_for(recipient: Profile, fields: [ReadField]) -> Bool {
 // A custom label is supported if the field that it's grouped with takes one.
 spec fn is_supported(field: ReadField, fields: [ReadField], recipient: Profile) -> Bool {
   placeholders([], recipient.version).has(field)
+    or (recipient.version is :v2_1 and repeats_display_name(field, fields))
     or is_supported_value(field, recipient)
     or (field.name == "X-ABLabel" and field.group.size > 0 and any owner in fields {
       owner.group == field.group and is_supported_value(owner, recipient)
     })
+}
+
+// Whether a field is a bare N whose only text is that of an FN.
+spec fn repeats_display_name(field: ReadField, fields: [ReadField]) -> Bool {
+  any shown in fields {
+    shown.name == "FN" and shown.parts.size == 1 and field == name_field(shown.parts[0])
+  }
 }
 
 spec fn is_supported_value(field: ReadField, recipient: Profile) -> Bool {

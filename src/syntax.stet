@@ -4,17 +4,19 @@ part proofs/syntax
 
 import ./contact { Date, Kind, Name, Preference, Value }
 import ./escaping {
-  has_unicode_break, is_printable, read_parts, structured_value, structured_value_2_1, text_value,
-  url_value, writable,
+  cleaned, has_unicode_break, is_printable, read_parts, read_parts_2_1, structured_value,
+  structured_value_2_1, text_value, url_value, writable,
 }
 import ./expected {
-  body_fields, card_fields, count_kind, digits_for, field_for, group_name, label_field, name_for,
-  opening_fields, parameters_for, parts_for, placeholders, types_for,
+  body_fields, card_fields, count_kind, digits_for, field_for, first_shown, group_name, label_field,
+  name_for, opening_fields, parameters_for, parts_for, placeholders, types_for,
 }
 import ./folding { ContentLine, Line, fold_lines, is_well_folded, split_lines, unfolded }
 import ./labels { Label }
-import ./quoting { quote_lines }
-import ./reading { Parameter, ReadField, read_card, read_field, read_parameter, read_value }
+import ./quoting { continues_safely, is_head, is_well_quoted, quote_lines }
+import ./reading {
+  Parameter, ReadField, read_card, read_field, read_parameter, read_parameters, read_value,
+}
 
 pub table Version | number: Str {
   v3              | "3.0"
@@ -32,23 +34,27 @@ pub data Property {
 
 pub fn card_text(properties: [Property], version: Version) -> Text {
   // A reader finds each property, and no other field, whatever their texts hold.
-  claim read_card(result) == card_fields(properties, version)
+  claim read_card(result, version) == card_fields(properties, version)
   claim every line in split_lines(unfolded(result)) { is_printable(line) }
   claim not has_unicode_break(result) and not has_unicode_break(unfolded(result))
-  claim is_well_folded(result)
+  claim if version is :v2_1 {
+    is_well_quoted(result) and continues_safely(split_lines(result))
+  } else {
+    is_well_folded(result)
+  }
 
   var lines: List<ContentLine> = [
     ContentLine { head: "BEGIN", value: "VCARD" },
     ContentLine { head: "VERSION", value: version.number },
   ]
 
-  proof reads_plain_line("BEGIN", "VCARD")
-  proof reads_plain_line("VERSION", version.number)
-  proof reads_plain_line("END", "VCARD")
+  proof reads_plain_line("BEGIN", "VCARD", version)
+  proof reads_plain_line("VERSION", version.number, version)
+  proof reads_plain_line("END", "VCARD", version)
   lines.append(placeholder_lines(properties, version))
   lines.append(body_lines(properties, version))
   lines.push(ContentLine { head: "END", value: "VCARD" })
-  prove spell(lines, card_fields(properties, version))
+  prove spell(lines, card_fields(properties, version), version)
   match version {
     :v2_1 => quote_lines(lines)
     :v3 | :v4 => fold_lines(lines.map(line => Line("{line.head}:{line.value}")))
@@ -57,7 +63,7 @@ pub fn card_text(properties: [Property], version: Version) -> Text {
 
 // Lines for the missing fields without which a card is invalid.
 fn placeholder_lines(properties: [Property], version: Version) -> List<ContentLine> {
-  claim spell(result, placeholders(properties, version))
+  claim spell(result, placeholders(properties, version), version)
 
   var lines = List<ContentLine>()
   if not properties.any(property => property.value.kind() == :display_name) {
@@ -75,7 +81,11 @@ fn placeholder_lines(properties: [Property], version: Version) -> List<ContentLi
 
 // The text of a card's first FN, which is empty if no property gives it one.
 fn first_display_name(properties: [Property]) -> Text {
-  for property in properties {
+  claim cleaned(result) == first_shown(properties)
+
+  for at, property in properties {
+    invariant every done in properties[..at] { done.value is not :display_name(_) }
+
     if property.value is :display_name(text) { return text }
   }
 
@@ -83,12 +93,12 @@ fn first_display_name(properties: [Property]) -> Text {
 }
 
 fn body_lines(properties: [Property], version: Version) -> List<ContentLine> {
-  claim spell(result, body_fields(properties, version))
+  claim spell(result, body_fields(properties, version), version)
 
   var lines = List<ContentLine>(), groups = 0
   for at, property in properties {
     // The lines so far read back as the properties so far, and each group has its own number.
-    invariant spell(lines, body_fields(properties[..at], version))
+    invariant spell(lines, body_fields(properties[..at], version), version)
     invariant groups == properties[..at].count(done => done.custom_label is not none)
 
     line = property_line(property, version)
@@ -96,14 +106,16 @@ fn body_lines(properties: [Property], version: Version) -> List<ContentLine> {
       // A custom label has a line of its own, which a shared group name ties to its field.
       groups += 1
       spec group = group_name(groups)
-      proof reads_line(label_field(label, group), [], text_value(label))
+      value = single_value(label, version)
+      proof reads_line(label_field(label, group), [], value, version)
       lines.push(ContentLine { ..line, head: "item{groups}.{line.head}" })
-      lines.push(ContentLine {
-        head: "item{groups}.X-ABLabel",
-        value: single_value(label, version),
-      })
-
-      prove spells(lines[lines.size - 1].whole(), label_field(label, group))
+      lines.push(ContentLine { head: "item{groups}.X-ABLabel", value })
+      prove spells(
+        lines[lines.size - 1].head,
+        lines[lines.size - 1].value,
+        label_field(label, group),
+        version,
+      )
     } else {
       lines.push(line)
     }
@@ -114,26 +126,30 @@ fn body_lines(properties: [Property], version: Version) -> List<ContentLine> {
 
 fn property_line(property: Property, version: Version) -> ContentLine {
   // It reads back, both by itself and after a group's name.
-  claim spells(result.whole(), field_for(property, version, []))
+  claim spells(result.head, result.value, field_for(property, version, []), version)
   claim every number: Int {
     spells(
-      group_name(number) + ['.'] + result.whole(),
+      group_name(number) + ['.'] + result.head.bytes,
+      result.value,
       field_for(property, version, group_name(number)),
+      version,
     )
   }
 
   name = property_name(property.value.kind(), version)
   middle = parameters(property, version)
   value = value_text(property.value, version)
-  proof reads_line(field_for(property, version, []), middle, value)
+  proof reads_line(field_for(property, version, []), middle, value, version)
   line = ContentLine { head: "{name}{middle}", value }
   prove every number: Int {
     spells(
-      group_name(number) + ['.'] + line.whole(),
+      group_name(number) + ['.'] + line.head.bytes,
+      line.value,
       field_for(property, version, group_name(number)),
+      version,
     )
   } by {
-    reads_line(field_for(property, version, group_name(number)), middle, line.value)
+    reads_line(field_for(property, version, group_name(number)), middle, line.value, version)
   }
 
   line
@@ -141,7 +157,7 @@ fn property_line(property: Property, version: Version) -> ContentLine {
 
 // None of the caller's text goes in a parameter, so nothing here needs quoting.
 fn parameters(property: Property, version: Version) -> Text {
-  claim spells_parameters(result, parameters_for(property, version))
+  claim spells_parameters(result, parameters_for(property, version), version)
 
   var text = "", types = property.labels.map(label => label.name)
   if property.preference is some(preference) {
@@ -153,12 +169,18 @@ fn parameters(property: Property, version: Version) -> Text {
     proof adds_parameter([], [], "PREF", [signed_decimal(preference)])
   }
 
+  prove every label in property.labels { is_word(label.name) } by { label_is_word(label) }
+  prove types.map(name => name.bytes) == types_for(property, version)
   if version is :v2_1 {
-    for name in types { text.add(";{name.upper_ascii()}") }
+    for at, name in types {
+      invariant spells_words(text, types[..at].map(done => done.bytes))
+
+      word = name.upper_ascii()
+      proof adds_word(text, types[..at].map(done => done.bytes), name, word)
+      text.add(";{word}")
+    }
   } else if not types.is_empty() {
     spec all = parameters_for(property, version)
-    prove every label in property.labels { is_token(label.name) } by { label_is_token(label) }
-    prove types.map(name => name.bytes) == types_for(property, version)
     proof adds_parameter(text, all[..all.size - 1], "TYPE", types_for(property, version))
     text.add(";TYPE={types.join(",")}")
   }
@@ -184,8 +206,8 @@ table property_name(kind: Kind, version: Version) -> Str {
 }
 
 fn value_text(value: Value, version: Version) -> Text {
-  claim is_printable(result)
-  claim read_value(name_for(value.kind(), version), result) == parts_for(value, version)
+  claim version is :v2_1 or is_printable(result)
+  claim read_value(name_for(value.kind(), version), result, version) == parts_for(value, version)
 
   match value {
     :display_name(text)
@@ -213,7 +235,7 @@ fn value_of_parts(parts: [Text], version: Version) -> Text {
 }
 
 fn date_value(date: Date, version: Version) -> Text {
-  claim is_plain(result)
+  claim is_plain(result) and result.bytes == digits_for(date, version)
   claim read_parts(result) == [digits_for(date, version)] by { reads_plain_value(result) }
 
   separator = match version {

@@ -142,6 +142,13 @@ proof fn makes_one_card(properties: [Property], recipient: Profile) {
   claim is_one_card_for(recipient, card_fields(properties, recipient.version))
 
   body_is_supported(properties, recipient)
+  if properties.first_where(each => each.value is :display_name(_)) is some(first) {
+    body_has(properties, first, recipient.version)
+    prove repeats_display_name(
+      name_field(first_shown(properties)),
+      card_fields(properties, recipient.version),
+    )
+  }
 }
 
 proof fn names_differ(kind: Kind, other: Kind, version: Version) {

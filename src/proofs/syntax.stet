@@ -7,21 +7,36 @@ spec fn is_token(text: [u8]) -> Bool {
   every byte in text { byte is 'a'..='z' | 'A'..='Z' | '0'..='9' | '-' }
 }
 
+spec fn is_word(text: [u8]) -> Bool {
+  every byte in text { byte is 'a'..='z' }
+}
+
 // Whether a text can follow a field's name, and is then read as these parameters.
-spec fn spells_parameters(text: [u8], expected: [Parameter]) -> Bool {
+spec fn spells_parameters(text: [u8], expected: [Parameter], version: Version) -> Bool {
   is_printable(text)
     and not text.has(':')
     and text.parts(';')[0].is_empty()
-    and text.parts(';')[1..].map(word => read_parameter(word)) == expected
+    and read_parameters(text.parts(';')[1..], version) == expected
+    and (version is not :v2_1 or every byte in text { byte is 'A'..='Z' | ';' })
 }
 
-// Whether a text can stand as a line, and is then read as this field.
-spec fn spells(line: [u8], field: ReadField) -> Bool {
-  line.size > 0 and line[0] > ' ' and is_printable(line) and read_field(line) == field
+// Whether a text has these words in capitals, each after a semicolon.
+spec fn spells_words(text: [u8], words: [[u8]]) -> Bool {
+  text.parts(';')[0].is_empty()
+    and text.parts(';')[1..].map(word => word.lower_ascii()) == words
+    and every byte in text { byte is 'A'..='Z' | ';' }
 }
 
-spec fn spell(lines: [ContentLine], fields: [ReadField]) -> Bool {
-  lines.size == fields.size and every at, line in lines { spells(line.whole(), fields[at]) }
+// Whether a head and a value can be laid out, and are then read as this field.
+spec fn spells(head: [u8], value: [u8], field: ReadField, version: Version) -> Bool {
+  line = head + [':'] + value
+  read_field(line, version) == field
+    and if version is :v2_1 { is_head(head) } else { line[0] > ' ' and is_printable(line) }
+}
+
+spec fn spell(lines: [ContentLine], fields: [ReadField], version: Version) -> Bool {
+  lines.size == fields.size
+    and every at, line in lines { spells(line.head, line.value, fields[at], version) }
 }
 
 // Whether a text needs no escapes in a value.
@@ -45,11 +60,12 @@ proof fn reads_list(tokens: [[u8]]) {
 }
 
 proof fn adds_parameter(text: [u8], before: [Parameter], name: [u8], values: [[u8]]) {
-  require spells_parameters(text, before) and is_token(name)
+  require spells_parameters(text, before, :v4) and is_token(name)
   require values.size > 0 and every value in values { is_token(value) }
   claim spells_parameters(
     text + [';'] + name + ['='] + values.join(","),
     before + [Parameter { name, values }],
+    :v4,
   )
 
   word = name + ['='] + values.join(",")
@@ -58,28 +74,42 @@ proof fn adds_parameter(text: [u8], before: [Parameter], name: [u8], values: [[u
   parts_join(text, ';', word)
 }
 
+proof fn adds_word(text: [u8], before: [[u8]], name: [u8], word: [u8]) {
+  require spells_words(text, before) and is_word(name)
+  require word.size == name.size and every at in 0..name.size { word[at] == name[at].upper_ascii() }
+  claim spells_words(text + [';'] + word, before + [name])
+
+  prove every byte in word { byte is 'A'..='Z' }
+  prove word.lower_ascii() == name
+
+  parts_join(text, ';', word)
+}
+
 // The start of a line, up to its parameters.
 spec fn grouped(group: [u8], text: [u8]) -> [u8] {
   if group.is_empty() { text } else { group + ['.'] + text }
 }
 
-proof fn reads_line(field: ReadField, middle: [u8], value: [u8]) {
+proof fn reads_line(field: ReadField, middle: [u8], value: [u8], version: Version) {
   require is_token(field.group) and is_token(field.name) and field.name.size > 0
-  require spells_parameters(middle, field.parameters)
-  require is_printable(value) and read_value(field.name, value) == field.parts
-  claim spells(grouped(field.group, field.name + middle + [':'] + value), field)
+  require spells_parameters(middle, field.parameters, version)
+  require version is :v2_1 or is_printable(value)
+  require read_value(field.name, value, version) == field.parts
+  claim spells(grouped(field.group, field.name + middle), value, field, version)
 
   start = grouped(field.group, field.name)
   line = start + middle + [':'] + value
   cut_join(field.group, '.', field.name)
-  prove read_field(line) == field
+  prove read_field(line, version) == field
 }
 
-proof fn reads_plain_line(name: [u8], value: [u8]) {
+proof fn reads_plain_line(name: [u8], value: [u8], version: Version) {
   require is_token(name) and name.size > 0 and is_plain(value)
-  claim spells(name + [':'] + value, ReadField { name, parts: [value] })
+  require name != "N" and name != "ORG" and name != "ADR"
+  claim spells(name, value, ReadField { name, parts: [value] }, version)
 
   reads_plain_value(value)
+  reads_line(ReadField { name, parts: [value] }, [], value, version)
 }
 
-proof fn label_is_token(label: Label) { claim is_token(label.name) }
+proof fn label_is_word(label: Label) { claim is_word(label.name) }
