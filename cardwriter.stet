@@ -16,7 +16,8 @@ import ./src/quoting { continues_safely, is_well_quoted }
 import ./src/ranking { Entry, entries_of, places, survives }
 import ./src/reading { ReadField, read_card }
 import ./src/rules {
-  count_fields, has_note_of, is_one_card_for, is_required, is_shown_as, is_written, shows_a_name,
+  count_fields, has_note_of, is_one_card_for, is_required, is_shown_as, is_written, lists_a_name,
+  shows_a_name,
 }
 import ./src/syntax
 
@@ -87,6 +88,9 @@ pub fn write(contact: Contact, recipient: Profile) -> Card {
     if stands_in(entry, entries) { is_shown_as(fields, entry.detail.value) }
   }
 
+  // A recipient of 2.1 lists people by N, so there that says whose it is too.
+  claim if recipient.version is :v2_1 and is_named(entries) { lists_a_name(fields) }
+
   // Lost values and labels go in the note just if that's allowed, and can then be read there.
   claim every loss in result.losses { loss.is_in_note == belongs_in_note(loss.lost, recipient) }
   claim if has_moved(result.losses) {
@@ -117,5 +121,6 @@ pub fn write(contact: Contact, recipient: Profile) -> Card {
   plan = planning.plan_card(contact.details, recipient)
   proof rules.carries_over(contact.details, plan.properties, plan.losses, recipient)
   proof rules.names_carry_over(plan.properties, recipient.version)
+  proof rules.is_listed_by_name(plan.properties)
   Card { text: syntax.card_text(plan.properties, recipient.version), losses: plan.losses }
 }

@@ -80,6 +80,10 @@ pub fn fit(
   claim result.entry == entry and result.is_faithful()
   claim suits(result.property, field)
   claim if field.takes_parts { result.property.value == entry.detail.value }
+  claim if entry.detail.value is :name(_) and entry.detail.value.is_visible() {
+    result.property.value.is_visible()
+  }
+
   claim every broader_labels: Map<Text, List<Label>> {
     if glossary.is_made_from(broader_labels) {
       follow_from(result.property.labels, entry.detail.label, broader_labels)

@@ -64,10 +64,12 @@ pub fn plan_card(details: [Detail], recipient: Profile) -> Plan {
       == max(places(kind, entries_of(details), recipient), Int(needs_one))
   }
 
-  // There's a display name just if the contact has a name of any kind, and it's never blank.
+  // There's a display name just if the contact has a name of any kind.
   claim (count_kind(result.properties, :display_name) > 0) == is_named(entries_of(details))
+
+  // Neither that nor a structured name is ever blank.
   claim every property in result.properties {
-    if property.value is :display_name(_) { property.value.is_visible() }
+    if property.value is :display_name(_) | :name(_) { property.value.is_visible() }
   }
 
   claim every entry in entries_of(details) {

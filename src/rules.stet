@@ -115,6 +115,15 @@ pub spec fn shows_a_name(fields: [ReadField]) -> Bool {
   }
 }
 
+// Whether a card has a structured name, and none that's blank.
+pub spec fn lists_a_name(fields: [ReadField]) -> Bool {
+  any field in fields { field.name == "N" } and every field in fields {
+    if field.name == "N" {
+      any part in field.parts { has_visible_char(part) }
+    }
+  }
+}
+
 // Whether a card has a value as its display name, with no label or preference mark.
 pub spec fn is_shown_as(fields: [ReadField], value: Value) -> Bool {
   fields.has(ReadField { name: "FN", parts: [cleaned(value.joined())] })

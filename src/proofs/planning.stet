@@ -15,6 +15,7 @@ spec fn is_sound(fitted: Fitted, entries: [Entry], recipient: Profile) -> Bool {
     and (fitted.property.value == fitted.entry.detail.value
       or not recipient.terms_for(fitted.entry.kind()).takes_parts)
     and follow_from(fitted.property.labels, fitted.entry.detail.label, recipient.broader_labels)
+    and (fitted.property.value is not :name(_) or fitted.property.value.is_visible())
     and is_taken_by(recipient, fitted.property)
     and survives(fitted.entry, entries, recipient)
 }

@@ -76,6 +76,56 @@ proof fn body_shows_names(properties: [Property], version: Version) {
   }
 }
 
+pub proof fn is_listed_by_name(properties: [Property]) {
+  require every property in properties {
+    if property.value is :display_name(_) | :name(_) { property.value.is_visible() }
+  }
+
+  claim if count_kind(properties, :display_name) > 0 {
+    lists_a_name(card_fields(properties, :v2_1))
+  }
+
+  if count_kind(properties, :display_name) == 0 { return }
+  prove has_visible_char(first_shown(properties))
+  prove has_visible_char(name_field(first_shown(properties)).parts[1])
+  body_lists_names(properties)
+  card_counts(properties, :name, :v2_1)
+}
+
+proof fn body_lists_names(properties: [Property]) {
+  require every property in properties {
+    if property.value is :name(_) { property.value.is_visible() }
+  }
+
+  decreases properties.size
+  claim every field in body_fields(properties, :v2_1) {
+    if field.name == "N" {
+      any part in field.parts { has_visible_char(part) }
+    }
+  }
+
+  if properties.last() is some(last) {
+    body_lists_names(properties[..properties.size - 1])
+    name_is_read(last.value)
+  }
+}
+
+proof fn name_is_read(value: Value) {
+  spec parts = parts_for(value, :v2_1)
+  claim if value is :name(_) and value.is_visible() {
+    any part in parts { has_visible_char(part) }
+  }
+
+  :name(name) = value else return
+  prove parts == [
+    cleaned(name.family),
+    cleaned(name.given),
+    cleaned(name.middle),
+    cleaned(name.prefix),
+    cleaned(name.suffix),
+  ]
+}
+
 proof fn body_has(properties: [Property], property: Property, version: Version) {
   require properties.has(property)
   decreases properties.size
