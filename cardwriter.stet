@@ -5,6 +5,7 @@ pub module
 import ./src/contact as contacts
 import ./src/escaping { has_unicode_break, is_printable }
 import ./src/expected { card_fields }
+import ./src/fitting { marking_of }
 import ./src/folding { is_well_folded, split_lines, unfolded }
 import ./src/labels
 import ./src/losses { is_left_out }
@@ -98,7 +99,11 @@ pub fn write(contact: Contact, recipient: Profile) -> Card {
   }
 
   // The text is one card with exactly the chosen fields, whatever the contact's texts hold.
-  claim if planning.plan_card(contact.details, recipient) returns chosen {
+  claim if planning.plan_card(
+    contact.details,
+    recipient,
+    marking_of(recipient.version),
+  ) returns chosen {
     fields == card_fields(chosen.properties, recipient.version)
   }
 
@@ -118,7 +123,7 @@ pub fn write(contact: Contact, recipient: Profile) -> Card {
   // Even a reader that looks at each line alone finds no field in one that continues a value.
   claim if recipient.version is :v2_1 { continues_safely(split_lines(result.text)) }
 
-  plan = planning.plan_card(contact.details, recipient)
+  plan = planning.plan_card(contact.details, recipient, marking_of(recipient.version))
   proof rules.carries_over(contact.details, plan.properties, plan.losses, recipient)
   proof rules.names_carry_over(plan.properties, recipient.version)
   proof rules.is_listed_by_name(plan.properties)

@@ -70,11 +70,19 @@ pub fn place_of(index: Int, count: Int) -> Place {
   if count == 1 { :only } else if index == 0 { :first } else { :later }
 }
 
+// How a card shows preference. It's all that a plan depends on of its version.
+pub type Marking = favorite_only | by_degree
+
+pub table marking_of(version: Version) -> Marking {
+  :v2_1 or :v3 => :favorite_only
+  :v4          => :by_degree
+}
+
 pub fn fit(
   entry: Entry,
   place: Place,
   field: Field,
-  version: Version,
+  marking: Marking,
   glossary: Glossary,
 ) -> Fitted {
   claim result.entry == entry and result.is_faithful()
@@ -100,7 +108,7 @@ pub fn fit(
 
   if detail.has_label() { fitted.add_label(detail.label, field, glossary) }
   if detail.preference is some(preference) {
-    fitted.add_preference(preference, place, field, version)
+    fitted.add_preference(preference, place, field, marking)
   }
 
   fitted
@@ -135,10 +143,9 @@ fn Fitted.add_preference(
   preference: Preference,
   place: Place,
   field: Field,
-  version: Version,
+  marking: Marking,
 ) {
-  // vCard 2.1 and 3.0 have no degrees of preference, so they can only mark the favorite.
-  if field.takes_preference and (version is :v4 or place is not :later) {
+  if field.takes_preference and (marking is :by_degree or place is not :later) {
     @property.preference = preference
   } else if place is not :only {
     @lost.push(:preference)

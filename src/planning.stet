@@ -4,7 +4,7 @@ part proofs/planning
 
 import ./contact { Detail, Kind, Value }
 import ./expected { count_kind }
-import ./fitting { Fitted, fit, follow_from, is_joined_from, keeps_label, place_of, suits }
+import ./fitting { Fitted, Marking, fit, follow_from, is_joined_from, keeps_label, place_of, suits }
 import ./labels { Glossary }
 import ./losses { Loss, Lost, Reason, is_left_out, is_reported }
 import ./naming { has_visible, is_made_from, is_named, stand_in, stands_in }
@@ -19,7 +19,7 @@ import ./syntax { Property }
 
 pub data Plan { properties: List<Property>, losses: List<Loss> }
 
-pub fn plan_card(details: [Detail], recipient: Profile) -> Plan {
+pub fn plan_card(details: [Detail], recipient: Profile, marking: Marking) -> Plan {
   // Every detail has a property that stands for it, or is reported as left out.
   claim every position, detail in details {
     is_left_out(result.losses, position) or any property in result.properties {
@@ -80,7 +80,7 @@ pub fn plan_card(details: [Detail], recipient: Profile) -> Plan {
 
   entries = List.filled_by(details.size, position => Entry { position, detail: details[position] })
   prove entries == entries_of(details)
-  written = fill_fields(entries, recipient)
+  written = fill_fields(entries, recipient, marking)
   omitted = left_out(entries, written)
   report = list_losses(written, omitted, recipient)
 
@@ -142,7 +142,7 @@ spec fn has_better_survivor(details: [Detail], report: [Loss], entry: Entry) -> 
   }
 }
 
-fn fill_fields(entries: [Entry], recipient: Profile) -> List<Fitted> {
+fn fill_fields(entries: [Entry], recipient: Profile, marking: Marking) -> List<Fitted> {
   proved require has_no_repeats(entries)
   claim every fitted in result { is_sound(fitted, entries, recipient) }
   claim every kind: Kind {
@@ -175,7 +175,7 @@ fn fill_fields(entries: [Entry], recipient: Profile) -> List<Fitted> {
         == if Int(other) < at { places(other, entries, recipient) } else { 0 }
     }
 
-    written.append(fill_field(entries, kind, recipient, glossary))
+    written.append(fill_field(entries, kind, recipient, marking, glossary))
   }
 
   written
@@ -185,6 +185,7 @@ fn fill_field(
   entries: [Entry],
   kind: Kind,
   recipient: Profile,
+  marking: Marking,
   glossary: Glossary,
 ) -> List<Fitted> {
   proved require has_no_repeats(entries)
@@ -215,7 +216,7 @@ fn fill_field(
   prove every entry in candidates { kept.has(entry) == survives(entry, entries, recipient) }
   written = List.filled_by(
     kept.size,
-    at => fit(kept[at], place_of(at, kept.size), field, recipient.version, glossary),
+    at => fit(kept[at], place_of(at, kept.size), field, marking, glossary),
   )
   prove every fitted in written { fitted.property.value.kind() == kind }
   prove every at, entry in kept { written[at].entry == entry and is_among(entry, written) }
