@@ -8,6 +8,7 @@ const name_count = 100_000
 fn main() {
   check_overflowing_contact()
   check_nameless_contact()
+  check_encoded_contact()
 }
 
 fn check_overflowing_contact() {
@@ -49,4 +50,26 @@ fn check_nameless_contact() {
   }
 
   if card.losses.size != contact.details.size { panic("a loss wasn't reported") }
+}
+
+fn check_encoded_contact() {
+  var contact = Contact.new("語;: 🦊\n".repeat(200_000)), recipient = Profile.standard(:v2_1)
+  recipient.fields[:phone] = Field { takes_custom_labels: true }
+  for number in 0..phone_count { contact.add(:phone("{number}"), "Bö") }
+
+  card = cardwriter.write(contact, recipient)
+  encoding = "CHARSET=UTF-8;ENCODING=QUOTED-PRINTABLE"
+  name = "=E8=AA=9E;=3A=20=F0=9F=A6=8A=0D=0A".repeat(200_000)
+  var expected = "BEGIN:VCARD\r\nVERSION:2.1\r\nN;{encoding}:;{name.replace(";", `\;`)};;;\r\nFN;{encoding}:{name}\r\n"
+  for number in 0..phone_count {
+    group = "item{number + 1}"
+    expected.add("{group}.TEL:{number}\r\n{group}.X-ABLabel;{encoding}:B=C3=B6\r\n")
+  }
+
+  if card.text.replace("=\r\n", "") != "{expected}END:VCARD\r\n" {
+    panic("the 2.1 card doesn't read back")
+  }
+
+  if card.text.lines().any(line => line.size > 75) { panic("a line is too long") }
+  if not card.losses.is_empty() { panic("something was lost") }
 }
