@@ -1,6 +1,6 @@
 # cardwriter
 
-A Stet package that writes a contact as a vCard (3.0 or 4.0) for a described recipient. It finds the nearest representation for each detail, and lists whatever that recipient will lose. It uses no files, network or clock.
+A Stet package that writes a contact as a vCard (2.1, 3.0 or 4.0) for a described recipient. It finds the nearest representation for each detail, and lists whatever that recipient will lose. It uses no files, network or clock.
 
 Add it to your project with `stet add PATH_TO_THIS_FOLDER contacts/cardwriter`. This example is also in demo/main.stet.
 
@@ -60,11 +60,11 @@ A value, a part or a label is blank if it has only whitespace, ASCII control cha
 With no display name, or only blank ones, `FN` holds the most preferred structured name that isn't blank, or else the most preferred such organization, whether or not the recipient takes that kind. Its parts are joined as in the note, and it has no label or preference mark. That changes no other field and no loss. With neither, `FN` is empty.
 
 ## The recipient
-`Profile.standard(:v3)` and `Profile.standard(:v4)` describe programs that follow the RFCs. Edit one of those, or start from nothing as the example does.
+`Profile.standard(:v3)` and `Profile.standard(:v4)` describe programs that follow the RFCs, and `Profile.standard(:v2_1)` is the one for 3.0 without nicknames. Edit one of those, or start from nothing as the example does.
 
 | In a `Profile` | Meaning | Default |
 |-|-|-|
-| `version` | `:v3` or `:v4` | |
+| `version` | `:v2_1`, `:v3` or `:v4` | |
 | `fields` | A `Field` for each kind that it supports | Just one display name |
 | `moves_to_note` | Lost values and labels may go in the note, if `fields` has `:note` | false |
 | `takes_dates_without_year` | It reads a date that has only a month and a day | false |
@@ -75,10 +75,37 @@ With no display name, or only blank ones, `FN` holds the most preferred structur
 | `max_values` | How many values it takes, from 1 up. A card never has more than one structured name, birthday or anniversary | Any number |
 | `labels` | Which it knows of `:home`, `:work`, `:voice`, `:cell`, `:fax`, `:pager`, `:text`, `:video`, `:textphone`, `:car`, `:iphone`, `:main`, `:postal`, `:parcel` and `:other` | None |
 | `takes_custom_labels` | It reads any label from an `X-ABLabel` line | false |
-| `takes_preference` | It reads `PREF` in 4.0, or `TYPE=pref` in 3.0 | false |
+| `takes_preference` | It reads `PREF` in 2.1 or 4.0, or `TYPE=pref` in 3.0 | false |
 | `takes_parts` | It reads each part of a name, an organization or an address | true |
 
 A label that the recipient doesn't know is guessed word by word. That can misread one: "Car company" gets `car` and `work`, as "Company car" does. An entry for the whole label in `broader_labels` overrides the guess.
+
+## vCard 2.1
+Old phones and car kits often read only 2.1. Ranking, labels, the note and the losses work as in 3.0.
+
+```stet
+var jose = Contact.new("José")
+jose.add(:phone("555 0101"), label: "Work fax", preference: 1)
+jose.add(:note("Gate code: 1234\nRing twice"))
+card = cardwriter.write(jose, Profile.standard(:v2_1))
+```
+
+```text
+BEGIN:VCARD
+VERSION:2.1
+N;CHARSET=UTF-8;ENCODING=QUOTED-PRINTABLE:;Jos=C3=A9;;;
+FN;CHARSET=UTF-8;ENCODING=QUOTED-PRINTABLE:Jos=C3=A9
+TEL;WORK;FAX;PREF:555 0101
+NOTE;CHARSET=UTF-8;ENCODING=QUOTED-PRINTABLE:Gate=20code=3A=201234=0D=0ARi=
+ng=20twice
+END:VCARD
+```
+
+These recipients list people by `N`. So if no structured name is written, `N` has the text of the first `FN` as its given name.
+
+The card is all ASCII. A value is encoded as quoted-printable if it has a character outside space to `~`, ends in `=`, or makes its line longer than 75 bytes. An encoded value goes on after a line that ends with `=`, and nothing is folded with a leading space.
+
+Within a part of `N`, `ORG` or `ADR`, a semicolon becomes `\;` and a backslash becomes `\\`. Nothing else is escaped. That has a limit: a reader that knows only `\;` may misread a backslash in such a part.
 
 ## The losses
 Each `Loss` has the `detail`, its `position` in `contact.details`, what was `lost`, and whether that `is_in_note`. One detail can have several. Printing a loss shows the contact's data, so for a log use `loss.lost.explanation()`.
@@ -93,30 +120,33 @@ Each `Loss` has the `detail`, its `position` in `contact.details`, what was `los
 | `:control_characters` | Characters that a vCard can't hold were removed |
 
 ## What's proved, and what isn't
-These are proved of the text and the losses that `write` returns, for every contact and profile. "Read" means by the reader in src/reading.stet, which unfolds the lines, splits them and undoes the escapes.
+These are proved of the text and the losses that `write` returns, for every contact and profile. "Read" means by the reader in src/reading.stet, which unfolds the lines, or in 2.1 joins and decodes them, and then splits them and undoes the escapes.
 - **Values.** Each value is read back from a field of its kind, or is reported as left out. Its line breaks are read as LF. If it lost control characters, or is a URL that was percent-encoded, that's reported. Parts are joined only for a recipient that doesn't take them. That's reported too, and the joined text has every part that isn't blank.
 - **Room.** Each kind fills all the room that the recipient has, as far as its writable values go, and never has more fields than `max_values`. There's room for at most one structured name, birthday and anniversary.
 - **Ranking.** A value is left out exactly if it's blank, is unsupported, lacks a year that's needed, or has lost its place to more preferred ones. The reported reason is true, and each loss names the right detail.
-- **The name.** If the contact has a display name, a structured name or an organization that isn't blank, the card has an `FN` and none that's blank. Without a display name, it's the stand-in described above, or else is empty.
+- **The name.** If the contact has a display name, a structured name or an organization that isn't blank, the card has an `FN` and none that's blank. Without a display name, it's the stand-in described above, or else is empty. In 2.1, such a contact's card also has an `N`, which isn't blank.
 - **Labels.** A written value's label is in the card as a custom label, or as just the standard labels that its words name. Otherwise a loss lists the labels that the field got in its place, which may be none. Each of those, and each standard label beside a custom one, is `other`, or is the same as or broader than a meaning of the typed label. Its meanings are those that `broader_labels` lists for it, and only if it isn't listed, those of its words. A blank label gives no standard one.
 - **The note.** A loss is marked `is_in_note` exactly if the profile allows that and has a note, and what was lost is a label or a value that isn't blank. One note then has each such detail's label and every part of its value, apart from blank ones and control characters. If no loss is marked, no note is added or made longer.
-- **No extra fields.** The text is read as one card, with exactly the fields that were chosen, whatever the contact's texts hold. No line has an ASCII control character but a tab, or has U+0085, U+2028 or U+2029, at which some readers end one. Apart from the empty `FN` or `N` that the format may require, it has only the kinds, labels and preference marks that the recipient takes.
-- **Folding.** No line has more than 75 bytes or part of a character, and unfolding gives back exactly the original lines.
+- **No extra fields.** The text is read as one card, with exactly the fields that were chosen, whatever the contact's texts hold. No line has an ASCII control character but a tab, or has U+0085, U+2028 or U+2029, at which some readers end one. Apart from the `FN` or `N` that the format may require, which is empty or in 2.1 an `N` with an `FN`'s text, it has only the kinds, labels and preference marks that the recipient takes.
+- **Folding.** In 3.0 and 4.0, no line has more than 75 bytes or part of a character, and unfolding gives back exactly the original lines.
+- **The lines of 2.1.** The card is all ASCII and has no folds. A soft break never splits a character, and a line that continues a value has no colon. A line is longer than 75 bytes only if it has none of its value.
+- **2.1 and 3.0.** For the same recipient, the two cards have the same losses, and are read back as the same values, labels and preference marks. They differ only in the names of fields, the spelling of dates and the `N` described above.
 
 These are only tested:
 - How a typed label is split into words, how its case is ignored, and what each built-in word such as "personal" stands for. The claims about labels take these from the code.
 - That a label is true of the words together, so that "Not work" isn't `work`, "Private office" isn't `home` and "Landline fax" isn't `voice`.
 - That the field gets the nearest broader label, and not a still broader one, `other` or none.
-- That `Profile.standard` follows the RFCs, and that `Contact.new` and `add` store what they're given.
+- That `Profile.standard` is as described above, and that `Contact.new` and `add` store what they're given.
 - That parts are always joined for a recipient that doesn't take them.
 - Which values are marked as preferred, and the report of a lost preference.
 - The report of control characters in a value that was left out and moved to the note.
 - That no loss is listed twice, and that nothing is reported of a written value without need.
 - The order of the fields and of the losses, and that two equal values each get a field of their own.
+- In 2.1, just which values and characters are encoded, that a line break is CR LF and a label is in capitals, and that each line is as full as it can be.
 - The note's titles and layout, and the wording of the losses.
 
-The tests read generated cards back with a second, strict reader, and compare them with a slow model. Both readers were written for this package from the RFCs. No card has been tried in a real address book.
+The tests read generated cards back with a second, strict reader, and compare them with a slow model. Another model spells the 3.0 card again as 2.1, which has to give the very same text. Both readers were written for this package, from the RFCs and the rules for 2.1 in NOTES.md. No card has been tried in a real address book, phone or car kit.
 
 The proofs are about calls that return, so they don't say that `write` ends or never panics. Each call checks that its texts are still UTF-8 after escaping, and checks again that no line holds a raw line break. A `Date` is checked when it's made.
 
-The claims on `write` are in cardwriter.stet, and most of their terms are in src/rules.stet and src/expected.stet.
+The claims on `write` are in cardwriter.stet and proved.stet, and most of their terms are in src/rules.stet and src/expected.stet.

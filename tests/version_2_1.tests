@@ -149,3 +149,16 @@ test "the standard profile is that of 3.0 without nicknames" {
   _ = expected.fields.swap_remove(:nickname)
   expect Profile.standard(:v2_1) == expected
 }
+
+test "the card that README.md shows" {
+  var jose = Contact.new("José")
+  jose.add(:phone("555 0101"), label: "Work fax", preference: 1)
+  jose.add(:note("Gate code: 1234\nRing twice"))
+  expect raw_lines(write(jose, Profile.standard(:v2_1))) == [
+    "N;CHARSET=UTF-8;ENCODING=QUOTED-PRINTABLE:;Jos=C3=A9;;;",
+    "FN;CHARSET=UTF-8;ENCODING=QUOTED-PRINTABLE:Jos=C3=A9",
+    "TEL;WORK;FAX;PREF:555 0101",
+    "NOTE;CHARSET=UTF-8;ENCODING=QUOTED-PRINTABLE:Gate=20code=3A=201234=0D=0ARi=",
+    "ng=20twice",
+  ]
+}
