@@ -48,8 +48,7 @@ pub fn end_lines(lines: [Line]) -> Text {
   claim unfolded(result) == result
 
   var text = ""
-  for at, line in lines {
-    invariant text.bytes == lines[..at].flat_map(done => done.bytes + ['\r', '\n'])
+  for line in lines {
     invariant unfolded(text) == text
 
     proof has_no_folds(line)

@@ -63,7 +63,6 @@ fn encoded_lines(line: ContentLine) -> List<Line> {
     // The characters so far are on these lines, and those of `piece` are on the current one.
     invariant done + _rest.bytes == text.bytes
     invariant is_under_way(bytes_of(lines), current, start, done, piece)
-    invariant current.size > 0
 
     spelling = encode(c)
 

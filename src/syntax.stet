@@ -83,9 +83,7 @@ fn placeholder_lines(properties: [Property], version: Version) -> List<ContentLi
 fn first_display_name(properties: [Property]) -> Text {
   claim cleaned(result) == first_shown(properties)
 
-  for at, property in properties {
-    invariant every done in properties[..at] { done.value is not :display_name(_) }
-
+  for property in properties {
     if property.value is :display_name(text) { return text }
   }
 
@@ -110,12 +108,6 @@ fn body_lines(properties: [Property], version: Version) -> List<ContentLine> {
       proof reads_line(label_field(label, group), [], value, version)
       lines.push(ContentLine { ..line, head: "item{groups}.{line.head}" })
       lines.push(ContentLine { head: "item{groups}.X-ABLabel", value })
-      prove spells(
-        lines[lines.size - 1].head,
-        lines[lines.size - 1].value,
-        label_field(label, group),
-        version,
-      )
     } else {
       lines.push(line)
     }

@@ -131,7 +131,6 @@ proof fn parts_read_back_2_1(values: [[u8]], parts: [[u8]], rest: [u8]) {
   reads_back_2_1(parts[last], rest)
   if last > 0 {
     tail = [';'] + values[last] + rest
-    prove values.join(";") + rest == values[..last].join(";") + tail
     parts_read_back_2_1(values[..last], parts[..last], tail)
   }
 }

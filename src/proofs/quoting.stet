@@ -38,7 +38,6 @@ proof fn decodes_back(text: [u8], rest: [u8]) {
   claim decoded(encoded(text) + rest) == text + decoded(rest)
 
   if text.last() is some(last) {
-    prove decoded(encoded_byte(last) + rest) == [last] + decoded(rest)
     decodes_back(text[..text.size - 1], encoded_byte(last) + rest)
   }
 }
@@ -47,7 +46,6 @@ proof fn line_breaks_read_back(text: [u8]) {
   decreases text.size
   claim with_lfs(text.replace("\n", "\r\n")) == text
 
-  replaces_each(text, '\n', "\r\n")
   if text.size > 0 {
     replaces_each(text[..text.size - 1], '\n', "\r\n")
     line_breaks_read_back(text[..text.size - 1])
@@ -122,13 +120,6 @@ spec fn is_under_way(lines: [[u8]], current: [u8], start: [u8], done: [u8], piec
 proof fn starts_well(head: [u8]) {
   require is_head(head)
   claim is_under_way([], encoded_start(head), encoded_start(head), [], [])
-
-  prove is_start(encoded_start(head))
-}
-
-proof fn extends_last(lines: [[u8]], current: [u8], whole: [u8], more: [u8]) {
-  require rejoined(lines + [current]) == [whole]
-  claim rejoined(lines + [current + more]) == [whole + more]
 }
 
 proof fn grows_well(
@@ -144,9 +135,6 @@ proof fn grows_well(
   claim is_under_way(lines, current + encoded(more), start, done + more, piece + more)
 
   encodes_apart(done, more)
-  encodes_apart(piece, more)
-  utf8_join(piece, more)
-  extends_last(lines, current, start + encoded(done), encoded(more))
 }
 
 proof fn current_is_good(lines: [[u8]], current: [u8], start: [u8], done: [u8], piece: [u8]) {
@@ -156,13 +144,7 @@ proof fn current_is_good(lines: [[u8]], current: [u8], start: [u8], done: [u8], 
 
   decodes_back(piece, [])
   prove has_whole_characters(encoded(piece))
-  if lines.size == 0 {
-    cut_join(start[..start.size - 1], ':', encoded(piece))
-    cut_join(start[..start.size - 1], ':', encoded(piece) + ['='])
-  }
-
-  prove (current.cut(':').1 else current) == encoded(piece)
-  prove ((current + ['=']).cut(':').1 else (current + ['='])) == encoded(piece) + ['=']
+  if lines.size == 0 { cut_join(start[..start.size - 1], ':', encoded(piece)) }
 }
 
 proof fn breaks_well(lines: [[u8]], current: [u8], start: [u8], done: [u8], piece: [u8]) {
@@ -170,8 +152,6 @@ proof fn breaks_well(lines: [[u8]], current: [u8], start: [u8], done: [u8], piec
   claim is_under_way(lines + [current + ['=']], [], start, done, [])
 
   current_is_good(lines, current, start, done, piece)
-  extends_last(lines, current, start + encoded(done), ['='])
-  prove rejoined(lines + [current + ['=']] + [[]]) == [start + encoded(done)]
 }
 
 proof fn ends_well(lines: [[u8]], current: [u8], head: [u8], value: [u8], piece: [u8]) {
@@ -184,6 +164,5 @@ proof fn ends_well(lines: [[u8]], current: [u8], head: [u8], value: [u8], piece:
   current_is_good(lines, current, encoded_start(head), text, piece)
   decodes_back(text, [])
   line_breaks_read_back(value)
-  cut_join(head + encoding_parameters.bytes, ':', encoded(text))
   prove decoded_line(encoded_start(head) + encoded(text)) == head + [':'] + value
 }

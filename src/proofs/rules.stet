@@ -104,26 +104,7 @@ proof fn body_lists_names(properties: [Property]) {
     }
   }
 
-  if properties.last() is some(last) {
-    body_lists_names(properties[..properties.size - 1])
-    name_is_read(last.value)
-  }
-}
-
-proof fn name_is_read(value: Value) {
-  spec parts = parts_for(value, :v2_1)
-  claim if value is :name(_) and value.is_visible() {
-    any part in parts { has_visible_char(part) }
-  }
-
-  :name(name) = value else return
-  prove parts == [
-    cleaned(name.family),
-    cleaned(name.given),
-    cleaned(name.middle),
-    cleaned(name.prefix),
-    cleaned(name.suffix),
-  ]
+  if properties.last() is some(last) { body_lists_names(properties[..properties.size - 1]) }
 }
 
 proof fn body_has(properties: [Property], property: Property, version: Version) {
@@ -194,10 +175,6 @@ proof fn makes_one_card(properties: [Property], recipient: Profile) {
   body_is_supported(properties, recipient)
   if properties.first_where(each => each.value is :display_name(_)) is some(first) {
     body_has(properties, first, recipient.version)
-    prove repeats_display_name(
-      name_field(first_shown(properties)),
-      card_fields(properties, recipient.version),
-    )
   }
 }
 

@@ -78,11 +78,6 @@ proof fn adds_word(text: [u8], before: [[u8]], name: [u8], word: [u8]) {
   require spells_words(text, before) and is_word(name)
   require word.size == name.size and every at in 0..name.size { word[at] == name[at].upper_ascii() }
   claim spells_words(text + [';'] + word, before + [name])
-
-  prove every byte in word { byte is 'A'..='Z' }
-  prove word.lower_ascii() == name
-
-  parts_join(text, ';', word)
 }
 
 // The start of a line, up to its parameters.
@@ -109,7 +104,6 @@ proof fn reads_plain_line(name: [u8], value: [u8], version: Version) {
   claim spells(name, value, ReadField { name, parts: [value] }, version)
 
   reads_plain_value(value)
-  reads_line(ReadField { name, parts: [value] }, [], value, version)
 }
 
 proof fn label_is_word(label: Label) { claim is_word(label.name) }
