@@ -1,6 +1,12 @@
 const encoded_note = "NOTE;CHARSET=UTF-8;ENCODING=QUOTED-PRINTABLE:"
 
-fn quoted(value: Str, head: Str = "NOTE") -> Text { quote_lines([ContentLine { head, value }]) }
+fn quoted(value: Str, head: Str = "NOTE") -> Text {
+  // A head never has a contact's text in it. Callers of quote_lines have to prove this of theirs.
+  require not head.is_empty()
+    and head.bytes.all(byte => byte is '!'..='~' and byte is not ':' | '=')
+
+  quote_lines([ContentLine { head, value }])
+}
 
 test encode {
   '!'      => "!"
