@@ -1,7 +1,7 @@
 # Notes
 
 ## Open questions
-None.
+- Should a fax give way even if I prefer it? The ticket on faxes makes them the first to go when room is short, but rule 2 says that the values I prefer most survive. Where the two clash, rule 2 is kept: a fax keeps its place against a number with a weaker preference or none. It's still written after the numbers that can be called.
 
 ## Rules that must always hold
 1. Every detail that I supply is either written in the card or reported as lost.
@@ -15,15 +15,19 @@ None.
 9. A 2.1 card is all ASCII, and each value that I supply is read back from it just as from a 3.0 card for the same recipient, with the same losses.
 10. No text in a contact can add a field to a 2.1 card or end it early, even for a reader that looks at each line alone: a line that continues a value never has a colon.
 11. If my contact has a display name, a structured name or an organization that isn't blank, its 2.1 card's `N` isn't blank.
+12. A fax never costs me a number that can be called just because it was listed first.
+13. A contact with no fax gets the same card and the same losses as if faxes didn't give way.
 
 ## Other rules
-- Values are written by kind, with the most preferred first. One with no preference comes after any that has one, and the earlier wins a tie.
+- The places of a kind go to the most preferred values. One with no preference comes after any that has one. In a tie, a number that can be called beats a fax, and otherwise the earlier wins.
+- Values are written by kind and in that order, except that every fax comes after the numbers that can be called, whatever its preference.
+- A number with a blank label is never a fax, even if `broader_labels` lists that label.
 - A value that can't be written, such as a date with no year for a recipient that needs one, is reported and gives way to the next.
 - A card has at most one structured name, birthday and anniversary, whatever the profile says.
 - In 3.0, a card with no structured name gets an empty `N`, even if the profile doesn't list names. The format requires it, and it's never guessed.
 - In 2.1, that `N` is in the same place, and its given name is the whole text of the card's first `FN`. Its other parts are empty, it has no label or preference mark, and it changes no loss.
 - Standing in for a display name adds no loss. So if a name is only in `FN`, it's reported as unsupported, and control characters that it lost there aren't reported apart from that.
-- vCard 2.1 and 3.0 mark only the first value of a kind as preferred. A preference isn't reported as lost if its value is the only one of its kind in the card.
+- vCard 2.1 and 3.0 mark only the most preferred value of a kind, even if it's a fax and so isn't written first. A preference isn't reported as lost if its value is the only one of its kind in the card.
 - An anniversary in 2.1 or 3.0 is written as `X-ANNIVERSARY`, and a nickname in 2.1 as `X-NICKNAME`. Each is written only if the profile lists it.
 - In 2.1, labels are bare words in capitals, in the same order as in 3.0, and `PREF` comes last. Dates are spelled as in 4.0.
 - A 2.1 value is written plainly if it has only the characters from space to `~`, doesn't end in `=`, and its whole line fits in 75 bytes. Any other, a custom label's too, is quoted-printable UTF-8. There the characters from `!` to `~` stand for themselves, except `=` and `:`, and a line break is `=0D=0A`.
