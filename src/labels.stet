@@ -81,6 +81,17 @@ pub fn Glossary.nearest(self, typed: Str, supported: [Label]) -> Match {
   Match { labels, is_exact: false }
 }
 
+// Whether a label says that a number takes only faxes. A slash may mean a shared line, as in
+// "phone/fax", and an unknown word may mean anything, as in "not fax".
+pub fn Glossary.means_fax(self, typed: Str) -> Bool {
+  key = unicode.name_key(typed)
+  if @by_key.get(key) is some(given) { return given.has(:fax) and not given.has(:voice) }
+  [words] = phrases_of(key) else return false
+  words.has("fax")
+    and not words.has("voice")
+    and words.all(word => is_filler(word) or meaning_of(word) is not none)
+}
+
 // The label that each word names, if they all name supported ones.
 fn exact_labels(words: [Str], supported: [Label]) -> List<Label>? {
   claim (result is not none) == has_every_word(supported, words)

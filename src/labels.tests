@@ -102,3 +102,49 @@ test "any separator may stand between two words" {
   separator = each(" ", "\t", "\u{a0}", ",", "/", "-", "_", "(", ")")
   expect nearest_of("work{separator}fax", Label.all) == ([:work, :fax], true)
 }
+
+fn is_fax_label(typed: Str) -> Bool { Glossary.new(Map()).means_fax(typed) }
+
+test is_fax_label {
+  " FAX "             => true
+  "Fax (work)"        => true
+  "Phone-fax 2"       => true
+  "Private fax"       => true
+  "Landline fax"      => true
+  "Phone/fax"         => false
+  "Work fax/home fax" => false
+  "Fax/"              => false
+  "Fax, VOICE"        => false
+  "Not fax"           => false
+  "Telefax"           => false
+  "Fax2"              => false
+  "Pager"             => false
+  ""                  => false
+}
+
+test "any known word but `voice` may stand beside `fax`" {
+  for label in Label.all {
+    expect is_fax_label("{label.name} fax") == (label is not :voice)
+    for word in narrower_words(label).words() { expect is_fax_label("fax {word}") }
+  }
+}
+
+test "a caller's own entry alone says whether a whole label is a fax" {
+  var own = Map<Text, List<Label>>()
+  own["Telefax"] = [:work, :fax]
+  own["Tel/fax"] = [:fax]
+  own["Fax"] = [:work]
+  own["Office fax"] = [:fax, :voice]
+  glossary = Glossary.new(own)
+  expect glossary.means_fax(each("TELEFAX", "tel/fax", "Fax 2"))
+  expect not glossary.means_fax(each("fax", "Office fax", "Telefax 2"))
+}
+
+test "of two entries that differ only in case, the later says whether it's a fax" {
+  var own = Map<Text, List<Label>>()
+  own["Telefax"] = [:voice]
+  own["TELEFAX"] = [:fax]
+  expect Glossary.new(own).means_fax("Telefax")
+  own["telefax"] = []
+  expect not Glossary.new(own).means_fax("Telefax")
+}
