@@ -14,7 +14,7 @@ import ./src/overflow { belongs_in_note, has_moved, is_needed_for }
 import ./src/planning { is_true_of }
 import ./src/profile
 import ./src/quoting { continues_safely, is_well_quoted }
-import ./src/ranking { Entry, entries_of, places, survives }
+import ./src/ranking { Entry, entries_of, entry_of, places, survives }
 import ./src/reading { ReadField, read_card }
 import ./src/rules {
   count_fields, has_note_of, is_one_card_for, is_required, is_shown_as, is_written, lists_a_name,
@@ -48,13 +48,13 @@ pub data Card { text: Text, losses: List<Loss> }
 // Writes as much of a contact as the recipient can take, and reports the rest.
 pub fn write(contact: Contact, recipient: Profile) -> Card {
   spec fields = read_card(result.text, recipient.version)
-  spec entries = entries_of(contact.details)
+  spec entries = entries_of(contact.details, recipient)
 
   // Every detail can be read back from the text, with no label but its own or broader ones, or is
   // reported.
   claim every position, detail in contact.details {
     is_left_out(result.losses, position)
-      or is_written(Entry { position, detail }, fields, result.losses, recipient)
+      or is_written(entry_of(position, detail, recipient), fields, result.losses, recipient)
   }
 
   claim every loss in result.losses { contact.details.get(loss.position) == loss.detail }

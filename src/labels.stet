@@ -304,6 +304,30 @@ spec fn is_meant(
   }
 }
 
+// Whether a typed label is a fax's, by the caller's last entry for it, or else by its words.
+pub spec fn is_label_of_fax(typed: Str, broader_labels: Map<Text, List<Label>>) -> Bool {
+  opaque
+
+  if not (unicode.name_key(typed) returns _ and phrases_of(unicode.name_key(typed)) returns _) {
+    return false
+  }
+
+  key = unicode.name_key(typed)
+  if last_listed(broader_labels.entry_list(), key) is some(given) {
+    return given.has(:fax) and not given.has(:voice)
+  }
+
+  phrases = phrases_of(key)
+  phrases.size == 1 and any word in phrases[0] { names(word, :fax) } and every word in phrases[0] {
+    not names(word, :voice) and (is_filler(word) or any meaning: Label { implies(word, meaning) })
+  }
+}
+
+spec fn last_listed(entries: [MapEntry<Text, List<Label>>], key: Str) -> List<Label>? {
+  last = try entries.last()
+  if has_key(last.key, key) { last.value } else { last_listed(entries[..entries.size - 1], key) }
+}
+
 spec fn has_key(own: Str, key: Str) -> Bool {
   unicode.name_key(own) returns _ and unicode.name_key(own) == key
 }

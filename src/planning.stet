@@ -13,7 +13,8 @@ import ./overflow {
 }
 import ./profile { Profile }
 import ./ranking {
-  Entry, entries_of, has_no_repeats, is_preferred, most_preferred, places, rivals, survives,
+  Entry, entries_of, entry_of, has_no_repeats, is_preferred, most_preferred, places, rivals,
+  survives,
 }
 import ./syntax { Property }
 
@@ -23,7 +24,7 @@ pub fn plan_card(details: [Detail], recipient: Profile, marking: Marking) -> Pla
   // Every detail has a property that stands for it, or is reported as left out.
   claim every position, detail in details {
     is_left_out(result.losses, position) or any property in result.properties {
-      stands_for(property, Entry { position, detail }, result.losses, recipient)
+      stands_for(property, entry_of(position, detail, recipient), result.losses, recipient)
     }
   }
 
@@ -40,16 +41,18 @@ pub fn plan_card(details: [Detail], recipient: Profile, marking: Marking) -> Pla
   // A value that could be written is only left out if a more preferred one of its kind survives.
   claim every loss in result.losses {
     if loss.lost is :value(_) and recipient.can_take(loss.detail.value) {
-      has_better_survivor(details, result.losses, Entry {
-        position: loss.position,
-        detail: loss.detail,
-      })
+      has_better_survivor(
+        entries_of(details, recipient),
+        result.losses,
+        entry_of(loss.position, loss.detail, recipient),
+      )
     }
   }
 
   // Just those values are left out that can't be written or have no room, each for a true reason.
-  claim every entry in entries_of(details) {
-    is_left_out(result.losses, entry.position) != survives(entry, entries_of(details), recipient)
+  claim every entry in entries_of(details, recipient) {
+    is_left_out(result.losses, entry.position)
+      != survives(entry, entries_of(details, recipient), recipient)
   }
 
   claim every loss in result.losses {
@@ -59,28 +62,30 @@ pub fn plan_card(details: [Detail], recipient: Profile, marking: Marking) -> Pla
   // Each kind gets as many fields as there's room for, and no more.
   claim every kind: Kind {
     needs_one = is_needed_for(result.losses, kind)
-      or (kind is :display_name and is_named(entries_of(details)))
+      or (kind is :display_name and is_named(entries_of(details, recipient)))
     count_kind(result.properties, kind)
-      == max(places(kind, entries_of(details), recipient), Int(needs_one))
+      == max(places(kind, entries_of(details, recipient), recipient), Int(needs_one))
   }
 
   // There's a display name just if the contact has a name of any kind.
-  claim (count_kind(result.properties, :display_name) > 0) == is_named(entries_of(details))
+  claim (count_kind(result.properties, :display_name) > 0)
+    == is_named(entries_of(details, recipient))
 
   // Neither that nor a structured name is ever blank.
   claim every property in result.properties {
     if property.value is :display_name(_) | :name(_) { property.value.is_visible() }
   }
 
-  claim every entry in entries_of(details) {
-    if stands_in(entry, entries_of(details)) {
+  claim every entry in entries_of(details, recipient) {
+    if stands_in(entry, entries_of(details, recipient)) {
       any property in result.properties { is_made_from(property, entry.detail.value) }
     }
   }
 
-  entries = List.filled_by(details.size, position => Entry { position, detail: details[position] })
-  prove entries == entries_of(details)
-  written = fill_fields(entries, recipient, marking)
+  glossary = Glossary.new(recipient.broader_labels)
+  entries = List.filled_by(details.size, at => Entry.new(at, details[at], glossary))
+  prove entries == entries_of(details, recipient)
+  written = fill_fields(entries, recipient, marking, glossary)
   omitted = left_out(entries, written)
   report = list_losses(written, omitted, recipient)
 
@@ -133,17 +138,21 @@ pub spec fn is_taken_by(recipient: Profile, property: Property) -> Bool {
   recipient.supports(kind) and suits(property, recipient.terms_for(kind))
 }
 
-spec fn has_better_survivor(details: [Detail], report: [Loss], entry: Entry) -> Bool {
-  any position: Size {
-    details.get(position) is some(detail)
-      and detail.value.kind() == entry.kind()
-      and is_preferred(Entry { position, detail }, entry)
-      and not is_left_out(report, position)
+spec fn has_better_survivor(entries: [Entry], report: [Loss], entry: Entry) -> Bool {
+  any other in entries {
+    other.kind() == entry.kind()
+      and is_preferred(other, entry)
+      and not is_left_out(report, other.position)
   }
 }
 
-fn fill_fields(entries: [Entry], recipient: Profile, marking: Marking) -> List<Fitted> {
-  proved require has_no_repeats(entries)
+fn fill_fields(
+  entries: [Entry],
+  recipient: Profile,
+  marking: Marking,
+  glossary: Glossary,
+) -> List<Fitted> {
+  proved require has_no_repeats(entries) and glossary.is_made_from(recipient.broader_labels)
   claim every fitted in result { is_sound(fitted, entries, recipient) }
   claim every kind: Kind {
     count_fitted(result, kind) == places(kind, entries, recipient)
@@ -157,7 +166,6 @@ fn fill_fields(entries: [Entry], recipient: Profile, marking: Marking) -> List<F
     if recipient.can_take(entry.detail.value) { is_placed(entry, result) }
   }
 
-  glossary = Glossary.new(recipient.broader_labels)
   var written = List<Fitted>()
   for at, kind in Kind.all {
     invariant every entry in entries {
@@ -262,9 +270,8 @@ fn list_losses(written: [Fitted], omitted: [Entry], recipient: Profile) -> List<
   claim every loss in result { loss.is_in_note == belongs_in_note(loss.lost, recipient) }
 
   claim every loss in result {
-    entry = Entry { position: loss.position, detail: loss.detail }
-    omitted.has(entry)
-      or any fitted in written { fitted.entry == entry and fitted.lost.has(loss.lost) }
+    any entry in omitted { is_about(loss, entry) }
+      or any fitted in written { is_about(loss, fitted.entry) and fitted.lost.has(loss.lost) }
   }
 
   var report =

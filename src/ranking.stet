@@ -2,11 +2,17 @@
 
 part proofs/ranking
 
-import ./contact { Detail, Kind }
+import ./contact { Detail, Kind, is_visible }
+import ./labels { Glossary, is_label_of_fax }
 import ./profile { MaxValues, Profile }
 
 // A detail, with its position in the contact.
-pub data Entry { position: Size, detail: Detail }
+pub data Entry { position: Size, detail: Detail, is_fax: Bool }
+
+pub fn Entry.new(position: Size, detail: Detail, glossary: Glossary) -> Entry {
+  is_fax = detail.value is :phone(_) and glossary.means_fax(detail.label) and detail.has_label()
+  Entry { position, detail, is_fax }
+}
 
 pub fn Entry.kind(self) -> Kind { @detail.value.kind() }
 
@@ -34,7 +40,7 @@ pub fn most_preferred(entries: [Entry], limit: MaxValues?) -> List<Entry> {
   }
 
   var ranked = entries.sorted_by(
-    entry => (Int(entry.detail.preference else unstated_preference), entry.position)
+    entry => (Int(entry.detail.preference else unstated_preference), entry.is_fax, entry.position)
   )
   prove if has_no_repeats(entries) {
     every at, entry in ranked { rank(entry, entries) == at }
@@ -46,12 +52,14 @@ pub fn most_preferred(entries: [Entry], limit: MaxValues?) -> List<Entry> {
   ranked
 }
 
-// A lower number wins, and any number beats none. Of two that tie, the earlier wins.
+// A lower number wins, and any number beats none. Of two that tie, a fax gives way to one that
+// isn't, and otherwise the earlier wins.
 pub spec fn is_preferred(entry: Entry, other: Entry) -> Bool {
   match (entry.detail.preference, other.detail.preference) {
     (some(mine), some(theirs)) if mine != theirs => mine < theirs
     (some(_), none) => true
     (none, some(_)) => false
+    _ if entry.is_fax != other.is_fax => other.is_fax
     else => entry.position < other.position
   }
 }
@@ -65,13 +73,22 @@ pub spec fn has_no_repeats(entries: [Entry]) -> Bool {
   entries.all_distinct(entry => entry.position)
 }
 
-pub spec fn entries_of(details: [Detail]) -> [Entry] {
+pub spec fn entries_of(details: [Detail], recipient: Profile) -> [Entry] {
   opaque
 
   claim result.size == details.size
-  claim every position, detail in details { result[position] == Entry { position, detail } }
+  claim every position, detail in details {
+    result[position] == entry_of(position, detail, recipient)
+  }
 
-  range_list(0, details.size).map(position => Entry { position, detail: details[position] })
+  range_list(0, details.size).map(position => entry_of(position, details[position], recipient))
+}
+
+pub spec fn entry_of(position: Size, detail: Detail, recipient: Profile) -> Entry {
+  is_fax = detail.value is :phone(_)
+    and is_visible(detail.label)
+    and is_label_of_fax(detail.label, recipient.broader_labels)
+  Entry { position, detail, is_fax }
 }
 
 // The entries that compete for a kind's fields.

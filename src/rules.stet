@@ -17,7 +17,7 @@ import ./naming { is_made_from }
 import ./overflow { has_moved, is_note_of }
 import ./planning { is_taken_by, reports_spelling, stands_for }
 import ./profile { Profile }
-import ./ranking { Entry }
+import ./ranking { Entry, entry_of }
 import ./reading { ReadField }
 import ./syntax { Property, Version }
 

@@ -12,7 +12,7 @@ fn ada_with_labels() -> Contact {
 
 test "a label that is broadened or dropped is reported" {
   card = write(ada_with_labels(), Profile.standard(each(:v3, :v4)))
-  expect body(card) == ["TEL;TYPE=work,fax:111", "TEL;TYPE=cell:222", "TEL:333", "TEL:444"]
+  expect body(card) == ["TEL;TYPE=cell:222", "TEL:333", "TEL:444", "TEL;TYPE=work,fax:111"]
   expect lost(card) == [(2, :label([:cell])), (3, :label([]))]
 }
 
@@ -21,12 +21,12 @@ test "a recipient that takes custom labels loses none" {
   card = write(ada_with_labels(), taking(:phone, field))
   expect card.losses.is_empty()
   expect body(card) == [
-    "TEL;TYPE=work,fax:111",
     "item1.TEL;TYPE=cell:222",
     "item1.X-ABLabel:iPhone",
     "item2.TEL:333",
     `item2.X-ABLabel:Boat\; aft\ncabin`,
     "TEL:444",
+    "TEL;TYPE=work,fax:111",
   ]
 }
 

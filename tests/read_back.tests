@@ -1,9 +1,10 @@
 // Writes generated contacts, reads the cards back, and compares them with a slow model.
 
 import cardwriter {
-  Contact, Detail, Field, Kind, Label, Loss, Name, Organization, Preference, Profile, Value,
-  Version, write,
+  Contact, Detail, Field, Kind, Label, Loss, MaxValues, Name, Organization, Preference, Profile,
+  Value, Version, write,
 }
+import unicode
 import ./reader { ReadField, name_of, read_card }
 
 table Wording | words: Str {
@@ -64,6 +65,42 @@ test "any contact is read back or reported, for any recipient" (
   contact: Contact,
   recipient: Profile,
 ) {
+  check_card(contact, recipient)
+}
+
+table Dialing | label: Str {
+  unlabeled   | ""
+  mobile      | "Mobile"
+  fax         | "Fax"
+  work_fax    | "Office fax 2"
+  shared      | "Phone/fax"
+  spoken      | "Voice fax"
+  telefax     | "Telefax"
+  shouted     | "TELEFAX"
+}
+
+// There are so few of these that numbers often tie, and room is often short.
+type Few = Int where 1 <= it <= 3
+
+test "faxes and other numbers are read back or reported" (
+  numbers: List<(Dialing, Few?)>,
+  listed: List<(Dialing, Bool, Bool)>,
+  room: Few?,
+  field: Field,
+  settings: Profile,
+) {
+  var recipient = copy settings, contact = Contact.new("Ada")
+  recipient.fields[:phone] = Field { ..field, max_values: room.map(count => MaxValues(count)) }
+  for (dialing, takes_faxes, takes_calls) in listed {
+    edit labels = recipient.broader_labels.get_or_insert(dialing.label, [])
+    if takes_faxes { labels.push(:fax) }
+    if takes_calls { labels.push(:voice) }
+  }
+
+  for at, (dialing, preference) in numbers {
+    contact.add(:phone("{at}"), dialing.label, preference.map(number => Preference(number)))
+  }
+
   check_card(contact, recipient)
 }
 
@@ -198,13 +235,37 @@ fn survivors(details: [Detail], kind: Kind, recipient: Profile) -> List<Int> {
 
   var kept = List<Int>()
   for rank in 1..=101 {
-    for position, detail in details {
-      if detail.value.kind() != kind or detail.preference != Preference.of(rank) { continue }
-      if kept.size < room and can_be_written(detail.value, recipient) { kept.push(position) }
+    for wants_fax in [false, true] {
+      for position, detail in details {
+        if detail.value.kind() != kind or detail.preference != Preference.of(rank) { continue }
+        if is_fax(detail, recipient) != wants_fax { continue }
+        if kept.size < room and can_be_written(detail.value, recipient) { kept.push(position) }
+      }
     }
   }
 
   kept
+}
+
+// The words that may be in a fax's label, besides numbers.
+const beside_fax = "fax home work cell pager text video textphone car iphone main postal parcel "
+  + "other mobile cellular house apartment flat cottage residence personal private office business "
+  + "company desk job android smartphone cellphone landline sms beeper tty mailing shipping delivery "
+  + "phone telephone number line email address direct second summer holiday"
+
+fn is_fax(detail: Detail, recipient: Profile) -> Bool {
+  if detail.value is not :phone(_) or is_blank(cleaned(detail.label)) { return false }
+  key = unicode.name_key(detail.label)
+  for entry in reverse recipient.broader_labels.entry_list() {
+    if unicode.name_key(entry.key) == key {
+      return entry.value.has(:fax) and not entry.value.has(:voice)
+    }
+  }
+
+  // A slash stays in its word, which is then unknown.
+  words = unicode.split_where(key, c => c.is_space() or c is ',' | '-' | '_' | '(' | ')')
+  words.has("fax")
+    and words.all(word => beside_fax.words().has(word) or word.bytes.all(byte => byte.is_digit()))
 }
 
 // The name to show for a contact that has no display name, whatever the recipient takes.

@@ -20,6 +20,10 @@ spec fn is_sound(fitted: Fitted, entries: [Entry], recipient: Profile) -> Bool {
     and survives(fitted.entry, entries, recipient)
 }
 
+spec fn is_about(loss: Loss, entry: Entry) -> Bool {
+  loss.position == entry.position and loss.detail == entry.detail
+}
+
 spec fn count_fitted(written: [Fitted], kind: Kind) -> Int {
   written.count(fitted => fitted.property.value.kind() == kind)
 }

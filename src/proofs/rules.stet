@@ -15,12 +15,12 @@ pub proof fn carries_over(
 
   claim is_one_card_for(recipient, fields) by { makes_one_card(properties, recipient) }
   claim every position, detail in details {
-    entry = Entry { position, detail }
+    entry = entry_of(position, detail, recipient)
     if any property in properties { stands_for(property, entry, losses, recipient) } {
       is_written(entry, fields, losses, recipient)
     }
   } by {
-    written_in_card(Entry { position, detail }, properties, losses, recipient)
+    written_in_card(entry_of(position, detail, recipient), properties, losses, recipient)
   }
 
   claim every kind: Kind {
