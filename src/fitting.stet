@@ -63,7 +63,7 @@ pub spec fn suits(property: Property, field: Field) -> Bool {
     and every label in property.labels { field.labels.has(label) }
 }
 
-// Where a value stands among those of its kind that are written.
+// Where a value ranks among those of its kind that are written.
 pub type Place = only | first | later
 
 pub fn place_of(index: Int, count: Int) -> Place {

@@ -222,7 +222,7 @@ fn fill_field(
   kept = most_preferred(candidates, field.limit(kind))
   prove kept.size == places(kind, entries, recipient)
   prove every entry in candidates { kept.has(entry) == survives(entry, entries, recipient) }
-  written = List.filled_by(
+  var written = List.filled_by(
     kept.size,
     at => fit(kept[at], place_of(at, kept.size), field, marking, glossary),
   )
@@ -238,6 +238,8 @@ fn fill_field(
       and not is_preferred(entry, best.entry)
   }
 
+  // A preferred fax has kept its place and its mark, but it too goes after the other numbers.
+  if kind is :phone { written.sort_by(fitted => fitted.entry.is_fax) }
   written
 }
 

@@ -107,3 +107,27 @@ test survivor {
   1, 2       => "TEL:fax"
   100, none  => "TEL:fax"
 }
+
+fn ada_with_favorite_fax() -> Contact {
+  var ada = ada_with(["Fax"])
+  ada.add(:phone("222"), "Work fax", preference: 1)
+  ada.add(:phone("333"), "Home")
+  ada.add(:phone("444"), "Mobile", preference: 2)
+  ada
+}
+
+test "a preferred fax comes after the other numbers too, and keeps its preference" {
+  card = write(ada_with_favorite_fax(), Profile.standard(:v4))
+  expect body(card) == [
+    "TEL;PREF=2;TYPE=cell:444", "TEL;TYPE=home:333", "TEL;PREF=1;TYPE=work,fax:222",
+    "TEL;TYPE=fax:111",
+  ]
+  expect card.losses.is_empty()
+}
+
+test "a favorite fax keeps its place and the one mark of 3.0" {
+  field = Field { max_values: 2, labels: [:work, :fax, :cell], takes_preference: true }
+  card = write(ada_with_favorite_fax(), taking(:phone, field, :v3))
+  expect body(card) == ["TEL;TYPE=cell:444", "TEL;TYPE=work,fax,pref:222"]
+  expect lost(card) == [(1, :value(:outranked)), (3, :value(:outranked)), (4, :preference)]
+}

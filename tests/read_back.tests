@@ -107,7 +107,7 @@ test "faxes and other numbers are read back or reported" (
 fn check_card(contact: Contact, recipient: Profile) {
   card = write(contact, recipient)
   var fields = read_card(card.text).filter(field => not field.parts.all(part => part.is_empty()))
-  kept = Kind.all.flat_map(kind => survivors(contact.details, kind, recipient))
+  kept = Kind.all.flat_map(kind => in_written_order(contact.details, kind, recipient))
   has_own_name = kept.any(position => contact.details[position].value is :name(_))
   if recipient.version is :v2_1 and not has_own_name { remove_made_up_name(edit fields) }
   if stand_in_name(contact.details) is some(name) {
@@ -145,8 +145,8 @@ fn check_card(contact: Contact, recipient: Profile) {
     support = recipient.fields.get(detail.value.kind()) else Field {}
     if not support.takes_parts { check_one_part(field) }
     check_label(detail, field, losses, support)
-    is_first = fields.find_where(other => other.name == field.name) == at
-    can_mark = support.takes_preference and (recipient.version is :v4 or is_first)
+    is_favorite = survivors(contact.details, detail.value.kind(), recipient)[0] == position
+    can_mark = support.takes_preference and (recipient.version is :v4 or is_favorite)
     check_mark(field, if can_mark { detail.preference } else { none }, recipient.version)
     has_rivals = fields.count(other => other.name == field.name) > 1
     expect losses.any(loss => loss.lost is :preference)
@@ -245,6 +245,12 @@ fn survivors(details: [Detail], kind: Kind, recipient: Profile) -> List<Int> {
   }
 
   kept
+}
+
+fn in_written_order(details: [Detail], kind: Kind, recipient: Profile) -> List<Int> {
+  kept = survivors(details, kind, recipient)
+  faxes = kept.filter(position => is_fax(details[position], recipient))
+  kept.filter(position => not faxes.has(position)) + faxes
 }
 
 // The words that may be in a fax's label, besides numbers.
