@@ -38,12 +38,15 @@ pub type Glossary { by_key: Map<Text, List<Label>> }
 pub fn Glossary.new(broader_labels: Map<Text, List<Label>>) -> Glossary {
   claim result.is_made_from(broader_labels)
 
-  Glossary {
-    by_key: Map.of(
-      broader_labels.entry_list(),
-      entry => (unicode.name_key(entry.key), entry.value),
-    ),
+  entries = broader_labels.entry_list()
+  var by_key = Map<Text, List<Label>>()
+  for at, entry in entries {
+    invariant every key: Text { by_key.get(key) == last_listed(entries[..at], key) }
+
+    by_key[unicode.name_key(entry.key)] = entry.value
   }
+
+  Glossary { by_key }
 }
 
 pub fn Glossary.nearest(self, typed: Str, supported: [Label]) -> Match {
@@ -84,6 +87,10 @@ pub fn Glossary.nearest(self, typed: Str, supported: [Label]) -> Match {
 // Whether a label says that a number takes only faxes. A slash may mean a shared line, as in
 // "phone/fax", and an unknown word may mean anything, as in "not fax".
 pub fn Glossary.means_fax(self, typed: Str) -> Bool {
+  claim every broader_labels: Map<Text, List<Label>> {
+    if @is_made_from(broader_labels) { result == is_label_of_fax(typed, broader_labels) }
+  }
+
   key = unicode.name_key(typed)
   if @by_key.get(key) is some(given) { return given.has(:fax) and not given.has(:voice) }
   [words] = phrases_of(key) else return false
@@ -308,15 +315,13 @@ spec fn is_meant(
 pub spec fn is_label_of_fax(typed: Str, broader_labels: Map<Text, List<Label>>) -> Bool {
   opaque
 
-  if not (unicode.name_key(typed) returns _ and phrases_of(unicode.name_key(typed)) returns _) {
-    return false
-  }
-
+  if not (unicode.name_key(typed) returns _) { return false }
   key = unicode.name_key(typed)
   if last_listed(broader_labels.entry_list(), key) is some(given) {
     return given.has(:fax) and not given.has(:voice)
   }
 
+  if not (phrases_of(key) returns _) { return false }
   phrases = phrases_of(key)
   phrases.size == 1 and any word in phrases[0] { names(word, :fax) } and every word in phrases[0] {
     not names(word, :voice) and (is_filler(word) or any meaning: Label { implies(word, meaning) })
@@ -324,6 +329,12 @@ pub spec fn is_label_of_fax(typed: Str, broader_labels: Map<Text, List<Label>>) 
 }
 
 spec fn last_listed(entries: [MapEntry<Text, List<Label>>], key: Str) -> List<Label>? {
+  claim if result is some(given) {
+    any entry in entries { has_key(entry.key, key) and entry.value == given }
+  } else {
+    every entry in entries { not has_key(entry.key, key) }
+  }
+
   last = try entries.last()
   if has_key(last.key, key) { last.value } else { last_listed(entries[..entries.size - 1], key) }
 }
@@ -332,15 +343,11 @@ spec fn has_key(own: Str, key: Str) -> Bool {
   unicode.name_key(own) returns _ and unicode.name_key(own) == key
 }
 
-// Whether a glossary has each of the caller's labels, and nothing that the caller didn't give.
+// Whether a glossary has the caller's last entry for each label, and nothing else.
 pub spec fn Glossary.is_made_from(self, broader_labels: Map<Text, List<Label>>) -> Bool {
   opaque
 
   every key: Text {
-    if @by_key.get(key) is some(meanings) {
-      any own, given in broader_labels { has_key(own, key) and given == meanings }
-    } else {
-      every own, _ in broader_labels { not has_key(own, key) }
-    }
+    @by_key.get(key) == last_listed(broader_labels.entry_list(), key)
   }
 }

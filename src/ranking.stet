@@ -10,6 +10,12 @@ import ./profile { MaxValues, Profile }
 pub data Entry { position: Size, detail: Detail, is_fax: Bool }
 
 pub fn Entry.new(position: Size, detail: Detail, glossary: Glossary) -> Entry {
+  claim every recipient: Profile {
+    if glossary.is_made_from(recipient.broader_labels) {
+      result == entry_of(position, detail, recipient)
+    }
+  }
+
   is_fax = detail.value is :phone(_) and glossary.means_fax(detail.label) and detail.has_label()
   Entry { position, detail, is_fax }
 }
