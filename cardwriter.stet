@@ -17,8 +17,8 @@ import ./src/quoting { continues_safely, is_well_quoted }
 import ./src/ranking { Entry, entries_of, entry_of, places, survives }
 import ./src/reading { ReadField, read_card }
 import ./src/rules {
-  count_fields, has_note_of, is_one_card_for, is_required, is_shown_as, is_written, lists_a_name,
-  shows_a_name,
+  count_fields, displaces, has_note_of, has_stronger_preference, is_one_card_for, is_required,
+  is_shown_as, is_written, lists_a_name, shows_a_name,
 }
 import ./src/syntax
 
@@ -67,6 +67,24 @@ pub fn write(contact: Contact, recipient: Profile) -> Card {
 
   claim every loss in result.losses {
     if loss.lost is :value(reason) { is_true_of(reason, loss.detail.value, recipient) }
+  }
+
+  // A fax keeps its place at the cost of a number that can be called only if it's preferred more.
+  claim every fax in entries {
+    every number in entries {
+      if fax.is_fax and not number.is_fax and displaces(fax, number, result.losses) {
+        has_stronger_preference(fax.detail, number.detail)
+      }
+    }
+  }
+
+  // Nothing, not even a fax, gives way to a value that's preferred less.
+  claim every kept in entries {
+    every dropped in entries {
+      if displaces(kept, dropped, result.losses) {
+        not has_stronger_preference(dropped.detail, kept.detail)
+      }
+    }
   }
 
   // Each kind fills all the room that it has, and never has more fields than the recipient takes.
@@ -125,6 +143,7 @@ pub fn write(contact: Contact, recipient: Profile) -> Card {
 
   plan = planning.plan_card(contact.details, recipient, marking_of(recipient.version))
   proof rules.carries_over(contact.details, plan.properties, plan.losses, recipient)
+  proof ranking.survivors_come_first(entries, recipient)
   proof rules.names_carry_over(plan.properties, recipient.version)
   proof rules.is_listed_by_name(plan.properties)
   Card { text: syntax.card_text(plan.properties, recipient.version), losses: plan.losses }

@@ -12,7 +12,7 @@ import ./expected {
 }
 import ./fitting { are_as_typed, follow_from, is_joined_from, keeps_label }
 import ./labels { Label, says_the_same }
-import ./losses { Loss, is_reported }
+import ./losses { Loss, is_left_out, is_reported }
 import ./naming { is_made_from }
 import ./overflow { has_moved, is_note_of }
 import ./planning { is_taken_by, reports_spelling, stands_for }
@@ -89,6 +89,19 @@ spec fn is_marked(field: ReadField) -> Bool {
   opaque
 
   field.values_of("PREF").size > 0 or field.values_of("TYPE").has("pref")
+}
+
+// Whether one value has a place, while another of its kind is left out for lack of room.
+pub spec fn displaces(kept: Entry, dropped: Entry, losses: [Loss]) -> Bool {
+  kept.kind() == dropped.kind()
+    and not is_left_out(losses, kept.position)
+    and is_reported(losses, dropped.position, :value(:outranked))
+}
+
+pub spec fn has_stronger_preference(detail: Detail, other: Detail) -> Bool {
+  mine = detail.preference else return false
+  theirs = other.preference else return true
+  mine < theirs
 }
 
 // Whether one note has the label and the value of each detail that's said to be in it.

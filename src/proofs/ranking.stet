@@ -15,3 +15,22 @@ proof fn ranks_are_indexes(entries: [Entry], ranked: [Entry]) {
     prove rank(entry, ranked[..at]) == at
   }
 }
+
+pub proof fn survivors_come_first(entries: [Entry], recipient: Profile) {
+  claim every kept in entries {
+    every other in entries {
+      if survives(kept, entries, recipient)
+          and other.kind() == kept.kind()
+          and recipient.can_take(other.detail.value)
+          and is_preferred(other, kept) {
+        survives(other, entries, recipient)
+      }
+    }
+  } by {
+    ranks_follow_preference(other, kept, rivals(kept.kind(), entries, recipient))
+  }
+}
+
+proof fn ranks_follow_preference(better: Entry, worse: Entry, entries: [Entry]) {
+  claim if is_preferred(better, worse) { rank(better, entries) <= rank(worse, entries) }
+}
