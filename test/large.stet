@@ -9,6 +9,7 @@ fn main() {
   check_overflowing_contact()
   check_nameless_contact()
   check_encoded_contact()
+  check_contact_with_faxes()
 }
 
 fn check_overflowing_contact() {
@@ -72,4 +73,24 @@ fn check_encoded_contact() {
 
   if card.text.lines().any(line => line.size > 75) { panic("a line is too long") }
   if not card.losses.is_empty() { panic("something was lost") }
+}
+
+// Every other number is a fax, and there's room for all but one of them.
+fn check_contact_with_faxes() {
+  var contact = Contact.new("Ada"), recipient = Profile { version: :v4 }
+  recipient.fields[:phone] = Field { max_values: phone_count, labels: [:fax] }
+  contact.add(:phone("first"), "Fax ".repeat(500_000))
+  for number in 0..phone_count {
+    contact.add(:phone("{number}"), if number % 2 == 1 { "Fax" } else { "" })
+  }
+
+  card = cardwriter.write(contact, recipient)
+  var expected = "BEGIN:VCARD\r\nVERSION:4.0\r\nFN:Ada\r\n"
+  for number in 0..phone_count by 2 { expected.add("TEL:{number}\r\n") }
+  expected.add("TEL;TYPE=fax:first\r\n")
+  for number in 1..phone_count - 1 by 2 { expected.add("TEL;TYPE=fax:{number}\r\n") }
+  if card.text != "{expected}END:VCARD\r\n" { panic("the faxes don't come last") }
+  if card.losses.map(loss => Int(loss.position)) != [phone_count + 1] {
+    panic("just the last fax should be lost")
+  }
 }
