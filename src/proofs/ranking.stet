@@ -26,11 +26,5 @@ pub proof fn survivors_come_first(entries: [Entry], recipient: Profile) {
         survives(other, entries, recipient)
       }
     }
-  } by {
-    ranks_follow_preference(other, kept, rivals(kept.kind(), entries, recipient))
   }
-}
-
-proof fn ranks_follow_preference(better: Entry, worse: Entry, entries: [Entry]) {
-  claim if is_preferred(better, worse) { rank(better, entries) <= rank(worse, entries) }
 }
