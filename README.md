@@ -80,6 +80,15 @@ With no display name, or only blank ones, `FN` holds the most preferred structur
 
 A label that the recipient doesn't know is guessed word by word. That can misread one: "Car company" gets `car` and `work`, as "Company car" does. An entry for the whole label in `broader_labels` overrides the guess.
 
+## Faxes
+In every version, faxes are written after the numbers that can be called, whether or not the recipient knows the label `fax`. When room is short, a fax gives way to such a number and is reported as `:outranked`. The exception is a fax that you prefer more than that number, since the most preferred values always survive. It keeps its place and any preference mark, and is still written after them.
+
+Only a phone's label says whether it's a fax:
+- If `broader_labels` lists the whole label, it's a fax just if that entry has `:fax` and doesn't have `:voice`.
+- Otherwise it's a fax just if one word is "fax", none is "voice", every word is a built-in one or a number, and there's no slash. So "Work fax" is one, but "Phone/fax" is a shared line.
+
+Any other number counts as one that can be called, even a pager or one with no label. That has a limit: a word such as "Telefax" isn't built in, so it needs an entry, as in `broader_labels["Telefax"] = [:fax]`.
+
 ## vCard 2.1
 Old phones and car kits often read only 2.1. Ranking, labels, the note and the losses work as in 3.0.
 
@@ -114,7 +123,7 @@ Each `Loss` has the `detail`, its `position` in `contact.details`, what was `los
 |-|-|
 | `:value(reason)` | The detail got no field. The reason is `:unsupported`, `:outranked`, `:needs_year` or `:blank` |
 | `:label(labels)` | Its label was replaced by these, or dropped if there are none |
-| `:preference` | Only the order of the values shows how much it's preferred |
+| `:preference` | Its preference isn't marked. Only the order of the values shows it, and faxes come last regardless |
 | `:parts` | Its parts were joined into one text |
 | `:url_spelling` | A backslash or a line break in a URL was percent-encoded |
 | `:control_characters` | Characters that a vCard can't hold were removed |
@@ -123,7 +132,8 @@ Each `Loss` has the `detail`, its `position` in `contact.details`, what was `los
 These are proved of the text and the losses that `write` returns, for every contact and profile. "Read" means by the reader in src/reading.stet, which unfolds the lines, or in 2.1 joins and decodes them, and then splits them and undoes the escapes.
 - **Values.** Each value is read back from a field of its kind, or is reported as left out. Its line breaks are read as LF. If it lost control characters, or is a URL that was percent-encoded, that's reported. Parts are joined only for a recipient that doesn't take them. That's reported too, and the joined text has every part that isn't blank.
 - **Room.** Each kind fills all the room that the recipient has, as far as its writable values go, and never has more fields than `max_values`. There's room for at most one structured name, birthday and anniversary.
-- **Ranking.** A value is left out exactly if it's blank, is unsupported, lacks a year that's needed, or has lost its place to more preferred ones. The reported reason is true, and each loss names the right detail.
+- **Ranking.** A value is left out exactly if it's blank, is unsupported, lacks a year that's needed, or has lost its place to ones that rank higher: by preference, then with faxes last, and then by position. The reported reason is true, and each loss names the right detail.
+- **Faxes.** A fax only keeps its place at the cost of a number that can be called if it has a stronger preference. No value, not even a fax, loses its place to one with a weaker preference. Numbers count as faxes just as described above.
 - **The name.** If the contact has a display name, a structured name or an organization that isn't blank, the card has an `FN` and none that's blank. Without a display name, it's the stand-in described above, or else is empty. In 2.1, such a contact's card also has an `N`, which isn't blank.
 - **Labels.** A written value's label is in the card as a custom label, or as just the standard labels that its words name. Otherwise a loss lists the labels that the field got in its place, which may be none. Each of those, and each standard label beside a custom one, is `other`, or is the same as or broader than a meaning of the typed label. Its meanings are those that `broader_labels` lists for it, and only if it isn't listed, those of its words. A blank label gives no standard one.
 - **The note.** A loss is marked `is_in_note` exactly if the profile allows that and has a note, and what was lost is a label or a value that isn't blank. One note then has each such detail's label and every part of its value, apart from blank ones and control characters. If no loss is marked, no note is added or made longer.
@@ -133,7 +143,7 @@ These are proved of the text and the losses that `write` returns, for every cont
 - **2.1 and 3.0.** For the same recipient, the two cards have the same losses, and are read back as the same values, labels and preference marks. They differ only in the names of fields, the spelling of dates and the `N` described above.
 
 These are only tested:
-- How a typed label is split into words, how its case is ignored, and what each built-in word such as "personal" stands for. The claims about labels take these from the code.
+- How a typed label is split into words, how its case is ignored, and what each built-in word such as "personal" stands for. The claims about labels and faxes take these from the code.
 - That a label is true of the words together, so that "Not work" isn't `work`, "Private office" isn't `home` and "Landline fax" isn't `voice`.
 - That the field gets the nearest broader label, and not a still broader one, `other` or none.
 - That `Profile.standard` is as described above, and that `Contact.new` and `add` store what they're given.
@@ -141,7 +151,8 @@ These are only tested:
 - Which values are marked as preferred, and the report of a lost preference.
 - The report of control characters in a value that was left out and moved to the note.
 - That no loss is listed twice, and that nothing is reported of a written value without need.
-- The order of the fields and of the losses, and that two equal values each get a field of their own.
+- The order of the fields and of the losses, including that faxes are written last, and that two equal values each get a field of their own.
+- That a contact with no fax gets the same card and losses as if faxes didn't give way. Only which of its values survive is proved.
 - In 2.1, just which values and characters are encoded, that a line break is CR LF and a label is in capitals, and that each line is as full as it can be.
 - The note's titles and layout, and the wording of the losses.
 

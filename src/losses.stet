@@ -11,11 +11,11 @@ pub data Loss {
 }
 
 pub type Lost =
-  | value(Reason)  // The detail has no field of its own in the card.
+  | value(Reason)       // The detail has no field of its own in the card.
   | label(List<Label>)  // Its label was replaced by these, or dropped if there are none.
-  | preference  // Only its order among the values of its kind shows how much it's preferred.
-  | parts  // Its parts were joined into one text.
-  | url_spelling  // A backslash or a line break in a URL was percent-encoded.
+  | preference          // It has no mark of how much it's preferred.
+  | parts               // Its parts were joined into one text.
+  | url_spelling        // A backslash or a line break in a URL was percent-encoded.
   | control_characters  // Characters that no card can hold were left out of its value or label.
 
 pub table Reason | explanation: Str {
