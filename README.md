@@ -129,32 +129,35 @@ Each `Loss` has the `detail`, its `position` in `contact.details`, what was `los
 | `:control_characters` | Characters that a vCard can't hold were removed |
 
 ## What's proved, and what isn't
-These are proved of the text and the losses that `write` returns, for every contact and profile. "Read" means by the reader in src/reading.stet, which unfolds the lines, or in 2.1 joins and decodes them, and then splits them and undoes the escapes.
-- **Values.** Each value is read back from a field of its kind, or is reported as left out. Its line breaks are read as LF. If it lost control characters, or is a URL that was percent-encoded, that's reported. Parts are joined only for a recipient that doesn't take them. That's reported too, and the joined text has every part that isn't blank.
-- **Room.** Each kind fills all the room that the recipient has, as far as its writable values go, and never has more fields than `max_values`. There's room for at most one structured name, birthday and anniversary.
-- **Ranking.** A value is left out exactly if it's blank, is unsupported, lacks a year that's needed, or has lost its place to ones that rank higher: by preference, then with faxes last, and then by position. The reported reason is true, and each loss names the right detail.
-- **Faxes.** A fax only keeps its place at the cost of a number that can be called if it has a stronger preference. No value, not even a fax, loses its place to one with a weaker preference. Numbers count as faxes just as described above.
-- **The name.** If the contact has a display name, a structured name or an organization that isn't blank, the card has an `FN` and none that's blank. Without a display name, it's the stand-in described above, or else is empty. In 2.1, such a contact's card also has an `N`, which isn't blank.
-- **Labels.** A written value's label is in the card as a custom label, or as just the standard labels that its words name. Otherwise a loss lists the labels that the field got in its place, which may be none. Each of those, and each standard label beside a custom one, is `other`, or is the same as or broader than a meaning of the typed label. Its meanings are those that `broader_labels` lists for it, and only if it isn't listed, those of its words. A blank label gives no standard one.
+These are proved of the text and the losses that `write` returns, for every contact and profile. "Read" means by the package's own vCard reader, in src/reading.stet.
+- **Values.** Each value is read back from a field of its kind, or is reported as left out. Its line breaks are read as LF. If a value that has a field lost control characters, or is a URL that was percent-encoded, that's reported. Parts are joined only for a recipient that doesn't take them. That's reported too, and the joined text has every part that isn't blank.
+- **Room.** Each kind gets as many of its values as the recipient has room for, and never more than `max_values`. There's room for at most one structured name, birthday and anniversary.
+- **Ranking.** A value is left out exactly if it's blank, is unsupported, lacks a year that's needed, or has lost its place to ones that rank higher. The stronger preference ranks higher. In a tie a fax gives way, and otherwise the earlier value wins. The reported reason is true, and each loss names the right detail.
+- **Faxes.** A fax pushes out a number that can be called only if you prefer the fax more. Any preference, even 100, is stronger than none. Which numbers are faxes follows the rule under "Faxes" above.
+- **The name.** If the contact has a display name, a structured name or an organization that isn't blank, the card has an `FN`, and in 2.1 an `N`, and neither is blank. With no display name, `FN` is the stand-in described above, or is empty if there's none.
+- **Labels.** A written value's label is kept, as a custom label or as just the standard labels that its words name, or else a loss lists what replaced it. Each standard label that replaces it, or stands beside a custom one, is `other`, or is the same as or broader than *one* of its meanings. Those come from its entry in `broader_labels`, or else from its words. An entry doesn't stop a label from being kept as the standard labels that its words name.
 - **The note.** A loss is marked `is_in_note` exactly if the profile allows that and has a note, and what was lost is a label or a value that isn't blank. One note then has each such detail's label and every part of its value, apart from blank ones and control characters. If no loss is marked, no note is added or made longer.
-- **No extra fields.** The text is read as one card, with exactly the fields that were chosen, whatever the contact's texts hold. No line has an ASCII control character but a tab, or has U+0085, U+2028 or U+2029, at which some readers end one. Apart from the `FN` or `N` that the format may require, which is empty or in 2.1 an `N` with an `FN`'s text, it has only the kinds, labels and preference marks that the recipient takes.
-- **Folding.** In 3.0 and 4.0, no line has more than 75 bytes or part of a character, and unfolding gives back exactly the original lines.
-- **The lines of 2.1.** The card is all ASCII and has no folds. A soft break never splits a character, and a line that continues a value has no colon. A line is longer than 75 bytes only if it has none of its value.
+- **No extra fields.** No text in a contact can add a field or end the card early. No line has an ASCII control character other than a tab. Nor does one have U+0085, U+2028 or U+2029, which some readers take for line breaks. The card has only the kinds, labels and preference marks that the recipient takes, apart from an `FN` or `N` that the format requires. Such an `N` is empty, or in 2.1 has an `FN`'s text.
+- **Folding.** In 3.0 and 4.0, no line is longer than 75 bytes, no fold splits a character, and unfolding gives back exactly the original lines. A character is a code point, so a fold may fall between a letter and its combining accent.
+- **The lines of 2.1.** The card is all ASCII and has no folds. A value is never broken inside a character, and a line that continues one has no colon. A line is longer than 75 bytes only if it holds just a field's name and parameters.
 - **2.1 and 3.0.** For the same recipient, the two cards have the same losses, and are read back as the same values, labels and preference marks. They differ only in the names of fields, the spelling of dates and the `N` described above.
 
+It isn't proved that a field's labels are true of the typed label as a whole, and they aren't always. A shared line labeled "Phone/fax" gets just `fax`, which is a bug listed in REVIEWS.md.
+
 These are only tested:
-- How a typed label is split into words, how its case is ignored, and what each built-in word such as "personal" stands for. The claims about labels and faxes take these from the code.
-- That a label is true of the words together, so that "Not work" isn't `work`, "Private office" isn't `home` and "Landline fax" isn't `voice`.
-- That the field gets the nearest broader label, and not a still broader one, `other` or none.
+- How a typed label is split at spaces, slashes and other separators, how its case is ignored, which words are built in, and what each stands for. The proofs about labels and faxes take all that on trust.
+- That "Not work" isn't `work`, "Private office" isn't `home` and "Landline fax" isn't `voice`, and the same for similar labels.
+- That a label is kept whenever the recipient can take it, and that otherwise the field gets the nearest broader one, and not a still broader one, `other` or none.
 - That `Profile.standard` is as described above, and that `Contact.new` and `add` store what they're given.
 - That parts are always joined for a recipient that doesn't take them.
 - Which values are marked as preferred, and the report of a lost preference.
 - The report of control characters in a value that was left out and moved to the note.
 - That no loss is listed twice, and that nothing is reported of a written value without need.
-- The order of the fields and of the losses, including that faxes are written last, and that two equal values each get a field of their own.
+- The order of the fields and of the losses, including that faxes are written last.
+- That two equal values each get a field of their own.
 - That a contact with no fax gets the same card and losses as if faxes didn't give way. Only which of its values survive is proved.
 - In 2.1, just which values and characters are encoded, that a line break is CR LF and a label is in capitals, and that each line is as full as it can be.
-- The note's titles and layout, and the wording of the losses.
+- The note's titles, layout and names of months, and the wording of the losses.
 
 The tests read generated cards back with a second, strict reader, and compare them with a slow model. Another model spells the 3.0 card again as 2.1, which has to give the very same text. Both readers were written for this package, from the RFCs and the rules for 2.1 in NOTES.md. No card has been tried in a real address book, phone or car kit.
 
