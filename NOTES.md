@@ -1,7 +1,7 @@
 # Notes
 
 ## Open questions
-- Should a fax give way even if I prefer it? The ticket on faxes makes them the first to go when room is short, but rule 2 says that the values I prefer most survive. Where the two clash, rule 2 is kept: a fax keeps its place against a number with a weaker preference or none. It's still written after the numbers that can be called.
+None.
 
 ## Rules that must always hold
 1. Every detail that I supply is either written in the card or reported as lost.
@@ -20,7 +20,7 @@
 
 ## Other rules
 - The places of a kind go to the most preferred values. One with no preference comes after any that has one. In a tie, a number that can be called beats a fax, and otherwise the earlier wins.
-- Values are written by kind and in that order, except that every fax comes after the numbers that can be called, whatever its preference.
+- Values are written by kind and in that order, except that every fax comes after the numbers that can be called. A fax that I prefer more keeps its place and its mark, and is still written last.
 - A number with a blank label is never a fax, even if `broader_labels` lists that label.
 - A value that can't be written, such as a date with no year for a recipient that needs one, is reported and gives way to the next.
 - A card has at most one structured name, birthday and anniversary, whatever the profile says.
