@@ -1,0 +1,64 @@
+// A shared line takes both calls and something silent, such as faxes.
+
+import cardwriter { Card, Contact, Field, Lost, Profile, write }
+import ./helpers { body, lost, taking }
+
+fn card_for(label: Str, recipient: Profile) -> Card {
+  var ada = Contact.new("Ada")
+  ada.add(:phone("111"), label)
+  write(ada, recipient)
+}
+
+// The one line and the losses of a phone with this label.
+fn outcome(label: Str, recipient: Profile) -> (Text, List<(Int, Lost)>) {
+  card = card_for(label, recipient)
+  [line] = body(card).filter(line => line != "N:;Ada;;;") else panic("a phone has one line")
+  (line, lost(card))
+}
+
+fn in_standard_card(label: Str) -> (Text, List<(Int, Lost)>) {
+  outcome(label, Profile.standard(:v4))
+}
+
+test in_standard_card {
+  "Phone/fax"       => ("TEL;TYPE=voice,fax:111", [(1, :label([:voice, :fax]))])
+  "Fax/telephone"   => ("TEL;TYPE=fax,voice:111", [(1, :label([:fax, :voice]))])
+  "Work phone/fax"  => ("TEL;TYPE=work,voice,fax:111", [(1, :label([:work, :voice, :fax]))])
+  "Phone/SMS"       => ("TEL;TYPE=voice,text:111", [(1, :label([:voice, :text]))])
+  "Fax phone"       => ("TEL;TYPE=fax:111", [(1, :label([:fax]))])
+  "Phone, fax"      => ("TEL;TYPE=fax:111", [(1, :label([:fax]))])
+  "Work/home phone" => ("TEL;TYPE=work,home:111", [(1, :label([:work, :home]))])
+  "Work/fax"        => ("TEL;TYPE=work,fax:111", [])
+}
+
+fn without_voice(label: Str) -> (Text, List<(Int, Lost)>) {
+  outcome(label, taking(:phone, Field { labels: [:work, :fax] }, :v2_1))
+}
+
+test without_voice {
+  "Phone/fax"      => ("TEL:111", [(1, :label([]))])
+  "Voice fax"      => ("TEL:111", [(1, :label([]))])
+  "Mobile/fax"     => ("TEL:111", [(1, :label([]))])
+  "Work phone/fax" => ("TEL;WORK:111", [(1, :label([:work]))])
+  "Mobile fax"     => ("TEL;FAX:111", [(1, :label([:fax]))])
+}
+
+test "a shared line that's left with no label falls back to `other`" {
+  recipient = taking(:phone, Field { labels: [:work, :fax, :other] }, :v2_1)
+  expect outcome("Phone/fax", recipient) == ("TEL;OTHER:111", [(1, :label([:other]))])
+}
+
+test "a shared line takes calls beside its custom label too" {
+  recipient = taking(:phone, Field { labels: [:voice, :fax], takes_custom_labels: true })
+  card = card_for("Phone/fax", recipient)
+  expect body(card) == ["item1.TEL;TYPE=voice,fax:111", "item1.X-ABLabel:Phone/fax"]
+  expect card.losses.is_empty()
+}
+
+test "a label's entry alone says whether it's shared" {
+  var recipient = taking(:phone, Field { labels: [:work, :fax] })
+  recipient.broader_labels["Tel/fax"] = [:work, :voice, :fax]
+  recipient.broader_labels["Phone/fax"] = [:cell, :fax]
+  expect outcome("Tel/fax", recipient) == ("TEL;TYPE=work:111", [(1, :label([:work]))])
+  expect outcome("Phone/fax", recipient) == ("TEL;TYPE=fax:111", [(1, :label([:fax]))])
+}
