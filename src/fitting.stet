@@ -3,7 +3,7 @@
 import ./contact { Address, Name, Organization, Preference, Value, is_visible }
 import ./containing { includes_all }
 import ./escaping { url_value, writable }
-import ./labels { Glossary, Label, are_broader, says_the_same }
+import ./labels { Glossary, Label, are_broader, hides_calls, says_the_same }
 import ./losses { Lost }
 import ./profile { Field }
 import ./ranking { Entry }
@@ -45,7 +45,8 @@ pub spec fn are_as_typed(labels: [Label], typed: Str) -> Bool {
   if is_visible(typed) { says_the_same(labels, typed) } else { labels.is_empty() }
 }
 
-// Whether labels say nothing of a detail that its typed label doesn't.
+// Whether labels say nothing of a detail that its typed label doesn't, such as that a shared line
+// takes no calls.
 pub spec fn follow_from(
   labels: [Label],
   typed: Str,
@@ -53,7 +54,10 @@ pub spec fn follow_from(
 ) -> Bool {
   opaque
 
-  are_as_typed(labels, typed) or (is_visible(typed) and are_broader(labels, typed, broader_labels))
+  are_as_typed(labels, typed)
+    or (is_visible(typed)
+      and are_broader(labels, typed, broader_labels)
+      and not hides_calls(labels, typed, broader_labels))
 }
 
 // Whether a property uses only what a recipient's field takes.

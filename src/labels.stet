@@ -63,6 +63,13 @@ pub fn Glossary.nearest(self, typed: Str, supported: [Label]) -> Match {
     }
   }
 
+  // Nor do they together make a shared line look as if it took no calls.
+  claim every broader_labels: Map<Text, List<Label>> {
+    if @is_made_from(broader_labels) and not result.is_exact {
+      not hides_calls(result.labels, typed, broader_labels)
+    }
+  }
+
   key = unicode.name_key(typed)
   words = words_of(key)
   if exact_labels(words, supported) is some(named) {
@@ -323,9 +330,67 @@ pub spec fn is_label_of_fax(typed: Str, broader_labels: Map<Text, List<Label>>) 
 
   if not (phrases_of(key) returns _) { return false }
   phrases = phrases_of(key)
-  phrases.size == 1 and any word in phrases[0] { names(word, :fax) } and every word in phrases[0] {
-    not names(word, :voice) and (is_filler(word) or any meaning: Label { implies(word, meaning) })
+  phrases.size == 1
+    and any word in phrases[0] { names(word, :fax) }
+    and every word in phrases[0] { not names(word, :voice) and is_known(word) }
+}
+
+// Whether a shared line has a silent label and no calling one, so that nobody would ring it.
+pub spec fn hides_calls(
+  labels: [Label],
+  typed: Str,
+  broader_labels: Map<Text, List<Label>>,
+) -> Bool {
+  is_label_of_shared_line(typed, broader_labels) and are_only_silent(labels)
+}
+
+spec fn are_only_silent(labels: [Label]) -> Bool {
+  has_silent(labels) and every label in labels { not covers(:voice, label) }
+}
+
+spec fn has_silent(labels: [Label]) -> Bool {
+  labels.has(:fax) or labels.has(:pager) or labels.has(:text) or labels.has(:textphone)
+}
+
+// Whether a typed label is a shared line's, by the caller's last entry for it, or else by its
+// words.
+spec fn is_label_of_shared_line(typed: Str, broader_labels: Map<Text, List<Label>>) -> Bool {
+  opaque
+
+  if not (unicode.name_key(typed) returns _) { return false }
+  key = unicode.name_key(typed)
+  if last_listed(broader_labels.entry_list(), key) is some(given) {
+    return given.has(:voice) and has_silent(given)
   }
+
+  phrases_of(key) returns _ and describe_shared_line(phrases_of(key))
+}
+
+spec fn describe_shared_line(phrases: [List<Str>]) -> Bool {
+  any words in phrases { mention_silent(words) }
+    and any words in phrases { mention_calls(words) }
+    and every words in phrases {
+      every word in words { is_known(word) }
+    }
+}
+
+spec fn mention_silent(words: [Str]) -> Bool {
+  any word in words {
+    any meaning: Label { implies(word, meaning) and has_silent([meaning]) }
+  }
+}
+
+// Beside a word for a silent label, only "voice" itself says that a number takes calls.
+spec fn mention_calls(words: [Str]) -> Bool {
+  any word in words { names(word, :voice) }
+    or (not mention_silent(words) and any word in words {
+      word is "phone" | "telephone"
+        or any meaning: Label { implies(word, meaning) and covers(:voice, meaning) }
+    })
+}
+
+spec fn is_known(word: Str) -> Bool {
+  is_filler(word) or any meaning: Label { implies(word, meaning) }
 }
 
 spec fn last_listed(entries: [MapEntry<Text, List<Label>>], key: Str) -> List<Label>? {

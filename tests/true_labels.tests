@@ -26,6 +26,13 @@ table Service | label: Label | words: Str {
 // These may be said of a number whatever it's for.
 const any_service = "Landline mobile cell cellular cellphone smartphone Android iPhone car work 2"
 
+// By itself, each of these words says that a number takes calls.
+const for_calls =
+  "Phone telephone voice landline mobile cell cellular smartphone Android iPhone car"
+
+// These say nothing of what a number is for.
+const any_use = "Work home office private main direct line number 2"
+
 type WordCount = Int where 0 <= it <= 3
 
 test "a number is labeled with the place that it's in, and never with the other" (
@@ -55,6 +62,22 @@ test "a number is labeled with what it's for, and never with another use" (
   for other in Service.all {
     expect written.has(other.label) == (other == service and field.labels.has(other.label))
   }
+}
+
+test "a shared line is labeled for calls, or else isn't labeled for its other use" (
+  service: Service,
+  count: WordCount,
+  has_calls_first: Bool,
+  field: Field,
+  version: Version,
+) {
+  calls = described(for_calls, any_use, count)
+  silent = described(service.words, any_use, count)
+  typed = if has_calls_first { "{calls}/{silent}" } else { "{silent} / {calls}" }
+  written = labels_for(typed, field, version)
+  can_be_called = written.any(label => label is :voice | :cell | :car | :iphone)
+  if field.labels.has(:voice) { expect can_be_called }
+  expect written.has(service.label) == (can_be_called and field.labels.has(service.label))
 }
 
 // One of the telling words and some of the others, in any order.
