@@ -17,6 +17,7 @@ None.
 11. If my contact has a display name, a structured name or an organization that isn't blank, its 2.1 card's `N` isn't blank.
 12. A fax never costs me a number that can be called just because it was listed first.
 13. A contact with no fax gets the same card and the same losses as if faxes didn't give way.
+14. A shared label never gets a silent label without a calling one.
 
 ## Other rules
 - The places of a kind go to the most preferred values. One with no preference comes after any that has one. In a tie, a number that can be called beats a fax, and otherwise the earlier wins.
@@ -38,6 +39,7 @@ None.
 - "Personal" and "private" fall under `home`, like words for a dwelling. "Office", "business", "company", "desk" and "job" fall under `work`.
 - Beside a word for work, "personal" and "private" add nothing, so "Private office" is just `work`. A slash keeps words apart, so "Work/personal" is both.
 - A landline or a mobile falls under `voice`, unless it's beside a word for a fax, a pager, text messages or a textphone. So "Landline fax" is just `fax`, and "Landline/fax" is both.
+- In a label that has a word for a fax, a pager, text messages or a textphone, "phone" and "telephone" mean what "landline" does. In any other they add nothing, so "Work/home phone" isn't `voice`.
 - A label with no supported broader one becomes `other` if the field has that, and is otherwise dropped. So a fax number may be written as a plain number, which is reported.
 - Moved details follow the most preferred note after an empty line, whatever its label, in the contact's order and with English titles. They're still reported. A note whose own label is lost appears there twice. Blank values and preferences are never moved.
 - Joined parts go in the given name, the organization's name or the street.

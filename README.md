@@ -89,6 +89,13 @@ Only a phone's label says whether it's a fax:
 
 Any other number counts as one that can be called, even a pager or one with no label. That has a limit: a word such as "Telefax" isn't built in, so it needs an entry, as in `broader_labels["Telefax"] = [:fax]`.
 
+## Shared lines
+The *silent* labels are `fax`, `pager`, `text` and `textphone`, and the *calling* ones are `voice`, `cell`, `car` and `iphone`. A label is *shared* if its entry in `broader_labels` has `voice` and a silent label. With no entry, it's shared if its words would get `voice` and a silent label from a recipient that knew just those five. So "Phone/fax", "Mobile/fax" and "Voice fax" are shared, but "Fax phone" and "Mobile fax" aren't.
+
+A shared label that gets no calling label gets no silent one either, since nobody would ring the number. So "Phone/fax" is `voice` and `fax` for a recipient that knows both, and neither for one that knows only `fax`.
+
+That has a limit: "Work/fax" is written like "Work fax", and "Phone, fax" counts as a fax, unless they have an entry.
+
 ## vCard 2.1
 Old phones and car kits often read only 2.1. Ranking, labels, the note and the losses work as in 3.0.
 
@@ -136,17 +143,19 @@ These are proved of the text and the losses that `write` returns, for every cont
 - **Faxes.** A fax pushes out a number that can be called only if you prefer the fax more. Any preference, even 100, is stronger than none. Which numbers are faxes follows the rule under "Faxes" above.
 - **The name.** If the contact has a display name, a structured name or an organization that isn't blank, the card has an `FN`, and in 2.1 an `N`, and neither is blank. With no display name, `FN` is the stand-in described above, or is empty if there's none.
 - **Labels.** A written value's label is kept, as a custom label or as just the standard labels that its words name, or else a loss lists what replaced it. Each standard label that replaces it, or stands beside a custom one, is `other`, or is the same as or broader than *one* of its meanings. Those come from its entry in `broader_labels`, or else from its words. An entry doesn't stop a label from being kept as the standard labels that its words name.
+- **Shared lines.** A shared label is never replaced by a silent label without a calling one.
 - **The note.** A loss is marked `is_in_note` exactly if the profile allows that and has a note, and what was lost is a label or a value that isn't blank. One note then has each such detail's label and every part of its value, apart from blank ones and control characters. If no loss is marked, no note is added or made longer.
 - **No extra fields.** No text in a contact can add a field or end the card early. No line has an ASCII control character other than a tab. Nor does one have U+0085, U+2028 or U+2029, which some readers take for line breaks. The card has only the kinds, labels and preference marks that the recipient takes, apart from an `FN` or `N` that the format requires. Such an `N` is empty, or in 2.1 has an `FN`'s text.
 - **Folding.** In 3.0 and 4.0, no line is longer than 75 bytes, no fold splits a character, and unfolding gives back exactly the original lines. A character is a code point, so a fold may fall between a letter and its combining accent.
 - **The lines of 2.1.** The card is all ASCII and has no folds. A value is never broken inside a character, and a line that continues one has no colon. A line is longer than 75 bytes only if it holds just a field's name and parameters.
 - **2.1 and 3.0.** For the same recipient, the two cards have the same losses, and are read back as the same values, labels and preference marks. They differ only in the names of fields, the spelling of dates and the `N` described above.
 
-It isn't proved that a field's labels are true of the typed label as a whole, and they aren't always. A shared line labeled "Phone/fax" gets just `fax`, which is a bug listed in REVIEWS.md.
+Beyond that, it isn't proved that a field's labels are true of the typed label as a whole, and a guess can be wrong, as for "Car company".
 
 These are only tested:
 - How a typed label is split at spaces, slashes and other separators, how its case is ignored, which words are built in, and what each stands for. The proofs about labels and faxes take all that on trust.
 - That "Not work" isn't `work`, "Private office" isn't `home` and "Landline fax" isn't `voice`, and the same for similar labels.
+- That a shared label gets a calling one whenever the recipient knows `voice`, and that no other label loses a silent one that the recipient knows.
 - That a label is kept whenever the recipient can take it, and that otherwise the field gets the nearest broader one, and not a still broader one, `other` or none.
 - That `Profile.standard` is as described above, and that `Contact.new` and `add` store what they're given.
 - That parts are always joined for a recipient that doesn't take them.

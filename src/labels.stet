@@ -26,8 +26,10 @@ table broader(label: Label) -> Label? {
   _               => none
 }
 
+fn is_calling(label: Label) -> Bool { label is :voice | :cell | :car | :iphone }
+
 // Whether a label names a use other than spoken calls.
-fn is_unspoken(label: Label) -> Bool { label is :fax | :pager | :text | :textphone }
+fn is_silent(label: Label) -> Bool { label is :fax | :pager | :text | :textphone }
 
 // If it's exact, the labels say all that the typed one did.
 pub data Match { labels: List<Label>, is_exact: Bool }
@@ -71,24 +73,21 @@ pub fn Glossary.nearest(self, typed: Str, supported: [Label]) -> Match {
   }
 
   key = unicode.name_key(typed)
-  words = words_of(key)
-  if exact_labels(words, supported) is some(named) {
+  if exact_labels(words_of(key), supported) is some(named) {
     return Match { labels: fit(named, supported), is_exact: true }
   }
 
-  readings = if @by_key.get(key) is some(given) { [given] } else { implied_by(phrases_of(key)) }
+  phrases = phrases_of(key)
+  readings = if @by_key.get(key) is some(given) { [given] } else { implied_by(phrases) }
   prove every broader_labels: Map<Text, List<Label>> {
     if @is_made_from(broader_labels) {
       every meanings in readings {
-        every meaning in meanings { is_meant(meaning, key, words, broader_labels) }
+        every meaning in meanings { is_meant(meaning, key, phrases, broader_labels) }
       }
     }
   }
 
-  var labels = List<Label>()
-  for label in readings.flat_map(meanings => fit(meanings, supported)) { labels.push_unique(label) }
-  if labels.is_empty() and supported.has(:other) { labels.push(:other) }
-  Match { labels, is_exact: false }
+  Match { labels: replacements(readings, supported), is_exact: false }
 }
 
 // Whether a label says that a number takes only faxes. A slash may mean a shared line, as in
@@ -104,6 +103,42 @@ pub fn Glossary.means_fax(self, typed: Str) -> Bool {
   words.has("fax")
     and not words.has("voice")
     and words.all(word => is_filler(word) or meaning_of(word) is not none)
+}
+
+// The supported labels that stand in for a typed one, given the meanings of each of its phrases.
+fn replacements(readings: [List<Label>], supported: [Label]) -> List<Label> {
+  claim every label in result { supported.has(label) }
+  claim every label in result {
+    label == :other or any meanings in readings {
+      any meaning in meanings { covers(label, meaning) }
+    }
+  }
+
+  claim if is_shared(readings) { not are_only_silent(result) }
+
+  var labels = List<Label>()
+  for label in readings.flat_map(meanings => fit(meanings, supported)) { labels.push_unique(label) }
+
+  // By itself, a silent label would say that a shared line takes no calls.
+  if is_shared(readings) and not labels.any(label => is_calling(label)) {
+    labels.retain(label => not is_silent(label))
+  }
+
+  if labels.is_empty() and supported.has(:other) { labels.push(:other) }
+  labels
+}
+
+// Whether a line with these meanings takes both spoken calls and something silent.
+fn is_shared(readings: [List<Label>]) -> Bool {
+  readings.any(meanings => takes_calls(meanings))
+    and readings.any(meanings => meanings.any(meaning => is_silent(meaning)))
+}
+
+// A mobile is taken to be for spoken calls, but a mobile fax isn't.
+fn takes_calls(meanings: [Label]) -> Bool {
+  meanings.has(:voice)
+    or (meanings.any(meaning => is_calling(meaning))
+      and not meanings.any(meaning => is_silent(meaning)))
 }
 
 // The label that each word names, if they all name supported ones.
@@ -149,24 +184,61 @@ fn implied_by(phrases: [List<Str>]) -> List<List<Label>> {
   claim every meanings in result {
     every meaning in meanings {
       any words in phrases {
-        any word in words { implies(word, meaning) }
+        any word in words { implies_in(phrases, word, meaning) }
       }
     }
   }
 
+  claim if describe_shared_line(phrases) { is_shared(result) }
+
+  has_silent_word =
+    phrases.any(words => words.any(word => meaning_of(word) is some(label) and is_silent(label)))
   var readings = List<List<Label>>()
   for words in phrases {
-    beside = Set.of(words.filter_map(word => meaning_of(word)))
-    var meanings = List<Label>()
-    for word in words {
-      if is_filler(word) or gives_way(word, beside) { continue }
-      meanings.push(meaning_of(word) else return [])
-    }
-
-    readings.push(meanings)
+    readings.push(meanings_of(words, has_silent_word) else return [])
   }
 
   readings
+}
+
+// The meanings of one phrase, or none if it has an unknown word.
+fn meanings_of(words: [Str], has_silent_word: Bool) -> List<Label>? {
+  claim (result is not none) == every word in words { is_known(word) }
+  claim if result is some(meanings) {
+    every meaning in meanings {
+      any word in words {
+        implies(word, meaning) or (has_silent_word and is_phone(word) and meaning is :voice)
+      }
+    }
+  }
+
+  claim if result is some(meanings) { has_silent(meanings) == mention_silent(words) }
+  claim if result is some(meanings) and has_silent_word and mention_calls(words) {
+    takes_calls(meanings)
+  }
+
+  beside = Set.of(words.filter_map(word => meaning_of(word)))
+  prove if beside.any(label => is_silent(label)) { mention_silent(words) }
+  var meanings = List<Label>()
+  for at, typed in words {
+    invariant has_silent(meanings) == mention_silent(words[..at])
+    invariant every word in words[..at] {
+      if names(word, :voice) { meanings.has(:voice) }
+    }
+
+    invariant every word in words[..at] {
+      if has_silent_word and not mention_silent(words) and suggests_calls(word) {
+        any meaning in meanings { is_calling(meaning) }
+      }
+    }
+
+    // "Phone" adds nothing to "work phone", but in "phone/fax" it says that the line takes calls.
+    word = if has_silent_word and typed is "phone" | "telephone" { "landline" } else { typed }
+    if is_filler(word) or gives_way(word, beside) { continue }
+    meanings.push(try meaning_of(word))
+  }
+
+  meanings
 }
 
 // Some words suggest their label only if nothing beside them says otherwise. A private office isn't
@@ -174,12 +246,16 @@ fn implied_by(phrases: [List<Str>]) -> List<List<Label>> {
 fn gives_way(word: Str, beside: Set<Label>) -> Bool {
   match word {
     "personal" | "private" => beside.has(:work)
-    "landline" => beside.any(label => is_unspoken(label))
+    "landline" => beside.any(label => is_silent(label))
     else => false
   }
 }
 
-fn meaning_of(word: Str) -> Label? { named_by(word) else category_of(word) }
+fn meaning_of(word: Str) -> Label? {
+  claim every meaning: Label { (result == meaning) == implies(word, meaning) }
+
+  named_by(word) else category_of(word)
+}
 
 table category_of(word: Str) -> Label? {
   "house" or "apartment" or "flat" or "cottage" or "residence" => :home
@@ -220,8 +296,7 @@ fn fit(meanings: [Label], supported: [Label]) -> List<Label> {
     every label in result { meanings.has(label) }
   }
 
-  // A mobile is taken to be for spoken calls, but a mobile fax isn't.
-  is_spoken = meanings.has(:voice) or not meanings.any(meaning => is_unspoken(meaning))
+  is_spoken = takes_calls(meanings)
   var labels = List<Label>()
   for meaning in meanings {
     label = widen(meaning, supported) else continue
@@ -280,6 +355,12 @@ spec fn implies(word: Str, meaning: Label) -> Bool {
   names(word, meaning) or category_of(word) == meaning
 }
 
+// In a label with a word for a silent one, a phone is a line for calls.
+spec fn implies_in(phrases: [List<Str>], word: Str, meaning: Label) -> Bool {
+  implies(word, meaning)
+    or (is_phone(word) and meaning is :voice and any words in phrases { mention_silent(words) })
+}
+
 // Whether each label is `other`, or covers one of the meanings of a typed label.
 pub spec fn are_broader(
   labels: [Label],
@@ -288,15 +369,15 @@ pub spec fn are_broader(
 ) -> Bool {
   opaque
 
-  if not (unicode.name_key(typed) returns _ and words_of(unicode.name_key(typed)) returns _) {
+  if not (unicode.name_key(typed) returns _ and phrases_of(unicode.name_key(typed)) returns _) {
     return false
   }
 
   key = unicode.name_key(typed)
-  words = words_of(key)
+  phrases = phrases_of(key)
   every label in labels {
     label == :other or any meaning: Label {
-      covers(label, meaning) and is_meant(meaning, key, words, broader_labels)
+      covers(label, meaning) and is_meant(meaning, key, phrases, broader_labels)
     }
   }
 }
@@ -306,7 +387,7 @@ pub spec fn are_broader(
 spec fn is_meant(
   meaning: Label,
   key: Str,
-  words: [Str],
+  phrases: [List<Str>],
   broader_labels: Map<Text, List<Label>>,
 ) -> Bool {
   opaque
@@ -314,7 +395,9 @@ spec fn is_meant(
   if any own, _ in broader_labels { has_key(own, key) } {
     any own, given in broader_labels { has_key(own, key) and given.has(meaning) }
   } else {
-    any word in words { implies(word, meaning) }
+    any words in phrases {
+      any word in words { implies_in(phrases, word, meaning) }
+    }
   }
 }
 
@@ -383,11 +466,14 @@ spec fn mention_silent(words: [Str]) -> Bool {
 // Beside a word for a silent label, only "voice" itself says that a number takes calls.
 spec fn mention_calls(words: [Str]) -> Bool {
   any word in words { names(word, :voice) }
-    or (not mention_silent(words) and any word in words {
-      word is "phone" | "telephone"
-        or any meaning: Label { implies(word, meaning) and covers(:voice, meaning) }
-    })
+    or (not mention_silent(words) and any word in words { suggests_calls(word) })
 }
+
+spec fn suggests_calls(word: Str) -> Bool {
+  is_phone(word) or any meaning: Label { implies(word, meaning) and covers(:voice, meaning) }
+}
+
+spec fn is_phone(word: Str) -> Bool { word is "phone" | "telephone" }
 
 spec fn is_known(word: Str) -> Bool {
   is_filler(word) or any meaning: Label { implies(word, meaning) }
