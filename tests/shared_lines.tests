@@ -1,6 +1,6 @@
 // A shared line takes both calls and something silent, such as faxes.
 
-import cardwriter { Card, Contact, Field, Lost, Profile, write }
+import cardwriter { Card, Contact, Field, Label, Lost, Profile, write }
 import ./helpers { body, lost, taking }
 
 fn card_for(label: Str, recipient: Profile) -> Card {
@@ -61,4 +61,43 @@ test "a label's entry alone says whether it's shared" {
   recipient.broader_labels["Phone/fax"] = [:cell, :fax]
   expect outcome("Tel/fax", recipient) == ("TEL;TYPE=work:111", [(1, :label([:work]))])
   expect outcome("Phone/fax", recipient) == ("TEL;TYPE=fax:111", [(1, :label([:fax]))])
+}
+
+test "an entry for a shared line applies even if the recipient knows all of its words" {
+  var ada = Contact.new("Ada"), recipient = Profile.standard(:v4)
+  ada.add(:phone("111"), "Work/fax")
+  ada.add(:phone("222"), "Home")
+  recipient.broader_labels["Work/fax"] = [:work, :voice, :fax]
+  recipient.broader_labels["Home"] = [:work]
+  card = write(ada, recipient)
+  expect body(card) == ["TEL;TYPE=work,voice,fax:111", "TEL;TYPE=home:222"]
+  expect lost(card) == [(1, :label([:work, :voice, :fax]))]
+
+  recipient.fields[:phone] = Field { labels: [:home, :work, :fax] }
+  plainer = write(ada, recipient)
+  expect body(plainer) == ["TEL;TYPE=work:111", "TEL;TYPE=home:222"]
+  expect lost(plainer) == [(1, :label([:work]))]
+}
+
+test "a label that such an entry replaces is kept as a custom one" {
+  var recipient = taking(:phone, Field { labels: [:voice, :fax], takes_custom_labels: true })
+  recipient.broader_labels["Fax"] = [:voice, :fax]
+  card = card_for("FAX", recipient)
+  expect body(card) == ["item1.TEL;TYPE=voice,fax:111", "item1.X-ABLabel:FAX"]
+  expect card.losses.is_empty()
+}
+
+fn with_entry(label: Str, take entry: List<Label>) -> (Text, List<(Int, Lost)>) {
+  var recipient = Profile.standard(:v4)
+  recipient.broader_labels[label] = entry
+  outcome(label, recipient)
+}
+
+// Only the first of these is an entry for a shared line whose words alone would hide its calls.
+test with_entry {
+  "Pager", [:voice, :text]     => ("TEL;TYPE=voice,text:111", [(1, :label([:voice, :text]))])
+  "Mobile fax", [:voice, :fax] => ("TEL;TYPE=cell,fax:111", [])
+  "Work", [:voice, :fax]       => ("TEL;TYPE=work:111", [])
+  "Fax", [:voice]              => ("TEL;TYPE=fax:111", [])
+  "Fax", [:cell, :fax]         => ("TEL;TYPE=fax:111", [])
 }
