@@ -54,10 +54,9 @@ pub spec fn follow_from(
 ) -> Bool {
   opaque
 
-  are_as_typed(labels, typed)
-    or (is_visible(typed)
-      and are_broader(labels, typed, broader_labels)
-      and not hides_calls(labels, typed, broader_labels))
+  (are_as_typed(labels, typed)
+      or (is_visible(typed) and are_broader(labels, typed, broader_labels)))
+    and not hides_calls(labels, typed, broader_labels)
 }
 
 // Whether a property uses only what a recipient's field takes.

@@ -65,11 +65,9 @@ pub fn Glossary.nearest(self, typed: Str, supported: [Label]) -> Match {
     }
   }
 
-  // Nor do they together make a shared line look as if it took no calls.
+  // Exact or not, the labels never make a shared line look as if it took no calls.
   claim every broader_labels: Map<Text, List<Label>> {
-    if @is_made_from(broader_labels) and not result.is_exact {
-      not hides_calls(result.labels, typed, broader_labels)
-    }
+    if @is_made_from(broader_labels) { not hides_calls(result.labels, typed, broader_labels) }
   }
 
   key = unicode.name_key(typed)
