@@ -34,7 +34,7 @@ None.
 - A 2.1 value is written plainly if it has only the characters from space to `~`, doesn't end in `=`, and its whole line fits in 75 bytes. Any other, a custom label's too, is quoted-printable UTF-8. There the characters from `!` to `~` stand for themselves, except `=` and `:`, and a line break is `=0D=0A`.
 - Each line of an encoded field takes as many whole characters as fit in 74 bytes, and each but the last then ends with `=`. A break may fall between CR and LF, or after an escaping backslash.
 - What comes before a 2.1 value is never broken. If it leaves no room for the first character, the line ends with `=` straight after the colon. Only such a line may be longer than 75 bytes.
-- A label made only of supported standard words loses nothing, whatever its case and the separators between them. "Mobile" and "cellular" are the same as `cell`.
+- A label made only of supported standard words loses nothing, whatever its case and the separators between them, unless its entry makes it shared and its words name a silent label and no calling one. "Mobile" and "cellular" are the same as `cell`.
 - Any other label is looked up whole in `broader_labels`, where the later of two entries that differ only in case wins. An entry for "Desk" doesn't apply to "Desk 2". If a label isn't there, it's looked up word by word among the built-in ones. If one word is unknown, as in "Not work", nothing is guessed from the others.
 - "Personal" and "private" fall under `home`, like words for a dwelling. "Office", "business", "company", "desk" and "job" fall under `work`.
 - Beside a word for work, "personal" and "private" add nothing, so "Private office" is just `work`. A slash keeps words apart, so "Work/personal" is both.

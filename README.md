@@ -78,7 +78,7 @@ With no display name, or only blank ones, `FN` holds the most preferred structur
 | `takes_preference` | It reads `PREF` in 2.1 or 4.0, or `TYPE=pref` in 3.0 | false |
 | `takes_parts` | It reads each part of a name, an organization or an address | true |
 
-A label that the recipient doesn't know is guessed word by word. That can misread one: "Car company" gets `car` and `work`, as "Company car" does. An entry for the whole label in `broader_labels` overrides the guess.
+A label that the recipient doesn't know is guessed word by word. That can misread one: "Car company" gets `car` and `work`, as "Company car" does. An entry for the whole label in `broader_labels` overrides the guess. If the recipient knows all of a label's words, they're used and the entry isn't, except for some shared lines, as below.
 
 ## Faxes
 In every version, faxes are written after the numbers that can be called, whether or not the recipient knows the label `fax`. When room is short, a fax gives way to such a number and is reported as `:outranked`. The exception is a fax that you prefer more than that number, since the most preferred values always survive. It keeps its place and any preference mark, and is still written after them.
@@ -94,7 +94,7 @@ The *silent* labels are `fax`, `pager`, `text` and `textphone`, and the *calling
 
 A shared label that gets no calling label gets no silent one either, since nobody would ring the number. So "Phone/fax" is `voice` and `fax` for a recipient that knows both, and neither for one that knows only `fax`.
 
-That has a limit: "Work/fax" is written like "Work fax", and "Phone, fax" counts as a fax, unless they have an entry.
+That has a limit: "Work/fax" is written like "Work fax", and "Phone, fax" counts as a fax, unless they have an entry, as in `broader_labels["Work/fax"] = [:work, :voice, :fax]`. An entry that makes a label shared applies even if the recipient knows all of its words, whenever those name a silent label and no calling one. That counts as replacing the label.
 
 ## vCard 2.1
 Old phones and car kits often read only 2.1. Ranking, labels, the note and the losses work as in 3.0.
@@ -142,8 +142,8 @@ These are proved of the text and the losses that `write` returns, for every cont
 - **Ranking.** A value is left out exactly if it's blank, is unsupported, lacks a year that's needed, or has lost its place to ones that rank higher. The stronger preference ranks higher. In a tie a fax gives way, and otherwise the earlier value wins. The reported reason is true, and each loss names the right detail.
 - **Faxes.** A fax pushes out a number that can be called only if you prefer the fax more. Any preference, even 100, is stronger than none. Which numbers are faxes follows the rule under "Faxes" above.
 - **The name.** If the contact has a display name, a structured name or an organization that isn't blank, the card has an `FN`, and in 2.1 an `N`, and neither is blank. With no display name, `FN` is the stand-in described above, or is empty if there's none.
-- **Labels.** A written value's label is kept, as a custom label or as just the standard labels that its words name, or else a loss lists what replaced it. Each standard label that replaces it, or stands beside a custom one, is `other`, or is the same as or broader than *one* of its meanings. Those come from its entry in `broader_labels`, or else from its words. An entry doesn't stop a label from being kept as the standard labels that its words name.
-- **Shared lines.** A shared label is never replaced by a silent label without a calling one.
+- **Labels.** A written value's label is kept, as a custom label or as just the standard labels that its words name, or else a loss lists what replaced it. Each standard label that replaces it, or stands beside a custom one, is `other`, or is the same as or broader than *one* of its meanings. Those come from its entry in `broader_labels`, or else from its words. Within the rule on shared lines, an entry doesn't stop a label from being kept as the standard labels that its words name.
+- **Shared lines.** A shared label never gets a silent label without a calling one, whether its entry or its words make it shared.
 - **The note.** A loss is marked `is_in_note` exactly if the profile allows that and has a note, and what was lost is a label or a value that isn't blank. One note then has each such detail's label and every part of its value, apart from blank ones and control characters. If no loss is marked, no note is added or made longer.
 - **No extra fields.** No text in a contact can add a field or end the card early. No line has an ASCII control character other than a tab. Nor does one have U+0085, U+2028 or U+2029, which some readers take for line breaks. The card has only the kinds, labels and preference marks that the recipient takes, apart from an `FN` or `N` that the format requires. Such an `N` is empty, or in 2.1 has an `FN`'s text.
 - **Folding.** In 3.0 and 4.0, no line is longer than 75 bytes, no fold splits a character, and unfolding gives back exactly the original lines. A character is a code point, so a fold may fall between a letter and its combining accent.

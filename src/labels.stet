@@ -1,5 +1,7 @@
 // Finds the standard labels that come nearest to one that a person typed.
 
+part proofs/labels
+
 import unicode
 
 // A label that address books share. Its name is written as a value of the TYPE parameter.
@@ -31,6 +33,13 @@ fn is_calling(label: Label) -> Bool { label is :voice | :cell | :car | :iphone }
 // Whether a label names a use other than spoken calls.
 fn is_silent(label: Label) -> Bool { label is :fax | :pager | :text | :textphone }
 
+// Whether a number with these labels looks as if it took no calls.
+fn seems_silent(labels: [Label]) -> Bool {
+  claim result == are_only_silent(labels)
+
+  labels.any(label => is_silent(label)) and not labels.any(label => is_calling(label))
+}
+
 // If it's exact, the labels say all that the typed one did.
 pub data Match { labels: List<Label>, is_exact: Bool }
 
@@ -54,8 +63,17 @@ pub fn Glossary.new(broader_labels: Map<Text, List<Label>>) -> Glossary {
 pub fn Glossary.nearest(self, typed: Str, supported: [Label]) -> Match {
   claim every label in result.labels { supported.has(label) }
 
-  // A match is exact just if each word names a supported label, and it then has just those labels.
-  claim result.is_exact == has_every_word(supported, words_of(unicode.name_key(typed)))
+  // A match is exact just if each word names a supported label, unless those would hide that a
+  // shared line takes calls. It then has just those labels.
+  claim every broader_labels: Map<Text, List<Label>> {
+    words = words_of(unicode.name_key(typed))
+    if @is_made_from(broader_labels) {
+      result.is_exact
+        == (has_every_word(supported, words)
+          and not (is_label_of_shared_line(typed, broader_labels) and name_only_silent(words)))
+    }
+  }
+
   claim result.is_exact == says_the_same(result.labels, typed)
 
   // Otherwise each label is a broader one.
@@ -71,8 +89,12 @@ pub fn Glossary.nearest(self, typed: Str, supported: [Label]) -> Match {
   }
 
   key = unicode.name_key(typed)
-  if exact_labels(words_of(key), supported) is some(named) {
-    return Match { labels: fit(named, supported), is_exact: true }
+  words = words_of(key)
+  if exact_labels(words, supported) is some(named) {
+    labels = fit(named, supported)
+    proof silent_as_named(labels, words)
+    proof shared_words_name_calls(supported, phrases_of(key))
+    if not @overrules(key, labels) { return Match { labels, is_exact: true } }
   }
 
   phrases = phrases_of(key)
@@ -85,7 +107,14 @@ pub fn Glossary.nearest(self, typed: Str, supported: [Label]) -> Match {
     }
   }
 
-  Match { labels: replacements(readings, supported), is_exact: false }
+  labels = replacements(readings, supported)
+  proof silent_as_named(labels, words)
+  Match { labels, is_exact: false }
+}
+
+// An entry gives way to the labels that its words name, unless they'd hide that it's a shared line.
+fn Glossary.overrules(self, key: Str, named: [Label]) -> Bool {
+  seems_silent(named) and @by_key.get(key) is some(given) and is_shared([given])
 }
 
 // Whether a label says that a number takes only faxes. A slash may mean a shared line, as in
@@ -117,11 +146,7 @@ fn replacements(readings: [List<Label>], supported: [Label]) -> List<Label> {
   var labels = List<Label>()
   for label in readings.flat_map(meanings => fit(meanings, supported)) { labels.push_unique(label) }
 
-  // By itself, a silent label would say that a shared line takes no calls.
-  if is_shared(readings) and not labels.any(label => is_calling(label)) {
-    labels.retain(label => not is_silent(label))
-  }
-
+  if is_shared(readings) and seems_silent(labels) { labels.retain(label => not is_silent(label)) }
   if labels.is_empty() and supported.has(:other) { labels.push(:other) }
   labels
 }
@@ -329,7 +354,10 @@ pub spec fn says_the_same(labels: [Label], typed: Str) -> Bool {
     return false
   }
 
-  words = words_of(unicode.name_key(typed))
+  are_named_by(labels, words_of(unicode.name_key(typed)))
+}
+
+spec fn are_named_by(labels: [Label], words: [Str]) -> Bool {
   has_every_word(labels, words) and every label in labels {
     any word in words { names(word, label) }
   }
@@ -427,6 +455,17 @@ pub spec fn hides_calls(
 
 spec fn are_only_silent(labels: [Label]) -> Bool {
   has_silent(labels) and every label in labels { not covers(:voice, label) }
+}
+
+spec fn name_only_silent(words: [Str]) -> Bool {
+  opaque
+
+  any word in words {
+    any label: Label { names(word, label) and has_silent([label]) }
+  }
+    and every word in words {
+      every label: Label { not (names(word, label) and covers(:voice, label)) }
+    }
 }
 
 spec fn has_silent(labels: [Label]) -> Bool {

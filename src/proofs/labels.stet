@@ -1,0 +1,26 @@
+// Lemmas about labels whose words each name a standard one.
+
+part of labels
+
+// The labels that some words name are as silent as those words.
+proof fn silent_as_named(labels: [Label], words: [Str]) {
+  claim if are_named_by(labels, words) { are_only_silent(labels) == name_only_silent(words) }
+
+  prove every word in words {
+    every label: Label { names(word, label) == (named_by(word) == label) }
+  }
+}
+
+// So only an entry can make a label shared while its words name no calling label.
+proof fn shared_words_name_calls(supported: [Label], phrases: [List<Str>]) {
+  spec words = phrases.flat_map(phrase => phrase)
+  claim if has_every_word(supported, words) and describe_shared_line(phrases) {
+    not name_only_silent(words)
+  }
+
+  prove every word in words {
+    every label: Label {
+      if names(word, label) and suggests_calls(word) { covers(:voice, label) }
+    }
+  }
+}
