@@ -1,7 +1,9 @@
 // Labels are often pasted, along with their punctuation and invisible characters.
 
-import cardwriter { Card, Contact, Field, Profile, write }
+import cardwriter { Card, Contact, Field, Profile, Version, write }
+import sim
 import ./helpers { body, lost, taking }
+import ./reader { read_card }
 
 fn car_kit() -> Profile {
   taking(:phone, Field { max_values: 1, labels: [:cell, :fax] })
@@ -33,4 +35,39 @@ test "an entry matches only the whole label, with its punctuation" {
   recipient.broader_labels["Telekopie"] = [:fax]
   expect body(card_for(each("TELEFAX:", "Telekopie"), recipient)) == ["TEL;TYPE=cell:222"]
   expect body(card_for(each("Telefax", "Telekopie:"), recipient)) == ["TEL:111"]
+}
+
+const separators = " \t,-_():.#–—\u{200b}\u{200c}\u{200d}\u{200e}\u{200f}\u{202a}\u{202b}\u{202c}"
+  + "\u{202d}\u{202e}\u{2060}\u{2066}\u{2067}\u{2068}\u{2069}\u{feff}"
+
+const vocabulary = "Fax Fax Fax Mobile work private voice phone landline SMS 2 no /"
+
+type WordCount = Int where 1 <= it <= 4
+
+test "separators around a label's words change neither its labels nor its rank" (
+  count: WordCount,
+  field: Field,
+  version: Version,
+) {
+  words = List.filled_by(count, _ => sim.one_of(vocabulary.words().list()))
+  var typed = some_separators(0)
+  for at, word in words {
+    typed.add("{word}{some_separators(if at + 1 < count { 1 } else { 0 })}")
+  }
+
+  recipient = taking(:phone, field, version)
+  (card, plain) = (card_for(typed, recipient), card_for(words.join(" "), recipient))
+  expect numbers_in(card) == numbers_in(plain)
+  expect lost(card) == lost(plain)
+}
+
+fn some_separators(at_least: Size) -> Text {
+  List.filled_by(at_least + Sim.below(3), _ => "{sim.one_of(separators.char_list())}").join("")
+}
+
+// Each number in a card's order, with its standard labels.
+fn numbers_in(card: Card) -> List<(Text, Text?)> {
+  read_card(card.text)
+    .filter(field => field.name == "TEL")
+    .map(field => (field.parts[0], field.parameters.get("TYPE")))
 }
