@@ -18,6 +18,7 @@ None.
 12. A fax never costs me a number that can be called just because it was listed first.
 13. A contact with no fax gets the same card and the same losses as if faxes didn't give way.
 14. A shared label never gets a silent label without a calling one.
+15. A colon, a full stop, `#`, an en dash, an em dash or an invisible character around a label's words never changes its standard labels or its rank, unless `broader_labels` lists either spelling.
 
 ## Other rules
 - The places of a kind go to the most preferred values. One with no preference comes after any that has one. In a tie, a number that can be called beats a fax, and otherwise the earlier wins.

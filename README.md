@@ -78,6 +78,8 @@ With no display name, or only blank ones, `FN` holds the most preferred structur
 | `takes_preference` | It reads `PREF` in 2.1 or 4.0, or `TYPE=pref` in 3.0 | false |
 | `takes_parts` | It reads each part of a name, an organization or an address | true |
 
+A label's words are separated by whitespace, the invisible characters listed above, an en dash, an em dash and any of `/ , - _ ( ) : . #`. So "Fax:" and "Fax #2" are understood, but "Fax no." isn't, since "no" is an unknown word. An entry in `broader_labels` matches only a whole label, with its punctuation.
+
 A label that the recipient doesn't know is guessed word by word. That can misread one: "Car company" gets `car` and `work`, as "Company car" does. An entry for the whole label in `broader_labels` overrides the guess. If the recipient knows all of a label's words, they're used and the entry isn't, except for some shared lines, as below.
 
 ## Faxes
@@ -153,7 +155,8 @@ These are proved of the text and the losses that `write` returns, for every cont
 Beyond that, it isn't proved that a field's labels are true of the typed label as a whole, and a guess can be wrong, as for "Car company".
 
 These are only tested:
-- How a typed label is split at spaces, slashes and other separators, how its case is ignored, which words are built in, and what each stands for. The proofs about labels and faxes take all that on trust.
+- How a typed label is split at spaces, slashes and other separators, how its case is ignored, which words are built in, and what each stands for. The proofs about labels, faxes and shared lines take all that on trust.
+- That separators other than a slash, around a label's words, change neither its standard labels nor its rank.
 - That "Not work" isn't `work`, "Private office" isn't `home` and "Landline fax" isn't `voice`, and the same for similar labels.
 - That a shared label gets a calling one whenever the recipient knows `voice`, and that no other label loses a silent one that the recipient knows.
 - That a label is kept whenever the recipient can take it, and that otherwise the field gets the nearest broader one, and not a still broader one, `other` or none.

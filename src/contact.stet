@@ -221,7 +221,7 @@ internal fn is_blank(text: Str) -> Bool {
 }
 
 // Zero-width characters and marks of direction are often left over from pasting.
-fn counts_as_space(c: Char) -> Bool {
+internal fn counts_as_space(c: Char) -> Bool {
   c.is_space()
     or c is '\u{200b}'..='\u{200f}' | '\u{202a}'..='\u{202e}'
     or c is '\u{2060}' | '\u{2066}'..='\u{2069}' | '\u{feff}'

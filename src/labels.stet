@@ -3,6 +3,7 @@
 part proofs/labels
 
 import unicode
+import ./contact { counts_as_space }
 
 // A label that address books share. Its name is written as a value of the TYPE parameter.
 pub type Label =
@@ -193,7 +194,11 @@ fn phrases_of(key: Str) -> List<List<Str>> {
     .map(phrase => unicode.split_where(phrase, is_separator).filter(word => not word.is_empty()))
 }
 
-fn is_separator(c: Char) -> Bool { c.is_space() or c is ',' | '-' | '_' | '(' | ')' }
+fn is_separator(c: Char) -> Bool {
+  counts_as_space(c)
+    or c is ',' | '-' | '_' | '(' | ')' | ':' | '.' | '#'
+    or c is '\u{2013}' | '\u{2014}'  // These are the en dash and the em dash.
+}
 
 fn named_by(word: Str) -> Label? {
   claim every label: Label { (result == label) == names(word, label) }

@@ -73,6 +73,7 @@ table Dialing | label: Str {
   mobile      | "Mobile"
   fax         | "Fax"
   work_fax    | "Office fax 2"
+  punctuated  | "\u{200e}Work – fax:"
   shared      | "Phone/fax"
   spoken      | "Voice fax"
   telefax     | "Telefax"
@@ -218,7 +219,7 @@ fn check_label(detail: Detail, field: ReadField, losses: [Loss], support: Field)
       rest = rest.replace(label.name, "")
     }
 
-    expect rest.char_list().all(c => c.is_space() or c is ',' | '/' | '-' | '_' | '(' | ')')
+    expect rest.char_list().all(c => is_separator(c) or c == '/')
   }
 }
 
@@ -269,10 +270,12 @@ fn is_fax(detail: Detail, recipient: Profile) -> Bool {
   }
 
   // A slash stays in its word, which is then unknown.
-  words = unicode.split_where(key, c => c.is_space() or c is ',' | '-' | '_' | '(' | ')')
+  words = unicode.split_where(key, c => is_separator(c))
   words.has("fax")
     and words.all(word => beside_fax.words().has(word) or word.bytes.all(byte => byte.is_digit()))
 }
+
+fn is_separator(c: Char) -> Bool { is_blank("{c}") or ",-_():.#–—".contains("{c}") }
 
 // The name to show for a contact that has no display name, whatever the recipient takes.
 fn stand_in_name(details: [Detail]) -> Text? {
