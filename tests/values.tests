@@ -51,3 +51,14 @@ test "a line break in a custom label can't add a field" {
   expect body(card) == ["item1.TEL:111", `item1.X-ABLabel:Boat\nTEL:666`]
   expect card.losses.is_empty()
 }
+
+test "a vertical tab or a form feed is one line break" {
+  var ada = Contact.new("Ada")
+  ada.add(:address(Address { street: "Flat 1\u{b}2 Mill Lane", city: "York" }))
+  ada.add(:url("http://a.example/\u{b}x"))
+  ada.add(:note("a\u{c}b\r\u{b}c"))
+  card = write(ada, Profile.standard(:v4))
+  expect body(card)
+    == [`ADR:;;Flat 1\n2 Mill Lane;York;;;`, "URL:http://a.example/%0Ax", `NOTE:a\nb\n\nc`]
+  expect lost(card) == [(2, :url_spelling)]
+}
