@@ -169,6 +169,28 @@ pub spec fn cleaned(text: [u8]) -> [u8] {
   }
 }
 
+// Two lines never run together. Whichever line break is between them, a reader gets one LF there.
+pub proof fn lines_stay_apart(first: [u8], ending: [u8], second: [u8]) {
+  require is_line_ending(ending) and not is_continuation_byte(second, 0)
+
+  // The ending is a whole line break, and not half of a CR LF.
+  require not (first.last() == '\r' and ending == "\n")
+  require not (ending == "\r" and second.first() == '\n')
+
+  decreases second.size
+  claim cleaned(first + ending + second) == cleaned(first) + ['\n'] + cleaned(second)
+
+  if second.size > 0 {
+    last_size = max(1, unicode_break_size(second, second.size - 1))
+    lines_stay_apart(first, ending, second[..second.size - last_size])
+  }
+}
+
+// Every mandatory break in Unicode's rules for breaking lines (UAX #14).
+spec fn is_line_ending(text: [u8]) -> Bool {
+  text is "\r\n" | "\n" | "\u{b}" | "\u{c}" | "\r" | "\u{85}" | "\u{2028}" | "\u{2029}"
+}
+
 pub spec fn loses_characters(text: [u8]) -> Bool {
   opaque
 

@@ -1,4 +1,4 @@
-import cardwriter { Address, Contact, Field, Name, Organization, Profile, write }
+import cardwriter { Address, Contact, Field, Kind, Name, Organization, Profile, Version, write }
 import ./helpers { body, lines_of, lost, taking }
 
 test "parts are joined for a recipient that reads only one" {
@@ -61,4 +61,38 @@ test "a vertical tab or a form feed is one line break" {
   expect body(card)
     == [`ADR:;;Flat 1\n2 Mill Lane;York;;;`, "URL:http://a.example/%0Ax", `NOTE:a\nb\n\nc`]
   expect lost(card) == [(2, :url_spelling)]
+}
+
+// A contact with this text in every label, and in every kind of value that has one.
+fn ada_with_everywhere(text: Str) -> Contact {
+  var ada = Contact { details: [] }
+  ada.add(:display_name(text), text)
+  ada.add(:name(Name { given: text, family: text }), text)
+  ada.add(:nickname(text), text)
+  ada.add(:organization(Organization { name: text, units: [text] }), text)
+  ada.add(:job_title(text), text)
+  ada.add(:phone(text), text)
+  ada.add(:email(text), text)
+  ada.add(:address(Address { po_box: text, street: text }), text)
+  ada.add(:url(text), text)
+  ada.add(:note(text), text)
+  ada
+}
+
+test "every line break is written as an LF is, in every value and label" (
+  field: Field,
+  unsupported: List<Kind>,
+  moves_to_note: Bool,
+  version: Version,
+) {
+  var recipient = Profile { version, moves_to_note }
+  for kind in Kind.all {
+    if not unsupported.has(kind) { recipient.fields[kind] = field }
+  }
+
+  expected = write(ada_with_everywhere("Work\nfax"), recipient)
+  for ending in ["\r\n", "\u{b}", "\u{c}", "\r", "\u{85}", "\u{2028}", "\u{2029}"] {
+    card = write(ada_with_everywhere("Work{ending}fax"), recipient)
+    expect card.text == expected.text and lost(card) == lost(expected)
+  }
 }
