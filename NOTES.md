@@ -19,6 +19,7 @@ None.
 13. A contact with no fax gets the same card and the same losses as if faxes didn't give way.
 14. A shared label never gets a silent label without a calling one.
 15. A colon, a full stop, `#`, an en dash, an em dash or an invisible character around a label's words never changes its standard labels or its rank, unless `broader_labels` lists either spelling.
+16. Text on two lines of a value never runs together.
 
 ## Other rules
 - The places of a kind go to the most preferred values. One with no preference comes after any that has one. In a tie, a number that can be called beats a fax, and otherwise the earlier wins.
@@ -44,6 +45,6 @@ None.
 - A label with no supported broader one becomes `other` if the field has that, and is otherwise dropped. So a fax number may be written as a plain number, which is reported.
 - Moved details follow the most preferred note after an empty line, whatever its label, in the contact's order and with English titles. They're still reported. A note whose own label is lost appears there twice. Blank values and preferences are never moved.
 - Joined parts go in the given name, the organization's name or the street.
-- CR LF, a lone CR, U+0085, U+2028 and U+2029 are each one line break, in every value and label. Only CR LF makes one of two characters. Each is read back as LF, which isn't reported as a loss. In a URL it becomes `%0A`, which is.
+- CR LF, a lone CR, U+000B, U+000C, U+0085, U+2028 and U+2029 are each one line break, in every value and label. Only CR LF makes one of two characters. Each is read back as LF, which isn't reported as a loss. In a URL it becomes `%0A`, which is.
 - A character is a code point. So a fold may fall between a letter and its combining accent, and unfolding joins them again.
 - Numbers, e-mail addresses and URLs aren't validated or trimmed, and duplicates aren't merged.

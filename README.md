@@ -139,7 +139,8 @@ Each `Loss` has the `detail`, its `position` in `contact.details`, what was `los
 
 ## What's proved, and what isn't
 These are proved of the text and the losses that `write` returns, for every contact and profile. "Read" means by the package's own vCard reader, in src/reading.stet.
-- **Values.** Each value is read back from a field of its kind, or is reported as left out. Its line breaks are read as LF. If a value that has a field lost control characters, or is a URL that was percent-encoded, that's reported. Parts are joined only for a recipient that doesn't take them. That's reported too, and the joined text has every part that isn't blank.
+- **Values.** Each value is read back from a field of its kind, or is reported as left out. If a value that has a field lost control characters, or is a URL that was percent-encoded, that's reported. Parts are joined only for a recipient that doesn't take them. That's reported too, and the joined text has every part that isn't blank.
+- **Line breaks.** Two lines of a value never run together. CR LF, LF, CR, U+000B, U+000C, U+0085, U+2028 and U+2029 are each read back as one LF, or in a URL as `%0A`.
 - **Room.** Each kind gets as many of its values as the recipient has room for, and never more than `max_values`. There's room for at most one structured name, birthday and anniversary.
 - **Ranking.** A value is left out exactly if it's blank, is unsupported, lacks a year that's needed, or has lost its place to ones that rank higher. The stronger preference ranks higher. In a tie a fax gives way, and otherwise the earlier value wins. The reported reason is true, and each loss names the right detail.
 - **Faxes.** A fax pushes out a number that can be called only if you prefer the fax more. Any preference, even 100, is stronger than none. Which numbers are faxes follows the rule under "Faxes" above.

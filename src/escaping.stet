@@ -76,7 +76,7 @@ fn line_break_size(text: Str, at: Int) -> Int? {
   require 0 <= at < text.size
 
   match text[at] {
-    '\n' => 1
+    '\n' | '\u{b}' | '\u{c}' => 1
     '\r' => if text.get(at + 1) == '\n' { 2 } else { 1 }
     0xc2 if text[at + 1] == 0x85 => 2                                  // U+0085
     0xe2 if text[at + 1] == 0x80 and text[at + 2] is 0xa8 | 0xa9 => 3  // U+2028 and U+2029
@@ -91,7 +91,7 @@ pub fn has_unwritable(text: Str) -> Bool {
 }
 
 fn is_unwritable(c: Char) -> Bool {
-  c is '\u{0}'..='\u{1f}' | '\u{7f}' and c is not '\t' | '\n' | '\r'
+  c is '\u{0}'..='\u{1f}' | '\u{7f}' and c is not '\t' | '\n' | '\u{b}' | '\u{c}' | '\r'
 }
 
 fn escape(text: Str) -> Text {
@@ -163,7 +163,7 @@ pub spec fn cleaned(text: [u8]) -> [u8] {
   if break_size > 0 { return cleaned(text[..text.size - break_size]) + ['\n'] }
   front = text[..text.size - 1]
   cleaned(front) + match last {
-    '\r' => ['\n']
+    '\r' | '\u{b}' | '\u{c}' => ['\n']
     '\n' => if front.last() == '\r' { [] } else { ['\n'] }
     else => if is_control(last) { [] } else { [last] }
   }
@@ -194,7 +194,9 @@ spec fn is_line_ending(text: [u8]) -> Bool {
 pub spec fn loses_characters(text: [u8]) -> Bool {
   opaque
 
-  any byte in text { is_control(byte) and byte is not '\r' | '\n' }
+  any byte in text {
+    is_control(byte) and byte is not '\r' | '\n' | '\u{b}' | '\u{c}'
+  }
 }
 
 pub spec fn percent_encoded(url: [u8]) -> [u8] {

@@ -33,7 +33,7 @@ test writable {
 }
 
 test "only CR LF makes one line break of two characters" {
-  breaks = ["\r", "\n", "\u{85}", "\u{2028}", "\u{2029}"]
+  breaks = ["\r", "\n", "\u{b}", "\u{c}", "\u{85}", "\u{2028}", "\u{2029}"]
   pair = "{each(breaks)}{each(breaks)}"
   expect writable(pair) == if pair == "\r\n" { "\n" } else { "\n\n" }
 }

@@ -14,7 +14,7 @@ table Wording | words: Str {
   iphone      | "iPhone"
   boat        | "Boat"
   hostile     | "x\\;,:\"\r\nEND:VCARD\r \u{0}\\"
-  breaks      | "\u{2029}a\u{2028}TEL:666\r\u{85}\nÅ…\u{2028}"
+  breaks      | "\u{2029}a\u{2028}TEL:666\r\u{85}\nÅ…\r\u{b}b\u{c}\n\u{2028}"
   invisible   | "\u{202a} \u{200b}\u{2060}\u{2069}\u{feff}"
   pasted      | "\u{202a}555 0100\u{202c}"
   long        | "語🦊é, 語🦊é; 語🦊é\n語🦊é 語🦊é 語🦊é 語🦊é 語🦊é 語🦊é 語🦊é 語🦊é 語🦊é 語🦊é 語🦊é 語🦊é"
@@ -180,7 +180,7 @@ fn check_small_losses(detail: Detail, losses: [Loss], has_field: Bool) {
 
 fn has_control(detail: Detail) -> Bool {
   text = detail.label + raw_parts_of(detail.value, :v4).join("")
-  text.bytes.any(byte => byte is 0..=8 | 11 | 12 | 14..=31 | 127)
+  text.bytes.any(byte => byte is 0..=8 | 14..=31 | 127)
 }
 
 // A recipient that takes no parts reads only the given name, the street or the first part.
@@ -331,7 +331,7 @@ fn raw_parts_of(value: Value, version: Version) -> List<Text> {
 fn cleaned(text: Str) -> Text {
   var kept = List<u8>()
   for at, byte in text.bytes {
-    if byte == '\r' and text.get(at + 1) != '\n' { kept.push('\n') }
+    if byte is 11 | 12 or (byte == '\r' and text.get(at + 1) != '\n') { kept.push('\n') }
     if byte is '\t' | '\n' or (byte >= ' ' and byte != 0x7f) { kept.push(byte) }
   }
 
