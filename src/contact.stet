@@ -305,7 +305,27 @@ internal spec fn Value.readable_texts(self) -> [[u8]] {
   claim every text in result { is_utf8(text) }
 
   if @date() is some(date) { return [date.in_words()] }
-  @texts().filter(text => is_visible(text)).map(text => text.bytes)
+  texts = @texts().filter(text => is_visible(text)).map(text => text.bytes)
+
+  // A box's number isn't kept by itself, since it would be read as a house's.
+  if self is :address(address) and is_numbered(address.po_box) {
+    ["PO Box ".bytes + address.po_box.bytes] + texts[1..]
+  } else {
+    texts
+  }
+}
+
+// Whether the first character that isn't blank is a digit from 0 to 9.
+spec fn is_numbered(text: [u8]) -> Bool {
+  opaque
+
+  claim if result { is_visible(text) }
+
+  first_visible_char(escaping.cleaned(text)) is some(code) and code is 0x30..=0x39
+}
+
+spec fn first_visible_char(text: [u8]) -> Int? {
+  utf8_chars(text).first_where(code => not is_white_space(code) and not is_invisible(code))
 }
 
 // A value as one text, as the note has it.

@@ -1,7 +1,8 @@
 // In an address that's joined into one text, a box's bare number would read as a house number.
 
-import cardwriter { Address, Card, Contact, Field, Profile, write }
+import cardwriter { Address, Card, Contact, Field, Profile, Version, write }
 import ./helpers { body, lost, taking }
+import ./reader { read_card }
 
 fn card_for(po_box: Str, recipient: Profile) -> Card {
   var ada = Contact.new("Ada")
@@ -32,4 +33,39 @@ test "a box's number is named in the note and in a printed loss" {
   expect body(card) == [`NOTE:Address: PO Box 12\, Mill Lane\, York`]
   expect lost(card) == [(1, :value(:unsupported))] and card.losses[0].is_in_note
   expect "{card.losses[0]}".starts_with("Address: PO Box 12, Mill Lane, York")
+}
+
+// What may come before a box's first visible character, and how a reader gets it back.
+table Blank | typed: Str | read: Str {
+  space     | " "        | " "
+  no_break  | "\u{a0}"   | "\u{a0}"
+  new_line  | "\u{b}"    | "\n"
+  control   | "\u{1}"    | ""
+  invisible | "\u{200e}" | "\u{200e}"
+}
+
+table Start   | text: Str | prefix: Str {
+  lowest      | "0"       | "PO Box "
+  highest     | "9"       | "PO Box "
+  below       | "/"       | ""
+  above       | ":"       | ""
+  word        | "Box "    | ""
+  wide_digit  | "１"      | ""
+  soft_hyphen | "\u{ad}"  | ""
+}
+
+test "wherever an address is joined, its box is named just if it starts with a digit" (
+  blanks: List<Blank>,
+  start: Start,
+  version: Version,
+) {
+  typed = "{blanks.map(blank => blank.typed).join("")}{start.text}7a"
+  read = "{start.prefix}{blanks.map(blank => blank.read).join("")}{start.text}7a, Mill Lane, York"
+
+  joined = card_for(typed, taking(:address, Field { takes_parts: false }, version))
+  expect read_card(joined.text).last()?.parts == ["", "", read, "", "", "", ""]
+  expect "{joined.losses[0]}".starts_with("Address: {start.prefix}{typed}, Mill Lane, York - ")
+
+  moved = card_for(typed, Profile { ..taking(:note, Field {}, version), moves_to_note: true })
+  expect read_card(moved.text).last()?.parts == ["Address: {read}"]
 }
