@@ -57,6 +57,8 @@ Save `card.text` as a .vcf file. For several contacts, join their texts.
 
 A value, a part or a label is blank if it has only whitespace, ASCII control characters and these invisible ones: U+200B to U+200F, U+202A to U+202E, U+2060, U+2066 to U+2069, and U+FEFF. That list is the limit, so any other character counts as visible, even a soft hyphen. The invisible ones aren't removed from text that is written.
 
+Wherever an address is joined into one text, "PO Box " goes before a box whose first character that isn't blank is a digit from 0 to 9, as in "PO Box 12, Mill Lane, York". That's done for a recipient that takes no parts, in the note and in a printed loss, and it adds no loss. It has a limit: any other box, such as "Postfach 12" or "#12", stays as typed.
+
 With no display name, or only blank ones, `FN` holds the most preferred structured name that isn't blank, or else the most preferred such organization, whether or not the recipient takes that kind. Its parts are joined as in the note, and it has no label or preference mark. That changes no other field and no loss. With neither, `FN` is empty.
 
 ## The recipient
@@ -141,6 +143,7 @@ Each `Loss` has the `detail`, its `position` in `contact.details`, what was `los
 These are proved of the text and the losses that `write` returns, for every contact and profile. "Read" means by the package's own vCard reader, in src/reading.stet.
 - **Values.** Each value is read back from a field of its kind, or is reported as left out. If a value that has a field lost control characters, or is a URL that was percent-encoded, that's reported. Parts are joined only for a recipient that doesn't take them. That's reported too, and the joined text has every part that isn't blank.
 - **Line breaks.** Two lines of a value never run together. CR LF, LF, CR, U+000B, U+000C, U+0085, U+2028 and U+2029 are each read back as one LF, or in a URL as `%0A`.
+- **PO boxes.** In a joined address or the note, a box that starts with a digit has "PO Box " before it.
 - **Room.** Each kind gets as many of its values as the recipient has room for, and never more than `max_values`. There's room for at most one structured name, birthday and anniversary.
 - **Ranking.** A value is left out exactly if it's blank, is unsupported, lacks a year that's needed, or has lost its place to ones that rank higher. The stronger preference ranks higher. In a tie a fax gives way, and otherwise the earlier value wins. The reported reason is true, and each loss names the right detail.
 - **Faxes.** A fax pushes out a number that can be called only if you prefer the fax more. Any preference, even 100, is stronger than none. Which numbers are faxes follows the rule under "Faxes" above.

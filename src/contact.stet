@@ -141,7 +141,14 @@ pub Value is Shown {
     claim result.bytes == @joined()
     claim if @is_visible() { is_visible(result) }
 
-    shown = @parts().filter(part => not is_blank(part))
+    var shown = @parts().filter(part => not is_blank(part))
+
+    // Without its name, a box's number would be read as a house's.
+    if self is :address(address) and starts_with_digit(address.po_box) {
+      shown[0] = "PO Box {address.po_box}"
+      proof starts_visibly(shown[0])
+    }
+
     separator = if self is :name(_) { " " } else { ", " }
     proof join_includes(@readable_texts(), separator)
     proof joins_visibly(shown, separator)
@@ -210,14 +217,27 @@ internal fn Value.is_blank(self) -> Bool {
 internal fn is_blank(text: Str) -> Bool {
   claim result == not is_visible(text)
 
+  first_visible(text) is none
+}
+
+fn starts_with_digit(text: Str) -> Bool {
+  claim result == is_numbered(text)
+
+  first_visible(text) is some(c) and c is '0'..='9'
+}
+
+fn first_visible(text: Str) -> Char? {
+  spec code = first_visible_char(escaping.cleaned(text))
+  claim if result is some(c) { code == Int(c) } else { code is none }
+
   shown = escaping.writable(text)
   for c in shown.chars {
-    invariant has_visible_char(shown) == has_visible_char(_rest)
+    invariant first_visible_char(shown) == first_visible_char(_rest)
 
-    if not counts_as_space(c) { return false }
+    if not counts_as_space(c) { return c }
   }
 
-  true
+  none
 }
 
 // Zero-width characters and marks of direction are often left over from pasting.
