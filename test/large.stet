@@ -1,6 +1,6 @@
 // Writes contacts far larger than any real one, and checks that all of each is accounted for.
 
-import cardwriter { Contact, Field, Name, Profile }
+import cardwriter { Address, Contact, Field, Name, Profile }
 
 const phone_count = 100_000
 const name_count = 100_000
@@ -10,6 +10,7 @@ fn main() {
   check_nameless_contact()
   check_encoded_contact()
   check_contact_with_faxes()
+  check_pasted_contact()
 }
 
 fn check_overflowing_contact() {
@@ -93,4 +94,24 @@ fn check_contact_with_faxes() {
   if card.losses.map(loss => Int(loss.position)) != [phone_count + 1] {
     panic("just the last fax should be lost")
   }
+}
+
+// It has shared lines with punctuated labels, and a box whose number comes after many blank lines.
+fn check_pasted_contact() {
+  var contact = Contact.new("Ada"), recipient = Profile.standard(:v4)
+  recipient.fields[:address] = Field { takes_parts: false }
+  recipient.broader_labels["Work/fax"] = [:voice, :fax]
+  contact.add(:phone("first"), "{"Phone:\u{200e}/".repeat(500_000)}Fax #2")
+  for number in 0..phone_count {
+    contact.add(:phone("{number}"), if number % 2 == 1 { "Work/fax" } else { "Phone/fax:" })
+  }
+
+  contact.add(:address(Address { po_box: "{"\u{b}\u{c}".repeat(500_000)}12", city: "York" }))
+
+  card = cardwriter.write(contact, recipient)
+  var expected = "BEGIN:VCARD\r\nVERSION:4.0\r\nFN:Ada\r\nTEL;TYPE=voice,fax:first\r\n"
+  for number in 0..phone_count { expected.add("TEL;TYPE=voice,fax:{number}\r\n") }
+  expected.add("ADR:;;PO Box {`\n`.repeat(1_000_000)}12\\, York;;;;\r\nEND:VCARD\r\n")
+  if card.text.replace("\r\n ", "") != expected { panic("the pasted contact doesn't read back") }
+  if card.losses.size != phone_count + 2 { panic("each label and the joining should be reported") }
 }
