@@ -143,8 +143,6 @@ proof fn current_is_good(lines: [[u8]], current: [u8], start: [u8], done: [u8], 
   claim not is_broken(current) and (lines.size == 0 or not current.has(':'))
 
   decodes_back(piece, [])
-  prove has_whole_characters(encoded(piece))
-  if lines.size == 0 { cut_join(start[..start.size - 1], ':', encoded(piece)) }
 }
 
 proof fn breaks_well(lines: [[u8]], current: [u8], start: [u8], done: [u8], piece: [u8]) {
