@@ -222,7 +222,20 @@ fn implied_by(phrases: [List<Str>]) -> List<List<Label>> {
   has_silent_word =
     phrases.any(words => words.any(word => meaning_of(word) is some(label) and is_silent(label)))
   var readings = List<List<Label>>()
-  for words in phrases {
+  for at, words in phrases {
+    // A phrase that mentions something silent, or calls, passes that on to its meanings.
+    invariant every done in phrases[..at] {
+      if mention_silent(done) {
+        any meanings in readings { has_silent(meanings) }
+      }
+    }
+
+    invariant every done in phrases[..at] {
+      if has_silent_word and mention_calls(done) {
+        any meanings in readings { takes_calls(meanings) }
+      }
+    }
+
     readings.push(meanings_of(words, has_silent_word) else return [])
   }
 
