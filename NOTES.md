@@ -45,6 +45,6 @@ None.
 - A label with no supported broader one becomes `other` if the field has that, and is otherwise dropped. So a fax number may be written as a plain number, which is reported.
 - Moved details follow the most preferred note after an empty line, whatever its label, in the contact's order and with English titles. They're still reported. A note whose own label is lost appears there twice. Blank values and preferences are never moved.
 - Joined parts go in the given name, the organization's name or the street.
-- CR LF, a lone CR, U+000B, U+000C, U+0085, U+2028 and U+2029 are each one line break, in every value and label. Only CR LF makes one of two characters. Each is read back as LF, which isn't reported as a loss. In a URL it becomes `%0A`, which is.
+- CR LF, a lone CR, U+000B, U+000C, U+0085, U+2028 and U+2029 are each one line break, in every value and label. Only CR LF makes one of two characters. Each is read back as LF, which isn't reported as a loss. In a URL it becomes `%0A`, which is. No other control character ends a line, not even U+001C to U+001E.
 - A character is a code point. So a fold may fall between a letter and its combining accent, and unfolding joins them again.
 - Numbers, e-mail addresses and URLs aren't validated or trimmed, and duplicates aren't merged.

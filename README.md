@@ -148,7 +148,7 @@ These are proved of the text and the losses that `write` returns, for every cont
 - **Ranking.** A value is left out exactly if it's blank, is unsupported, lacks a year that's needed, or has lost its place to ones that rank higher. The stronger preference ranks higher. In a tie a fax gives way, and otherwise the earlier value wins. The reported reason is true, and each loss names the right detail.
 - **Faxes.** A fax pushes out a number that can be called only if you prefer the fax more. Any preference, even 100, is stronger than none. Which numbers are faxes follows the rule under "Faxes" above.
 - **The name.** If the contact has a display name, a structured name or an organization that isn't blank, the card has an `FN`, and in 2.1 an `N`, and neither is blank. With no display name, `FN` is the stand-in described above, or is empty if there's none.
-- **Labels.** A written value's label is kept, as a custom label or as just the standard labels that its words name, or else a loss lists what replaced it. Each standard label that replaces it, or stands beside a custom one, is `other`, or is the same as or broader than *one* of its meanings. Those come from its entry in `broader_labels`, or else from its words. Within the rule on shared lines, an entry doesn't stop a label from being kept as the standard labels that its words name.
+- **Labels.** A written value's label is kept, as a custom label or as just the standard labels that its words name, or else a loss lists what replaced it. Each standard label that replaces it, or stands beside a custom one, is `other`, or is the same as or broader than *one* of its meanings. Those come from its entry in `broader_labels`, or else from its words. An entry doesn't stop a label from being kept as the standard labels that its words name, unless that would break the next rule.
 - **Shared lines.** A shared label never gets a silent label without a calling one, whether its entry or its words make it shared.
 - **The note.** A loss is marked `is_in_note` exactly if the profile allows that and has a note, and what was lost is a label or a value that isn't blank. One note then has each such detail's label and every part of its value, apart from blank ones and control characters. If no loss is marked, no note is added or made longer.
 - **No extra fields.** No text in a contact can add a field or end the card early. No line has an ASCII control character other than a tab. Nor does one have U+0085, U+2028 or U+2029, which some readers take for line breaks. The card has only the kinds, labels and preference marks that the recipient takes, apart from an `FN` or `N` that the format requires. Such an `N` is empty, or in 2.1 has an `FN`'s text.
@@ -163,7 +163,7 @@ These are only tested:
 - That separators other than a slash, around a label's words, change neither its standard labels nor its rank.
 - That "Not work" isn't `work`, "Private office" isn't `home` and "Landline fax" isn't `voice`, and the same for similar labels.
 - That a shared label gets a calling one whenever the recipient knows `voice`, and that no other label loses a silent one that the recipient knows.
-- That a label is kept whenever the recipient can take it, and that otherwise the field gets the nearest broader one, and not a still broader one, `other` or none.
+- That, apart from shared lines, a label is kept whenever the recipient can take it, and that otherwise the field gets the nearest broader one, and not a still broader one, `other` or none.
 - That `Profile.standard` is as described above, and that `Contact.new` and `add` store what they're given.
 - That parts are always joined for a recipient that doesn't take them.
 - Which values are marked as preferred, and the report of a lost preference.
