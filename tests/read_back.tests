@@ -275,7 +275,11 @@ fn is_fax(detail: Detail, recipient: Profile) -> Bool {
     and words.all(word => beside_fax.words().has(word) or word.bytes.all(byte => byte.is_digit()))
 }
 
-fn is_separator(c: Char) -> Bool { is_blank("{c}") or ",-_():.#–—".contains("{c}") }
+fn is_separator(c: Char) -> Bool {
+  c.is_space()
+    or c is ',' | '-' | '_' | '(' | ')' | ':' | '.' | '#' | '–' | '—'
+    or (Int(c) >= 0x80 and invisible_characters.contains("{c}"))
+}
 
 // The name to show for a contact that has no display name, whatever the recipient takes.
 fn stand_in_name(details: [Detail]) -> Text? {
