@@ -1,5 +1,5 @@
 import cardwriter { Contact, Field, Label, Preference, Profile, Version, write }
-import ./helpers { body, lost, taking }
+import ./helpers { body, lines_of, lost, taking }
 
 // A contact with a phone for each label, numbered 111, 222 and so on.
 fn ada_with(labels: [Str]) -> Contact {
@@ -130,4 +130,13 @@ test "a favorite fax keeps its place and the one mark of 3.0" {
   card = write(ada_with_favorite_fax(), taking(:phone, field, :v3))
   expect body(card) == ["TEL;TYPE=cell:444", "TEL;TYPE=work,fax,pref:222"]
   expect lost(card) == [(1, :value(:outranked)), (3, :value(:outranked)), (4, :preference)]
+}
+
+test "a shared line takes the one place from a fax before it and a mobile after it" {
+  car_kit = taking(:phone, Field { max_values: 1, labels: [:voice, :cell, :fax] }, :v2_1)
+  card = write(ada_with(["Fax:", "Phone/fax", "Mobile"]), car_kit)
+  expect lines_of(card) == ["N:;Ada;;;", "FN:Ada", "TEL;VOICE;FAX:222"]
+  expect lost(card)
+    == [(1, :value(:outranked)), (2, :label([:voice, :fax])), (3, :value(:outranked))]
+  expect not card.losses.any(loss => loss.is_in_note)
 }

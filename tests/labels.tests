@@ -83,3 +83,16 @@ test "a guess can misread a label, and the profile can correct it" {
   recipient.broader_labels["Car company"] = [:work]
   expect body(write(ada, recipient)) == ["TEL;TYPE=work:111"]
 }
+
+test "an entry matches however a label is capitalized, trimmed or composed, but not respaced" {
+  var ada = Contact.new("Ada"), recipient = taking(:phone, Field { labels: [:cell, :home] })
+  recipient.broader_labels["Work fax"] = [:cell]
+  recipient.broader_labels["B\u{fc}ro"] = [:home]
+  ada.add(:phone("111"), " work FAX ")
+  ada.add(:phone("222"), "Work  fax")
+  ada.add(:phone("333"), "Bu\u{308}ro")
+  card = write(ada, recipient)
+  expect lines_of(card) == ["FN:Ada", "TEL;TYPE=cell:111", "TEL;TYPE=home:333", "TEL:222"]
+  expect lost(card) == [(1, :label([:cell])), (2, :label([])), (3, :label([:home]))]
+  expect not card.losses.any(loss => loss.is_in_note)
+}

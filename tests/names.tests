@@ -54,3 +54,11 @@ test "an invisible name or part isn't shown" {
   expect lines_of(card) == ["FN:Sales", "ORG:\u{200e};Sales"]
   expect lost(card) == [(0, :value(:blank))]
 }
+
+test "a nickname doesn't stand in for a name" {
+  var addy = Contact { details: [] }
+  addy.add(:nickname("Addy"))
+  card = write(addy, taking(:nickname, Field {}, :v2_1))
+  expect lines_of(card) == ["FN:", "N:;;;;", "X-NICKNAME:Addy"]
+  expect card.losses.is_empty()
+}

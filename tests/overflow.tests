@@ -1,5 +1,5 @@
 import cardwriter { Contact, Date, Field, Name, Profile, write }
-import ./helpers { body, lost, taking }
+import ./helpers { body, lines_of, lost, taking }
 
 fn basic_phone() -> Profile {
   var recipient = taking(:phone, Field { max_values: 1 })
@@ -70,4 +70,12 @@ test "with room for several notes, only the most preferred one gets the moved de
   ada.add(:nickname("Bird"))
   expect body(write(ada, recipient))
     == [`NOTE:Call after six\n\nNickname: Bird`, "NOTE:Likes horses"]
+}
+
+test "a note whose own label is lost appears twice" {
+  var ada = Contact.new("Ada")
+  ada.add(:note("Likes horses"), "Hobby")
+  card = write(ada, Profile { ..taking(:note, Field {}), moves_to_note: true })
+  expect lines_of(card) == ["FN:Ada", `NOTE:Likes horses\n\nNote (Hobby): Likes horses`]
+  expect lost(card) == [(1, :label([]))] and card.losses[0].is_in_note
 }

@@ -85,3 +85,21 @@ test "no year is made up for a recipient that needs one" {
   expect body(card).is_empty()
   expect lost(card) == [(1, :value(:needs_year))]
 }
+
+test "a birthday that lacks a year gives way to the next, whatever that one's label says" {
+  var ada = Contact.new("Ada")
+  ada.add(:birthday(Date { month: 4, day: 3 }), preference: 1)
+  ada.add(:birthday(Date { year: 1990, month: 2, day: 1 }), "Daughter")
+  card = write(ada, Profile.standard(:v3))
+  expect lines_of(card) == ["N:;;;;", "FN:Ada", "BDAY:1990-02-01"]
+  expect lost(card) == [(1, :value(:needs_year)), (2, :label([]))]
+  expect not card.losses.any(loss => loss.is_in_note)
+}
+
+test "a duplicate takes a place of its own" {
+  var ada = Contact.new("Ada")
+  for number in ["111", "111", "222"] { ada.add(:phone(number)) }
+  card = write(ada, taking(:phone, Field { max_values: 2 }))
+  expect lines_of(card) == ["FN:Ada", "TEL:111", "TEL:111"]
+  expect lost(card) == [(3, :value(:outranked))] and not card.losses[0].is_in_note
+}

@@ -96,3 +96,15 @@ test "every line break is written as an LF is, in every value and label" (
     expect card.text == expected.text and lost(card) == lost(expected)
   }
 }
+
+test "one detail can have several losses, which come in a fixed order" {
+  var ada = Contact.new("Ada")
+  ada.add(:address(Address { po_box: "12", street: "Mill\u{7} Lane", city: "York" }), "Office", 1)
+  ada.add(:address(Address { street: "The old mill" }))
+  card = write(ada, taking(:address, Field { labels: [:work], takes_parts: false }))
+  expect lines_of(card)
+    == ["FN:Ada", `ADR;TYPE=work:;;PO Box 12\, Mill Lane\, York;;;;`, "ADR:;;The old mill;;;;"]
+  expect lost(card)
+    == [(1, :control_characters), (1, :parts), (1, :label([:work])), (1, :preference)]
+  expect not card.losses.any(loss => loss.is_in_note)
+}
