@@ -7,14 +7,14 @@ import ./src/escaping { has_unicode_break, is_printable }
 import ./src/expected { card_fields }
 import ./src/fitting { marking_of }
 import ./src/folding { is_well_folded, split_lines, unfolded }
-import ./src/labels
+import ./src/labels/standard
 import ./src/losses { is_left_out }
 import ./src/naming { is_named, stands_in }
 import ./src/overflow { belongs_in_note, has_moved, is_needed_for }
 import ./src/planning { is_true_of }
 import ./src/profile
 import ./src/quoting { continues_safely, is_well_quoted }
-import ./src/ranking { Entry, entries_of, entry_of, places, survives }
+import ./src/ranking { entries_of, entry_of, places, survives }
 import ./src/reading { ReadField, read_card }
 import ./src/rules {
   count_fields, displaces, has_note_of, has_stronger_preference, is_one_card_for, is_required,
@@ -35,7 +35,7 @@ pub type Date = contacts.Date
 pub type Profile = profile.Profile
 pub type Field = profile.Field
 pub type MaxValues = profile.MaxValues
-pub type Label = labels.Label
+pub type Label = standard.Label
 pub type Version = syntax.Version
 
 pub type Loss = losses.Loss

@@ -3,7 +3,7 @@
 part proofs/contact
 
 import time
-import ./containing { includes, includes_all, includes_around, includes_middle, join_includes }
+import ./containing { includes_all, includes_around, join_includes }
 import ./escaping
 
 pub data Contact { details: List<Detail> }

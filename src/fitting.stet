@@ -3,7 +3,9 @@
 import ./contact { Address, Name, Organization, Preference, Value, is_visible }
 import ./containing { includes_all }
 import ./escaping { url_value, writable }
-import ./labels { Glossary, Label, are_broader, hides_calls, says_the_same }
+import ./labels/choosing { Glossary }
+import ./labels/standard { Label }
+import ./labels/terms { are_broader, hides_calls, says_the_same }
 import ./losses { Lost }
 import ./profile { Field }
 import ./ranking { Entry }

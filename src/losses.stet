@@ -1,7 +1,7 @@
 // The report of what a recipient won't get.
 
 import ./contact { Detail }
-import ./labels { Label }
+import ./labels/standard { Label }
 
 pub data Loss {
   position: Size,  // This is the detail's index in the contact's `details`.

@@ -1,7 +1,7 @@
 // Keeps what a recipient has no field for in the card's note, where a person can still read it.
 
 import ./contact { Kind, Value }
-import ./containing { includes, includes_all, includes_around, includes_inner, join_includes }
+import ./containing { includes_all, includes_around, includes_inner, join_includes }
 import ./expected { count_kind }
 import ./losses { Loss, Lost }
 import ./profile { Profile }

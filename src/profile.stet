@@ -1,7 +1,7 @@
 // What a receiving program understands.
 
 import ./contact { Kind, Value }
-import ./labels { Label }
+import ./labels/standard { Label }
 import ./syntax { Version }
 
 pub data Profile {

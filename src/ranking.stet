@@ -3,7 +3,8 @@
 part proofs/ranking
 
 import ./contact { Detail, Kind, is_visible }
-import ./labels { Glossary, is_label_of_fax }
+import ./labels/choosing { Glossary }
+import ./labels/terms { is_label_of_fax }
 import ./profile { MaxValues, Profile }
 
 // A detail, with its position in the contact.

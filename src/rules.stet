@@ -3,15 +3,15 @@
 
 part proofs/rules
 
-import ./contact { Detail, Kind, Value, has_visible_char, is_visible }
+import ./contact { Detail, Kind, Value, has_visible_char }
 import ./containing { cleaned_includes, includes }
 import ./escaping { cleaned, cleaned_keeps_start }
 import ./expected {
   body_fields, card_fields, count_kind, field_for, first_shown, label_field, name_field, name_for,
-  opening_fields, parts_for, placeholders, types_for,
+  opening_fields, parts_for, placeholders,
 }
-import ./fitting { are_as_typed, follow_from, is_joined_from, keeps_label }
-import ./labels { Label, says_the_same }
+import ./fitting { are_as_typed, follow_from, is_joined_from }
+import ./labels/standard { Label }
 import ./losses { Loss, is_left_out, is_reported }
 import ./naming { is_made_from }
 import ./overflow { has_moved, is_note_of }

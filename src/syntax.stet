@@ -4,19 +4,17 @@ part proofs/syntax
 
 import ./contact { Date, Kind, Name, Preference, Value }
 import ./escaping {
-  cleaned, has_unicode_break, is_printable, read_parts, read_parts_2_1, structured_value,
-  structured_value_2_1, text_value, url_value, writable,
+  cleaned, has_unicode_break, is_printable, read_parts, structured_value, structured_value_2_1,
+  text_value, url_value, writable,
 }
 import ./expected {
-  body_fields, card_fields, count_kind, digits_for, field_for, first_shown, group_name, label_field,
-  name_for, opening_fields, parameters_for, parts_for, placeholders, types_for,
+  body_fields, card_fields, digits_for, field_for, first_shown, group_name, label_field, name_for,
+  parameters_for, parts_for, placeholders, types_for,
 }
 import ./folding { ContentLine, Line, fold_lines, is_well_folded, split_lines, unfolded }
-import ./labels { Label }
+import ./labels/standard { Label }
 import ./quoting { continues_safely, is_head, is_well_quoted, quote_lines }
-import ./reading {
-  Parameter, ReadField, read_card, read_field, read_parameter, read_parameters, read_value,
-}
+import ./reading { Parameter, ReadField, read_card, read_field, read_parameters, read_value }
 
 pub table Version | number: Str {
   v3              | "3.0"

@@ -1,6 +1,6 @@
 // Lemmas about labels whose words each name a standard one.
 
-part of labels
+part of choosing
 
 // The labels that some words name are as silent as those words.
 proof fn silent_as_named(labels: [Label], words: [Str]) {
