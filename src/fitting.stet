@@ -3,7 +3,8 @@
 import ./contact { Address, Name, Organization, Preference, Value, is_visible }
 import ./containing { includes_all }
 import ./escaping { url_value, writable }
-import ./labels/choosing { Glossary }
+import ./labels/choosing { nearest_match }
+import ./labels/glossary { Glossary }
 import ./labels/standard { Label }
 import ./labels/terms { are_broader, hides_calls, says_the_same }
 import ./losses { Lost }
@@ -133,7 +134,7 @@ fn Fitted.join_parts(edit self) {
 }
 
 fn Fitted.add_label(edit self, label: Str, field: Field, glossary: Glossary) {
-  nearest = glossary.nearest(label, field.labels)
+  nearest = nearest_match(label, field.labels, glossary)
   @property.labels = nearest.labels
   if nearest.is_exact { return }
   if field.takes_custom_labels {

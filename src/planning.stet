@@ -5,7 +5,7 @@ part proofs/planning
 import ./contact { Detail, Kind, Value }
 import ./expected { count_kind }
 import ./fitting { Fitted, Marking, fit, follow_from, is_joined_from, keeps_label, place_of, suits }
-import ./labels/choosing { Glossary }
+import ./labels/glossary { Glossary }
 import ./losses { Loss, Lost, Reason, is_left_out, is_reported }
 import ./naming { has_visible, is_made_from, is_named, stand_in, stands_in }
 import ./overflow {

@@ -3,7 +3,8 @@
 part proofs/ranking
 
 import ./contact { Detail, Kind, is_visible }
-import ./labels/choosing { Glossary }
+import ./labels/faxes { means_fax }
+import ./labels/glossary { Glossary }
 import ./labels/terms { is_label_of_fax }
 import ./profile { MaxValues, Profile }
 
@@ -17,7 +18,7 @@ pub fn Entry.new(position: Size, detail: Detail, glossary: Glossary) -> Entry {
     }
   }
 
-  is_fax = detail.value is :phone(_) and glossary.means_fax(detail.label) and detail.has_label()
+  is_fax = detail.value is :phone(_) and means_fax(detail.label, glossary) and detail.has_label()
   Entry { position, detail, is_fax }
 }
 

@@ -3,45 +3,29 @@
 part proofs/choosing
 
 import unicode
+import ./glossary { Glossary }
 import ./guessing { implied_by }
 import ./shared_lines { is_shared, seems_silent, takes_calls }
 import ./splitting { phrases_of, words_of }
 import ./standard { Label, broader, is_silent }
 import ./terms {
   are_broader, are_named_by, are_only_silent, covers, describe_shared_line, has_every_word,
-  hides_calls, is_label_of_fax, is_label_of_shared_line, is_meant, last_listed, name_only_silent,
-  names, says_the_same, suggests_calls,
+  hides_calls, is_label_of_shared_line, is_meant, name_only_silent, names, says_the_same,
+  suggests_calls,
 }
-import ./vocabulary { is_filler, meaning_of, named_by }
+import ./vocabulary { named_by }
 
 // If it's exact, the labels say all that the typed one did.
 pub data Match { labels: List<Label>, is_exact: Bool }
 
-// The broader labels that a caller gives for its own, which are found however they're capitalized.
-pub type Glossary { by_key: Map<Text, List<Label>> }
-
-pub fn Glossary.new(broader_labels: Map<Text, List<Label>>) -> Glossary {
-  claim result.is_made_from(broader_labels)
-
-  entries = broader_labels.entry_list()
-  var by_key = Map<Text, List<Label>>()
-  for at, entry in entries {
-    invariant every key: Text { by_key.get(key) == last_listed(entries[..at], key) }
-
-    by_key[unicode.name_key(entry.key)] = entry.value
-  }
-
-  Glossary { by_key }
-}
-
-pub fn Glossary.nearest(self, typed: Str, supported: [Label]) -> Match {
+pub fn nearest_match(typed: Str, supported: [Label], glossary: Glossary) -> Match {
   claim every label in result.labels { supported.has(label) }
 
   // A match is exact just if each word names a supported label, unless those would hide that a
   // shared line takes calls. It then has just those labels.
   claim every broader_labels: Map<Text, List<Label>> {
     words = words_of(unicode.name_key(typed))
-    if @is_made_from(broader_labels) {
+    if glossary.is_made_from(broader_labels) {
       result.is_exact
         == (has_every_word(supported, words)
           and not (is_label_of_shared_line(typed, broader_labels) and name_only_silent(words)))
@@ -52,14 +36,16 @@ pub fn Glossary.nearest(self, typed: Str, supported: [Label]) -> Match {
 
   // Otherwise each label is a broader one.
   claim every broader_labels: Map<Text, List<Label>> {
-    if @is_made_from(broader_labels) and not result.is_exact {
+    if glossary.is_made_from(broader_labels) and not result.is_exact {
       are_broader(result.labels, typed, broader_labels)
     }
   }
 
   // Exact or not, the labels never make a shared line look as if it took no calls.
   claim every broader_labels: Map<Text, List<Label>> {
-    if @is_made_from(broader_labels) { not hides_calls(result.labels, typed, broader_labels) }
+    if glossary.is_made_from(broader_labels) {
+      not hides_calls(result.labels, typed, broader_labels)
+    }
   }
 
   key = unicode.name_key(typed)
@@ -68,13 +54,13 @@ pub fn Glossary.nearest(self, typed: Str, supported: [Label]) -> Match {
     labels = fit(named, supported)
     proof silent_as_named(labels, words)
     proof shared_words_name_calls(supported, phrases_of(key))
-    if not @overrules(key, labels) { return Match { labels, is_exact: true } }
+    if not overrules(glossary, key, labels) { return Match { labels, is_exact: true } }
   }
 
   phrases = phrases_of(key)
-  readings = if @by_key.get(key) is some(given) { [given] } else { implied_by(phrases) }
+  readings = if glossary.entry_for(key) is some(given) { [given] } else { implied_by(phrases) }
   prove every broader_labels: Map<Text, List<Label>> {
-    if @is_made_from(broader_labels) {
+    if glossary.is_made_from(broader_labels) {
       every meanings in readings {
         every meaning in meanings { is_meant(meaning, key, phrases, broader_labels) }
       }
@@ -87,23 +73,8 @@ pub fn Glossary.nearest(self, typed: Str, supported: [Label]) -> Match {
 }
 
 // An entry gives way to the labels that its words name, unless they'd hide that it's a shared line.
-fn Glossary.overrules(self, key: Str, named: [Label]) -> Bool {
-  seems_silent(named) and @by_key.get(key) is some(given) and is_shared([given])
-}
-
-// Whether a label says that a number takes only faxes. A slash may mean a shared line, as in
-// "phone/fax", and an unknown word may mean anything, as in "not fax".
-pub fn Glossary.means_fax(self, typed: Str) -> Bool {
-  claim every broader_labels: Map<Text, List<Label>> {
-    if @is_made_from(broader_labels) { result == is_label_of_fax(typed, broader_labels) }
-  }
-
-  key = unicode.name_key(typed)
-  if @by_key.get(key) is some(given) { return given.has(:fax) and not given.has(:voice) }
-  [words] = phrases_of(key) else return false
-  words.has("fax")
-    and not words.has("voice")
-    and words.all(word => is_filler(word) or meaning_of(word) is not none)
+fn overrules(glossary: Glossary, key: Str, named: [Label]) -> Bool {
+  seems_silent(named) and glossary.entry_for(key) is some(given) and is_shared([given])
 }
 
 // The supported labels that stand in for a typed one, given the meanings of each of its phrases.
@@ -179,13 +150,4 @@ fn widen(label: Label, supported: [Label]) -> Label? {
   decreases Int(label)
 
   if supported.has(label) { label } else { widen(try broader(label), supported) }
-}
-
-// Whether a glossary has the caller's last entry for each label, and nothing else.
-pub spec fn Glossary.is_made_from(self, broader_labels: Map<Text, List<Label>>) -> Bool {
-  opaque
-
-  every key: Text {
-    @by_key.get(key) == last_listed(broader_labels.entry_list(), key)
-  }
 }

@@ -1,5 +1,7 @@
+import ./helpers { narrower_words }
+
 fn nearest_of(typed: Str, supported: [Label]) -> (List<Label>, Bool) {
-  found = Glossary.new(Map()).nearest(typed, supported)
+  found = nearest_match(typed, supported, Glossary.new(Map()))
   (found.labels, found.is_exact)
 }
 
@@ -35,29 +37,18 @@ test "a caller's own broader labels come before the usual ones, but after an exa
   own["Desk"] = [:home]
   own["Home"] = [:work]
   glossary = Glossary.new(own)
-  expect glossary.nearest("BÜRO", [:home, :work]) == Match { labels: [:work], is_exact: false }
-  expect glossary.nearest("desk", [:home, :work]) == Match { labels: [:home], is_exact: false }
-  expect glossary.nearest("home", [:home, :work]) == Match { labels: [:home], is_exact: true }
+  expect nearest_match("BÜRO", [:home, :work], glossary)
+    == Match { labels: [:work], is_exact: false }
+  expect nearest_match("desk", [:home, :work], glossary)
+    == Match { labels: [:home], is_exact: false }
+  expect nearest_match("home", [:home, :work], glossary)
+    == Match { labels: [:home], is_exact: true }
 }
 
 test "a caller's own label for a mobile fax doesn't become `voice` either" {
   var own = Map<Text, List<Label>>()
   own["Handyfax"] = [:cell, :fax]
-  expect Glossary.new(own).nearest("Handyfax", [:voice, :fax]).labels == [:fax]
-}
-
-// The built-in words that fall under each standard label, without meaning quite the same.
-table narrower_words(label: Label) -> Str {
-  :home      => "house apartment flat cottage residence personal private"
-  :work      => "office business company desk job"
-  :cell      => "android smartphone cellphone"
-  :voice     => "landline"
-  :text      => "sms"
-  :pager     => "beeper"
-  :textphone => "tty"
-  :postal    => "mailing"
-  :parcel    => "shipping delivery"
-  else       => ""
+  expect nearest_match("Handyfax", [:voice, :fax], Glossary.new(own)).labels == [:fax]
 }
 
 test "each built-in word stands for its own broader label, and for no other" {
@@ -101,50 +92,4 @@ test "a word that only has a digit in it isn't a filler" {
 test "any separator may stand between two words" {
   separator = each(" ", "\t", "\u{a0}", ",", "/", "-", "_", "(", ")")
   expect nearest_of("work{separator}fax", Label.all) == ([:work, :fax], true)
-}
-
-fn is_fax_label(typed: Str) -> Bool { Glossary.new(Map()).means_fax(typed) }
-
-test is_fax_label {
-  " FAX "             => true
-  "Fax (work)"        => true
-  "Phone-fax 2"       => true
-  "Private fax"       => true
-  "Landline fax"      => true
-  "Phone/fax"         => false
-  "Work fax/home fax" => false
-  "Fax/"              => false
-  "Fax, VOICE"        => false
-  "Not fax"           => false
-  "Telefax"           => false
-  "Fax2"              => false
-  "Pager"             => false
-  ""                  => false
-}
-
-test "any known word but `voice` may stand beside `fax`" {
-  for label in Label.all {
-    expect is_fax_label("{label.name} fax") == (label is not :voice)
-    for word in narrower_words(label).words() { expect is_fax_label("fax {word}") }
-  }
-}
-
-test "a caller's own entry alone says whether a whole label is a fax" {
-  var own = Map<Text, List<Label>>()
-  own["Telefax"] = [:work, :fax]
-  own["Tel/fax"] = [:fax]
-  own["Fax"] = [:work]
-  own["Office fax"] = [:fax, :voice]
-  glossary = Glossary.new(own)
-  expect glossary.means_fax(each("TELEFAX", "tel/fax", "Fax 2"))
-  expect not glossary.means_fax(each("fax", "Office fax", "Telefax 2"))
-}
-
-test "of two entries that differ only in case, the later says whether it's a fax" {
-  var own = Map<Text, List<Label>>()
-  own["Telefax"] = [:voice]
-  own["TELEFAX"] = [:fax]
-  expect Glossary.new(own).means_fax("Telefax")
-  own["telefax"] = []
-  expect not Glossary.new(own).means_fax("Telefax")
 }
