@@ -5,13 +5,13 @@ part proofs/choosing
 import unicode
 import ./glossary { Glossary }
 import ./guessing { implied_by }
-import ./shared_lines { is_shared, seems_silent, takes_calls }
+import ./shared_lines { has_silent_label_and_no_calling_one, is_shared, takes_calls }
 import ./splitting { phrases_of, words_of }
 import ./standard { Label, broader, is_silent }
 import ./terms {
-  are_broader, are_named_by, are_only_silent, covers, describe_shared_line, has_every_word,
-  hides_calls, is_label_of_shared_line, is_meant, name_only_silent, names, says_the_same,
-  suggests_calls,
+  are_broader, are_named_by, covers, has_every_word, hides_calls, is_label_of_shared_line, is_meant,
+  labels_are_silent_not_calling, names, phrases_describe_shared_line, says_the_same,
+  word_suggests_calls, words_name_silent_not_calling,
 }
 import ./vocabulary { named_by }
 
@@ -28,7 +28,8 @@ pub fn nearest_match(typed: Str, supported: [Label], glossary: Glossary) -> Matc
     if glossary.is_made_from(broader_labels) {
       result.is_exact
         == (has_every_word(supported, words)
-          and not (is_label_of_shared_line(typed, broader_labels) and name_only_silent(words)))
+          and not (is_label_of_shared_line(typed, broader_labels)
+            and words_name_silent_not_calling(words)))
     }
   }
 
@@ -74,7 +75,9 @@ pub fn nearest_match(typed: Str, supported: [Label], glossary: Glossary) -> Matc
 
 // An entry gives way to the labels that its words name, unless they'd hide that it's a shared line.
 fn overrules(glossary: Glossary, key: Str, named: [Label]) -> Bool {
-  seems_silent(named) and glossary.entry_for(key) is some(given) and is_shared([given])
+  has_silent_label_and_no_calling_one(named)
+    and glossary.entry_for(key) is some(given)
+    and is_shared([given])
 }
 
 // The supported labels that stand in for a typed one, given the meanings of each of its phrases.
@@ -86,12 +89,15 @@ fn replacements(readings: [List<Label>], supported: [Label]) -> List<Label> {
     }
   }
 
-  claim if is_shared(readings) { not are_only_silent(result) }
+  claim if is_shared(readings) { not labels_are_silent_not_calling(result) }
 
   var labels = List<Label>()
   for label in readings.flat_map(meanings => fit(meanings, supported)) { labels.push_unique(label) }
 
-  if is_shared(readings) and seems_silent(labels) { labels.retain(label => not is_silent(label)) }
+  if is_shared(readings) and has_silent_label_and_no_calling_one(labels) {
+    labels.retain(label => not is_silent(label))
+  }
+
   if labels.is_empty() and supported.has(:other) { labels.push(:other) }
   labels
 }

@@ -3,8 +3,8 @@
 import ./shared_lines { is_shared, takes_calls }
 import ./standard { Label, is_calling, is_silent }
 import ./terms {
-  describe_shared_line, has_silent, implies, implies_in, is_known, is_phone, mention_calls,
-  mention_silent, names, suggests_calls,
+  implies, implies_in, is_known, is_phone, labels_include_silent, names,
+  phrases_describe_shared_line, word_suggests_calls, words_imply_calls, words_imply_silent,
 }
 import ./vocabulary { is_filler, meaning_of }
 
@@ -19,7 +19,7 @@ pub fn implied_by(phrases: [List<Str>]) -> List<List<Label>> {
     }
   }
 
-  claim if describe_shared_line(phrases) { is_shared(result) }
+  claim if phrases_describe_shared_line(phrases) { is_shared(result) }
 
   has_silent_word =
     phrases.any(words => words.any(word => meaning_of(word) is some(label) and is_silent(label)))
@@ -27,13 +27,13 @@ pub fn implied_by(phrases: [List<Str>]) -> List<List<Label>> {
   for at, words in phrases {
     // A phrase that mentions something silent, or calls, passes that on to its meanings.
     invariant every done in phrases[..at] {
-      if mention_silent(done) {
-        any meanings in readings { has_silent(meanings) }
+      if words_imply_silent(done) {
+        any meanings in readings { labels_include_silent(meanings) }
       }
     }
 
     invariant every done in phrases[..at] {
-      if has_silent_word and mention_calls(done) {
+      if has_silent_word and words_imply_calls(done) {
         any meanings in readings { takes_calls(meanings) }
       }
     }
@@ -55,22 +55,22 @@ fn meanings_of(words: [Str], has_silent_word: Bool) -> List<Label>? {
     }
   }
 
-  claim if result is some(meanings) { has_silent(meanings) == mention_silent(words) }
-  claim if result is some(meanings) and has_silent_word and mention_calls(words) {
+  claim if result is some(meanings) { labels_include_silent(meanings) == words_imply_silent(words) }
+  claim if result is some(meanings) and has_silent_word and words_imply_calls(words) {
     takes_calls(meanings)
   }
 
   beside = Set.of(words.filter_map(word => meaning_of(word)))
-  prove if beside.any(label => is_silent(label)) { mention_silent(words) }
+  prove if beside.any(label => is_silent(label)) { words_imply_silent(words) }
   var meanings = List<Label>()
   for at, typed in words {
-    invariant has_silent(meanings) == mention_silent(words[..at])
+    invariant labels_include_silent(meanings) == words_imply_silent(words[..at])
     invariant every word in words[..at] {
       if names(word, :voice) { meanings.has(:voice) }
     }
 
     invariant every word in words[..at] {
-      if has_silent_word and not mention_silent(words) and suggests_calls(word) {
+      if has_silent_word and not words_imply_silent(words) and word_suggests_calls(word) {
         any meaning in meanings { is_calling(meaning) }
       }
     }

@@ -1,7 +1,7 @@
 // A shared line takes both spoken calls and something silent, such as faxes.
 
 import ./standard { Label, is_calling, is_silent }
-import ./terms { are_only_silent }
+import ./terms { labels_are_silent_not_calling }
 
 // Whether a line with these meanings takes both spoken calls and something silent.
 pub fn is_shared(readings: [List<Label>]) -> Bool {
@@ -17,8 +17,8 @@ pub fn takes_calls(meanings: [Label]) -> Bool {
 }
 
 // Whether a number with these labels looks as if it took no calls.
-pub fn seems_silent(labels: [Label]) -> Bool {
-  claim result == are_only_silent(labels)
+pub fn has_silent_label_and_no_calling_one(labels: [Label]) -> Bool {
+  claim result == labels_are_silent_not_calling(labels)
 
   labels.any(label => is_silent(label)) and not labels.any(label => is_calling(label))
 }

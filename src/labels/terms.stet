@@ -1,6 +1,9 @@
 // The terms of the claims about labels. Only claims use these. They take the splitting of a label
 // and the lists of built-in words from the code, and repeat the rest on purpose, so that a slip
 // there can't change both.
+//
+// A word *names* the standard label that says just the same, as "mobile" does `cell`. It *implies*
+// that one, or else the one that it falls under, as "SMS" does `text`.
 
 import unicode
 import ./splitting { phrases_of, words_of }
@@ -54,7 +57,7 @@ pub spec fn implies(word: Str, meaning: Label) -> Bool {
 // In a label with a word for a silent one, a phone is a line for calls.
 pub spec fn implies_in(phrases: [List<Str>], word: Str, meaning: Label) -> Bool {
   implies(word, meaning)
-    or (is_phone(word) and meaning is :voice and any words in phrases { mention_silent(words) })
+    or (is_phone(word) and meaning is :voice and any words in phrases { words_imply_silent(words) })
 }
 
 // Whether each label is `other`, or covers one of the meanings of a typed label.
@@ -120,25 +123,27 @@ pub spec fn hides_calls(
   typed: Str,
   broader_labels: Map<Text, List<Label>>,
 ) -> Bool {
-  is_label_of_shared_line(typed, broader_labels) and are_only_silent(labels)
+  is_label_of_shared_line(typed, broader_labels) and labels_are_silent_not_calling(labels)
 }
 
-pub spec fn are_only_silent(labels: [Label]) -> Bool {
-  has_silent(labels) and every label in labels { not covers(:voice, label) }
+// Whether some label is a silent one, and none is a calling one.
+pub spec fn labels_are_silent_not_calling(labels: [Label]) -> Bool {
+  labels_include_silent(labels) and every label in labels { not covers(:voice, label) }
 }
 
-pub spec fn name_only_silent(words: [Str]) -> Bool {
+// Whether some word names a silent label, and none names a calling one.
+pub spec fn words_name_silent_not_calling(words: [Str]) -> Bool {
   opaque
 
   any word in words {
-    any label: Label { names(word, label) and has_silent([label]) }
+    any label: Label { names(word, label) and labels_include_silent([label]) }
   }
     and every word in words {
       every label: Label { not (names(word, label) and covers(:voice, label)) }
     }
 }
 
-pub spec fn has_silent(labels: [Label]) -> Bool {
+pub spec fn labels_include_silent(labels: [Label]) -> Bool {
   labels.has(:fax) or labels.has(:pager) or labels.has(:text) or labels.has(:textphone)
 }
 
@@ -150,33 +155,33 @@ pub spec fn is_label_of_shared_line(typed: Str, broader_labels: Map<Text, List<L
   if not (unicode.name_key(typed) returns _) { return false }
   key = unicode.name_key(typed)
   if last_listed(broader_labels.entry_list(), key) is some(given) {
-    return given.has(:voice) and has_silent(given)
+    return given.has(:voice) and labels_include_silent(given)
   }
 
-  phrases_of(key) returns _ and describe_shared_line(phrases_of(key))
+  phrases_of(key) returns _ and phrases_describe_shared_line(phrases_of(key))
 }
 
-pub spec fn describe_shared_line(phrases: [List<Str>]) -> Bool {
-  any words in phrases { mention_silent(words) }
-    and any words in phrases { mention_calls(words) }
+pub spec fn phrases_describe_shared_line(phrases: [List<Str>]) -> Bool {
+  any words in phrases { words_imply_silent(words) }
+    and any words in phrases { words_imply_calls(words) }
     and every words in phrases {
       every word in words { is_known(word) }
     }
 }
 
-pub spec fn mention_silent(words: [Str]) -> Bool {
+pub spec fn words_imply_silent(words: [Str]) -> Bool {
   any word in words {
-    any meaning: Label { implies(word, meaning) and has_silent([meaning]) }
+    any meaning: Label { implies(word, meaning) and labels_include_silent([meaning]) }
   }
 }
 
 // Beside a word for a silent label, only "voice" itself says that a number takes calls.
-pub spec fn mention_calls(words: [Str]) -> Bool {
+pub spec fn words_imply_calls(words: [Str]) -> Bool {
   any word in words { names(word, :voice) }
-    or (not mention_silent(words) and any word in words { suggests_calls(word) })
+    or (not words_imply_silent(words) and any word in words { word_suggests_calls(word) })
 }
 
-pub spec fn suggests_calls(word: Str) -> Bool {
+pub spec fn word_suggests_calls(word: Str) -> Bool {
   is_phone(word) or any meaning: Label { implies(word, meaning) and covers(:voice, meaning) }
 }
 
