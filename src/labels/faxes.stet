@@ -5,7 +5,7 @@ import ./glossary { Glossary }
 import ./splitting { phrases_of }
 import ./standard { Label }
 import ./terms { is_label_of_fax }
-import ./vocabulary { is_filler, meaning_of }
+import ./vocabulary { are_built_in }
 
 // Whether a label says that a number takes only faxes. A slash may mean a shared line, as in
 // "phone/fax", and an unknown word may mean anything, as in "not fax".
@@ -17,7 +17,5 @@ pub fn means_fax(typed: Str, glossary: Glossary) -> Bool {
   key = unicode.name_key(typed)
   if glossary.entry_for(key) is some(given) { return given.has(:fax) and not given.has(:voice) }
   [words] = phrases_of(key) else return false
-  words.has("fax")
-    and not words.has("voice")
-    and words.all(word => is_filler(word) or meaning_of(word) is not none)
+  words.has("fax") and not words.has("voice") and are_built_in(words)
 }
