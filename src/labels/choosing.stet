@@ -5,13 +5,13 @@ part proofs/choosing
 import unicode
 import ./glossary { Glossary }
 import ./guessing { implied_by }
-import ./shared_lines { has_silent_label_and_no_calling_one, is_shared, takes_calls }
-import ./splitting { phrases_of, words_of }
-import ./standard { Label, broader, is_silent }
+import ./shared_lines { is_shared, would_hide_calls }
+import ./splitting { phrases_of }
+import ./standard { Label, broader, is_silent, takes_calls }
 import ./terms {
-  are_broader, are_named_by, covers, has_every_word, hides_calls, is_label_of_shared_line, is_meant,
-  labels_are_silent_not_calling, names, phrases_describe_shared_line, says_the_same,
-  word_suggests_calls, words_name_silent_not_calling,
+  are_broader, are_named_by, covers, has_every_word, hides_calls, is_label_of_shared_line,
+  labels_are_silent_not_calling, names, phrases_imply, says_the_same, words_in,
+  words_name_silent_not_calling,
 }
 import ./vocabulary { named_by }
 
@@ -24,7 +24,7 @@ pub fn nearest_match(typed: Str, supported: [Label], glossary: Glossary) -> Matc
   // A match is exact just if each word names a supported label, unless those would hide that a
   // shared line takes calls. It then has just those labels.
   claim every broader_labels: Map<Text, List<Label>> {
-    words = words_of(unicode.name_key(typed))
+    words = words_in(phrases_of(unicode.name_key(typed)))
     if glossary.is_made_from(broader_labels) {
       result.is_exact
         == (has_every_word(supported, words)
@@ -50,80 +50,77 @@ pub fn nearest_match(typed: Str, supported: [Label], glossary: Glossary) -> Matc
   }
 
   key = unicode.name_key(typed)
-  words = words_of(key)
-  if exact_labels(words, supported) is some(named) {
-    labels = fit(named, supported)
-    proof silent_as_named(labels, words)
-    proof shared_words_name_calls(supported, phrases_of(key))
-    if not overrules(glossary, key, labels) { return Match { labels, is_exact: true } }
-  }
-
   phrases = phrases_of(key)
-  readings = if glossary.entry_for(key) is some(given) { [given] } else { implied_by(phrases) }
-  prove every broader_labels: Map<Text, List<Label>> {
-    if glossary.is_made_from(broader_labels) {
-      every meanings in readings {
-        every meaning in meanings { is_meant(meaning, key, phrases, broader_labels) }
-      }
-    }
+  entry = glossary.entry_for(key)
+  if exact_labels(phrases, supported) is some(labels)
+      and not would_hide_calls(labels, entry, phrases) {
+    proof silent_as_named(labels, words_in(phrases))
+    return Match { labels, is_exact: true }
   }
 
-  labels = replacements(readings, supported)
-  proof silent_as_named(labels, words)
+  labels = replacements(entry, phrases, supported)
+  proof silent_as_named(labels, words_in(phrases))
   Match { labels, is_exact: false }
 }
 
-// An entry gives way to the labels that its words name, unless they'd hide that it's a shared line.
-fn overrules(glossary: Glossary, key: Str, named: [Label]) -> Bool {
-  has_silent_label_and_no_calling_one(named)
-    and glossary.entry_for(key) is some(given)
-    and is_shared([given])
-}
-
-// The supported labels that stand in for a typed one, given the meanings of each of its phrases.
-fn replacements(readings: [List<Label>], supported: [Label]) -> List<Label> {
+// The supported labels that stand in for a typed one, by its entry, or else by its words.
+fn replacements(entry: [Label]?, phrases: [List<Str>], supported: [Label]) -> List<Label> {
   claim every label in result { supported.has(label) }
   claim every label in result {
-    label == :other or any meanings in readings {
-      any meaning in meanings { covers(label, meaning) }
+    label == :other or any meaning: Label {
+      covers(label, meaning)
+        and if entry is some(given) { given.has(meaning) } else { phrases_imply(phrases, meaning) }
     }
   }
 
-  claim if is_shared(readings) { not labels_are_silent_not_calling(result) }
+  claim if is_shared(entry, phrases) { not labels_are_silent_not_calling(result) }
 
-  var labels = List<Label>()
-  for label in readings.flat_map(meanings => fit(meanings, supported)) { labels.push_unique(label) }
-
-  if is_shared(readings) and has_silent_label_and_no_calling_one(labels) {
-    labels.retain(label => not is_silent(label))
+  var labels = if entry is some(given) {
+    widen_all(given, supported)
+  } else {
+    guessed_labels(phrases, supported)
   }
 
+  if would_hide_calls(labels, entry, phrases) { labels.retain(label => not is_silent(label)) }
   if labels.is_empty() and supported.has(:other) { labels.push(:other) }
   labels
 }
 
-// The label that each word names, if they all name supported ones.
-fn exact_labels(words: [Str], supported: [Label]) -> List<Label>? {
-  claim (result is not none) == has_every_word(supported, words)
+fn guessed_labels(phrases: [List<Str>], supported: [Label]) -> List<Label> {
+  claim every label in result {
+    supported.has(label)
+      and any meaning: Label { covers(label, meaning) and phrases_imply(phrases, meaning) }
+  }
+
+  var labels = List<Label>()
+  for meanings in implied_by(phrases) {
+    for label in widen_all(meanings, supported) { labels.push_unique(label) }
+  }
+
+  labels
+}
+
+// The labels that the words name, if there are any words and they all name supported ones.
+fn exact_labels(phrases: [List<Str>], supported: [Label]) -> List<Label>? {
+  claim (result is not none) == has_every_word(supported, words_in(phrases))
   claim if result is some(named) {
-    has_every_word(named, words) and every label in named {
-      supported.has(label) and any word in words { names(word, label) }
+    are_named_by(named, words_in(phrases)) and every label in named { supported.has(label) }
+  }
+
+  var named = List<Label>()
+  for words in phrases {
+    for word in words {
+      label = try named_by(word)
+      if not supported.has(label) { return none }
+      named.push_unique(label)
     }
   }
 
-  if words.is_empty() { return none }
-  var named = List<Label>()
-  for word in words {
-    label = try named_by(word)
-    if not supported.has(label) { return none }
-    named.push(label)
-  }
-
-  named
+  if named.is_empty() { none } else { named }
 }
 
-// The supported labels that come nearest to the meanings of one phrase.
-fn fit(meanings: [Label], supported: [Label]) -> List<Label> {
+// The supported labels that come nearest to the meanings of an entry or of one phrase.
+fn widen_all(meanings: [Label], supported: [Label]) -> List<Label> {
   claim every label in result { supported.has(label) }
 
   // A supported label is kept. None is added unless it covers a given one.

@@ -22,7 +22,7 @@ pub fn Glossary.new(broader_labels: Map<Text, List<Label>>) -> Glossary {
 }
 
 // The entry for a whole label, given that label's `unicode.name_key`.
-pub fn Glossary.entry_for(self, key: Str) -> read List<Label>? {
+pub fn Glossary.entry_for(self, key: Str) -> [Label]? {
   claim every broader_labels: Map<Text, List<Label>> {
     if @is_made_from(broader_labels) { result == last_listed(broader_labels.entry_list(), key) }
   }

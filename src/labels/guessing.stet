@@ -1,9 +1,8 @@
 // Guesses what a label means from its words, each of which may change what the others mean.
 
-import ./shared_lines { is_shared, takes_calls }
-import ./standard { Label, is_calling }
+import ./standard { Label, is_calling, takes_calls }
 import ./terms {
-  implies, implies_in, is_phone, labels_include_silent, names, phrases_describe_shared_line,
+  implies, is_phone, labels_include_silent, names, phrases_describe_shared_line, phrases_imply,
   word_suggests_calls, words_imply_calls, words_imply_silent,
 }
 import ./vocabulary { are_built_in, has_silent_word, meaning_of }
@@ -25,14 +24,14 @@ table meaning_in_context(word: Str, is_beside_work: Bool, silent_word: SilentWor
 // or "post office". So a label that has one implies nothing.
 pub fn implied_by(phrases: [List<Str>]) -> List<List<Label>> {
   claim every meanings in result {
-    every meaning in meanings {
-      any words in phrases {
-        any word in words { implies_in(phrases, word, meaning) }
-      }
-    }
+    every meaning in meanings { phrases_imply(phrases, meaning) }
   }
 
-  claim if phrases_describe_shared_line(phrases) { is_shared(result) }
+  // Neither use of a shared line is lost.
+  claim if phrases_describe_shared_line(phrases) {
+    any meanings in result { takes_calls(meanings) }
+      and any meanings in result { labels_include_silent(meanings) }
+  }
 
   if not phrases.all(words => are_built_in(words)) { return [] }
   label_has_silent_word = phrases.any(words => has_silent_word(words))

@@ -1,24 +1,48 @@
 // A shared line takes both spoken calls and something silent, such as faxes.
 
 import ./standard { Label, is_calling, is_silent }
-import ./terms { labels_are_silent_not_calling }
+import ./terms {
+  labels_are_silent_not_calling, labels_include_silent, phrases_describe_shared_line,
+  word_suggests_calls, words_imply_calls,
+}
+import ./vocabulary { are_built_in, has_silent_word, meaning_of }
 
-// Whether a line with these meanings takes both spoken calls and something silent.
-pub fn is_shared(readings: [List<Label>]) -> Bool {
-  readings.any(meanings => takes_calls(meanings))
-    and readings.any(meanings => meanings.any(meaning => is_silent(meaning)))
+// Whether these labels would make a shared line look as if it took no calls.
+pub fn would_hide_calls(labels: [Label], entry: [Label]?, phrases: [List<Str>]) -> Bool {
+  claim result == (labels_are_silent_not_calling(labels) and is_shared(entry, phrases))
+
+  labels.any(label => is_silent(label))
+    and not labels.any(label => is_calling(label))
+    and is_shared(entry, phrases)
 }
 
-// A mobile is taken to be for spoken calls, but a mobile fax isn't.
-pub fn takes_calls(meanings: [Label]) -> Bool {
-  meanings.has(:voice)
-    or (meanings.any(meaning => is_calling(meaning))
-      and not meanings.any(meaning => is_silent(meaning)))
+// Whether a typed label is a shared line's, by its entry, or else by its words.
+pub fn is_shared(entry: [Label]?, phrases: [List<Str>]) -> Bool {
+  claim result
+    == if entry is some(given) {
+      given.has(:voice) and labels_include_silent(given)
+    } else {
+      phrases_describe_shared_line(phrases)
+    }
+
+  if entry is some(given) {
+    return given.has(:voice) and given.any(label => is_silent(label))
+  }
+
+  phrases.any(words => has_silent_word(words))
+    and phrases.any(words => speaks_of_calls(words))
+    and phrases.all(words => are_built_in(words))
 }
 
-// Whether a number with these labels looks as if it took no calls.
-pub fn has_silent_label_and_no_calling_one(labels: [Label]) -> Bool {
-  claim result == labels_are_silent_not_calling(labels)
+// "Mobile" and "phone" speak of calls by themselves, but not in "mobile fax" or "fax phone".
+fn speaks_of_calls(words: [Str]) -> Bool {
+  claim result == words_imply_calls(words)
 
-  labels.any(label => is_silent(label)) and not labels.any(label => is_calling(label))
+  words.has("voice") or (not has_silent_word(words) and words.any(word => is_word_for_calls(word)))
+}
+
+fn is_word_for_calls(word: Str) -> Bool {
+  claim result == word_suggests_calls(word)
+
+  word is "phone" | "telephone" or (meaning_of(word) is some(label) and is_calling(label))
 }

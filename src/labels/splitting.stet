@@ -3,8 +3,6 @@
 import unicode
 import ../contact { counts_as_space }
 
-pub fn words_of(key: Str) -> List<Str> { phrases_of(key).flat_map(words => words) }
-
 // The words between slashes. Those of one phrase describe one thing, as in "private office", while
 // "work/personal" names two.
 pub fn phrases_of(key: Str) -> List<List<Str>> {

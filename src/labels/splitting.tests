@@ -2,7 +2,7 @@ test "besides whitespace and a slash, just the listed characters separate words"
   var found = List<Text>()
   for code in 0..=0x10_ffff {
     c = Char.of(u32(code)) else continue
-    if words_of("work{c}fax") == ["work", "fax"] {
+    if phrases_of("work{c}fax").flat_map(words => words) == ["work", "fax"] {
       if not c.is_space() and c != '/' {
         found.push(if code < 0x80 { "{c}" } else { code.hex(4) })
       }

@@ -28,3 +28,10 @@ pub fn is_calling(label: Label) -> Bool { label is :voice | :cell | :car | :ipho
 
 // Whether a label names a use other than spoken calls.
 pub fn is_silent(label: Label) -> Bool { label is :fax | :pager | :text | :textphone }
+
+// A mobile is taken to be for spoken calls, but a mobile fax isn't.
+pub fn takes_calls(meanings: [Label]) -> Bool {
+  meanings.has(:voice)
+    or (meanings.any(meaning => is_calling(meaning))
+      and not meanings.any(meaning => is_silent(meaning)))
+}

@@ -6,7 +6,7 @@
 // that one, or else the one that it falls under, as "SMS" does `text`.
 
 import unicode
-import ./splitting { phrases_of, words_of }
+import ./splitting { phrases_of }
 import ./standard { Label }
 import ./vocabulary { category_of, is_filler }
 
@@ -23,12 +23,14 @@ pub spec fn covers(wide: Label, narrow: Label) -> Bool {
 pub spec fn says_the_same(labels: [Label], typed: Str) -> Bool {
   opaque
 
-  if not (unicode.name_key(typed) returns _ and words_of(unicode.name_key(typed)) returns _) {
+  if not (unicode.name_key(typed) returns _ and phrases_of(unicode.name_key(typed)) returns _) {
     return false
   }
 
-  are_named_by(labels, words_of(unicode.name_key(typed)))
+  are_named_by(labels, words_in(phrases_of(unicode.name_key(typed))))
 }
+
+pub spec fn words_in(phrases: [List<Str>]) -> [Str] { phrases.flat_map(words => words) }
 
 pub spec fn are_named_by(labels: [Label], words: [Str]) -> Bool {
   has_every_word(labels, words) and every label in labels {
@@ -52,6 +54,12 @@ pub spec fn implies(word: Str, meaning: Label) -> Bool {
   opaque
 
   names(word, meaning) or category_of(word) == meaning
+}
+
+pub spec fn phrases_imply(phrases: [List<Str>], meaning: Label) -> Bool {
+  any words in phrases {
+    any word in words { implies_in(phrases, word, meaning) }
+  }
 }
 
 // In a label with a word for a silent one, a phone is a line for calls.
@@ -94,9 +102,7 @@ pub spec fn is_meant(
   if any own, _ in broader_labels { has_key(own, key) } {
     any own, given in broader_labels { has_key(own, key) and given.has(meaning) }
   } else {
-    any words in phrases {
-      any word in words { implies_in(phrases, word, meaning) }
-    }
+    phrases_imply(phrases, meaning)
   }
 }
 
