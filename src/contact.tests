@@ -1,3 +1,5 @@
+import /tests/characters { invisible_characters }
+
 test "a date has to be on the calendar, with a year that a card can hold" {
   expect Date.checked(none, 2, 29) == Date { month: 2, day: 29 }
   expect Date.checked(2024, 2, 29) is not none
@@ -14,12 +16,11 @@ test "each month is shown by its own name" {
 }
 
 test "besides whitespace and control characters, just the listed ones are blank" {
-  var found = List<Text>()
+  var found = ""
   for code in 0x80..=0x10_ffff {
     c = Char.of(u32(code)) else continue
-    if is_blank("{c}") and not c.is_space() { found.push(code.hex(4)) }
+    if is_blank("{c}") and not c.is_space() { found.push_char(c) }
   }
 
-  expect found.join(" ")
-    == "200b 200c 200d 200e 200f 202a 202b 202c 202d 202e 2060 2066 2067 2068 2069 feff"
+  expect found == invisible_characters
 }

@@ -1,43 +1,37 @@
-import cardwriter { Contact, Field, Label, Preference, Profile, Version, write }
-import ./helpers { body, lines_of, lost, taking }
-
-// A contact with a phone for each label, numbered 111, 222 and so on.
-fn ada_with(labels: [Str]) -> Contact {
-  var ada = Contact.new("Ada")
-  for at, label in labels { ada.add(:phone("{111 * (at + 1)}"), label) }
-  ada
-}
+import cardwriter { Contact, Field, Preference, Profile, Version, write }
+import ./helpers { ada_with_phones, body, lines_of, lost, taking }
 
 test "a car kit that takes one number gets the mobile, and not the fax" {
   car_kit = taking(:phone, Field { max_values: 1, labels: [:home, :work, :cell] }, :v2_1)
-  card = write(ada_with(["Work fax", "Mobile"]), car_kit)
+  card = write(ada_with_phones(["Work fax", "Mobile"]), car_kit)
   expect card.text.lines()[3..] == ["FN:Ada", "TEL;CELL:222", "END:VCARD"]
   expect lost(card) == [(1, :value(:outranked))]
 }
 
 test "faxes come last, and each group keeps its order" {
-  card = write(ada_with(["Fax", "Home", "Work fax", ""]), Profile.standard(:v3))
+  card = write(ada_with_phones(["Fax", "Home", "Work fax", ""]), Profile.standard(:v3))
   expect body(card) == ["TEL;TYPE=home:222", "TEL:444", "TEL;TYPE=fax:111", "TEL;TYPE=work,fax:333"]
   expect card.losses.is_empty()
 }
 
 test "the first fax gets the room that's left, even if the recipient doesn't know `fax`" {
   recipient = taking(:phone, Field { max_values: 2, labels: [:work, :cell] })
-  card = write(ada_with(["Work fax", "Home fax", "Mobile"]), recipient)
+  card = write(ada_with_phones(["Work fax", "Home fax", "Mobile"]), recipient)
   expect body(card) == ["TEL;TYPE=cell:333", "TEL;TYPE=work:111"]
   expect lost(card) == [(1, :label([:work])), (2, :value(:outranked))]
 }
 
 test "a fax gives way to a number with no label" {
   label = each("FAX 2", "Fax number", "Mobile fax", "Landline fax")
-  card = write(ada_with([label, ""]), taking(:phone, Field { max_values: 1 }, each(Version.all)))
-  expect body(card).filter(line => line != "N:;Ada;;;") == ["TEL:222"]
+  card =
+    write(ada_with_phones([label, ""]), taking(:phone, Field { max_values: 1 }, each(Version.all)))
+  expect body(card) == ["TEL:222"]
   expect lost(card) == [(1, :value(:outranked))]
 }
 
 test "a number that may take calls keeps its place" {
   label = each("Phone/fax", "Voice fax", "Not fax", "Telefax", "Pager")
-  card = write(ada_with([label, ""]), taking(:phone, Field { max_values: 1 }))
+  card = write(ada_with_phones([label, ""]), taking(:phone, Field { max_values: 1 }))
   expect body(card) == ["TEL:111"]
   expect lost(card) == [(1, :label([])), (2, :value(:outranked))]
 }
@@ -46,13 +40,14 @@ test "a profile can say which of the caller's labels are faxes" {
   var recipient = taking(:phone, Field { labels: [:voice, :fax] })
   recipient.broader_labels["Telefax"] = [:fax]
   recipient.broader_labels["Office fax"] = [:voice, :fax]
-  card = write(ada_with(["TELEFAX", "Office fax", ""]), recipient)
+  card = write(ada_with_phones(["TELEFAX", "Office fax", ""]), recipient)
   expect body(card) == ["TEL;TYPE=voice,fax:222", "TEL:333", "TEL;TYPE=fax:111"]
   expect lost(card) == [(1, :label([:fax])), (2, :label([:voice, :fax]))]
 }
 
 test "a fax that loses its place goes in the note" {
-  var ada = ada_with(["Fax", "Home"]), recipient = Profile { version: :v3, moves_to_note: true }
+  var ada = ada_with_phones(["Fax", "Home"])
+  var recipient = Profile { version: :v3, moves_to_note: true }
   ada.add(:phone("333"), "Mobile", preference: 1)
   recipient.fields[:phone] = Field {
     max_values: 2,
@@ -67,7 +62,8 @@ test "a fax that loses its place goes in the note" {
 }
 
 test "only a phone can be a fax" {
-  var ada = ada_with(["Fax"]), recipient = taking(:phone, Field { max_values: 1, labels: [:fax] })
+  var ada = ada_with_phones(["Fax"])
+  var recipient = taking(:phone, Field { max_values: 1, labels: [:fax] })
   ada.add(:email("fax@a.example"), "Fax")
   ada.add(:email("ada@a.example"))
   recipient.fields[:email] = Field { max_values: 1 }
@@ -80,11 +76,11 @@ test "a number with a blank label isn't a fax, whatever the profile lists" {
   blank = each("", " ", "\u{200b}")
   var recipient = taking(:phone, Field { max_values: 1 })
   recipient.broader_labels[blank] = [:fax]
-  expect body(write(ada_with([blank, "Home"]), recipient)) == ["TEL:111"]
+  expect body(write(ada_with_phones([blank, "Home"]), recipient)) == ["TEL:111"]
 }
 
 test "a fax doesn't give way to a blank number" {
-  var ada = ada_with(["Fax"])
+  var ada = ada_with_phones(["Fax"])
   ada.add(:phone(" "), "Mobile")
   card = write(ada, taking(:phone, Field { max_values: 1, labels: [:fax] }))
   expect body(card) == ["TEL;TYPE=fax:111"]
@@ -109,7 +105,7 @@ test survivor {
 }
 
 fn ada_with_favorite_fax() -> Contact {
-  var ada = ada_with(["Fax"])
+  var ada = ada_with_phones(["Fax"])
   ada.add(:phone("222"), "Work fax", preference: 1)
   ada.add(:phone("333"), "Home")
   ada.add(:phone("444"), "Mobile", preference: 2)
@@ -134,7 +130,7 @@ test "a favorite fax keeps its place and the one mark of 3.0" {
 
 test "a shared line takes the one place from a fax before it and a mobile after it" {
   car_kit = taking(:phone, Field { max_values: 1, labels: [:voice, :cell, :fax] }, :v2_1)
-  card = write(ada_with(["Fax:", "Phone/fax", "Mobile"]), car_kit)
+  card = write(ada_with_phones(["Fax:", "Phone/fax", "Mobile"]), car_kit)
   expect lines_of(card) == ["N:;Ada;;;", "FN:Ada", "TEL;VOICE;FAX:222"]
   expect lost(card)
     == [(1, :value(:outranked)), (2, :label([:voice, :fax])), (3, :value(:outranked))]

@@ -1,10 +1,17 @@
 import cardwriter {
-  Address, Card, Date, Field, Kind, Lost, Name, Organization, Profile, Value, Version,
+  Address, Card, Contact, Date, Field, Kind, Lost, Name, Organization, Profile, Value, Version,
 }
 
 // A recipient that takes one kind of detail besides the display name.
 pub fn taking(kind: Kind, field: Field, version: Version = :v4) -> Profile {
   Profile { version, fields: Map.of_pairs([(kind, field)]) }
+}
+
+// A contact with a phone for each label, numbered 111, 222 and so on.
+pub fn ada_with_phones(labels: [Text]) -> Contact {
+  var ada = Contact.new("Ada")
+  for at, label in labels { ada.add(:phone("{111 * (at + 1)}"), label) }
+  ada
 }
 
 // The unfolded lines between a card's version and its end.
@@ -13,9 +20,15 @@ pub fn lines_of(card: Card) -> List<Text> {
   lines[2..lines.size - 1]
 }
 
-// The lines of a card for "Ada", apart from those that every such card has.
+// The lines of a card for "Ada", apart from those that every such card of its version has.
 pub fn body(card: Card) -> List<Text> {
-  lines_of(card).filter(line => line is not "FN:Ada" | "N:;;;;")
+  required_name: Str? = match card.text.lines()[1] {
+    "VERSION:2.1" => "N:;Ada;;;"
+    "VERSION:3.0" => "N:;;;;"
+    else => none
+  }
+
+  lines_of(card).filter(line => line != "FN:Ada" and required_name != line)
 }
 
 pub fn lost(card: Card) -> List<(Int, Lost)> {

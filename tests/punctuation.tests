@@ -1,30 +1,28 @@
 // Labels are often pasted, along with their punctuation and invisible characters.
 
-import cardwriter { Card, Contact, Field, Profile, Version, write }
+import cardwriter { Card, Field, Profile, Version, write }
 import sim
-import ./helpers { body, lost, taking }
+import ./characters { invisible_characters, separating_punctuation }
+import ./helpers { ada_with_phones, body, lost, taking }
 import ./reader { read_card }
 
 fn car_kit() -> Profile {
   taking(:phone, Field { max_values: 1, labels: [:cell, :fax] })
 }
 
-// A card with a phone that has this label, and then a mobile.
-fn card_for(label: Str, recipient: Profile) -> Card {
-  var ada = Contact.new("Ada")
-  ada.add(:phone("111"), label)
-  ada.add(:phone("222"), "Mobile:")
-  write(ada, recipient)
+fn card_with_mobile_after(label: Str, recipient: Profile) -> Card {
+  write(ada_with_phones([label, "Mobile:"]), recipient)
 }
 
 test "punctuation doesn't hide a fax or a mobile" {
-  card = card_for(each("Fax:", "Fax.", "Fax #2", "Work – fax", "Fax\u{200e}"), car_kit())
+  card =
+    card_with_mobile_after(each("Fax:", "Fax.", "Fax #2", "Work – fax", "Fax\u{200e}"), car_kit())
   expect body(card) == ["TEL;TYPE=cell:222"]
   expect lost(card) == [(1, :value(:outranked))]
 }
 
 test "a word that's unknown stays so" {
-  card = card_for("Fax no.", car_kit())
+  card = card_with_mobile_after("Fax no.", car_kit())
   expect body(card) == ["TEL:111"]
   expect lost(card) == [(1, :label([])), (2, :value(:outranked))]
 }
@@ -33,12 +31,12 @@ test "an entry matches only the whole label, with its punctuation" {
   var recipient = car_kit()
   recipient.broader_labels["Telefax:"] = [:fax]
   recipient.broader_labels["Telekopie"] = [:fax]
-  expect body(card_for(each("TELEFAX:", "Telekopie"), recipient)) == ["TEL;TYPE=cell:222"]
-  expect body(card_for(each("Telefax", "Telekopie:"), recipient)) == ["TEL:111"]
+  expect body(card_with_mobile_after(each("TELEFAX:", "Telekopie"), recipient))
+    == ["TEL;TYPE=cell:222"]
+  expect body(card_with_mobile_after(each("Telefax", "Telekopie:"), recipient)) == ["TEL:111"]
 }
 
-const separators = " \t,-_():.#–—\u{200b}\u{200c}\u{200d}\u{200e}\u{200f}\u{202a}\u{202b}\u{202c}"
-  + "\u{202d}\u{202e}\u{2060}\u{2066}\u{2067}\u{2068}\u{2069}\u{feff}"
+const separators = " \t{separating_punctuation}{invisible_characters}"
 
 const vocabulary = "Fax Fax Fax Mobile work private voice phone landline SMS 2 no /"
 
@@ -56,7 +54,8 @@ test "separators around a label's words change neither its labels nor its rank" 
   }
 
   recipient = taking(:phone, field, version)
-  (card, plain) = (card_for(typed, recipient), card_for(words.join(" "), recipient))
+  card = card_with_mobile_after(typed, recipient)
+  plain = card_with_mobile_after(words.join(" "), recipient)
   expect numbers_in(card) == numbers_in(plain)
   expect lost(card) == lost(plain)
 }

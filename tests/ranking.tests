@@ -1,7 +1,7 @@
 import cardwriter { Contact, Date, Field, Name, Profile, write }
 import ./helpers { body, lines_of, lost, taking }
 
-fn ada_with_phones() -> Contact {
+fn ada_with_preferences() -> Contact {
   var ada = Contact.new("Ada")
   ada.add(:phone("111"))
   ada.add(:phone("222"), preference: 100)
@@ -11,31 +11,32 @@ fn ada_with_phones() -> Contact {
 }
 
 test "the most preferred value survives, and the earlier wins a tie" {
-  card = write(ada_with_phones(), taking(:phone, Field { max_values: 1 }))
+  card = write(ada_with_preferences(), taking(:phone, Field { max_values: 1 }))
   expect body(card) == ["TEL:333"]
   expect lost(card) == [(1, :value(:outranked)), (2, :value(:outranked)), (4, :value(:outranked))]
 }
 
 test "a recipient with room for three gets the best three" {
-  card = write(ada_with_phones(), taking(:phone, Field { max_values: 3, takes_preference: true }))
+  card =
+    write(ada_with_preferences(), taking(:phone, Field { max_values: 3, takes_preference: true }))
   expect body(card) == ["TEL;PREF=2:333", "TEL;PREF=2:444", "TEL;PREF=100:222"]
   expect lost(card) == [(1, :value(:outranked))]
 }
 
 test "values are written from the most preferred to those with no preference" {
-  card = write(ada_with_phones(), taking(:phone, Field {}))
+  card = write(ada_with_preferences(), taking(:phone, Field {}))
   expect body(card) == ["TEL:333", "TEL:444", "TEL:222", "TEL:111"]
   expect lost(card) == [(2, :preference), (3, :preference), (4, :preference)]
 }
 
 test "vCard 4.0 keeps every preference" {
-  card = write(ada_with_phones(), Profile.standard(:v4))
+  card = write(ada_with_preferences(), Profile.standard(:v4))
   expect body(card) == ["TEL;PREF=2:333", "TEL;PREF=2:444", "TEL;PREF=100:222", "TEL:111"]
   expect card.losses.is_empty()
 }
 
 test "vCard 3.0 marks only the favorite" {
-  card = write(ada_with_phones(), Profile.standard(:v3))
+  card = write(ada_with_preferences(), Profile.standard(:v3))
   expect body(card) == ["TEL;TYPE=pref:333", "TEL:444", "TEL:222", "TEL:111"]
   expect lost(card) == [(2, :preference), (4, :preference)]
 }

@@ -1,10 +1,11 @@
 // Writes generated contacts, reads the cards back, and compares them with a slow model.
 
 import cardwriter {
-  Contact, Detail, Field, Kind, Label, Loss, MaxValues, Name, Organization, Preference, Profile,
-  Value, Version, write,
+  Contact, Detail, Field, Kind, Loss, MaxValues, Name, Organization, Preference, Profile, Value,
+  Version, write,
 }
 import unicode
+import ./characters { invisible_characters, separating_punctuation }
 import ./reader { ReadField, name_of, read_card }
 
 table Wording | words: Str {
@@ -190,7 +191,7 @@ fn check_one_part(field: ReadField) {
 }
 
 fn check_mark(field: ReadField, preference: Preference?, version: Version) {
-  expect types_of(field).has("pref") == (version is not :v4 and preference is not none)
+  expect field.types().has("pref") == (version is not :v4 and preference is not none)
   if version is :v4 and preference is some(number) {
     expect field.parameters.get("PREF") == "{number}"
   } else {
@@ -199,9 +200,7 @@ fn check_mark(field: ReadField, preference: Preference?, version: Version) {
 }
 
 fn check_label(detail: Detail, field: ReadField, losses: [Loss], support: Field) {
-  labels = types_of(field)
-    .filter(name => name != "pref")
-    .map(name => Label.from_name(name) else panic("an unknown type"))
+  labels = field.labels()
   expect labels.all(label => support.labels.has(label))
   if support.takes_custom_labels { expect losses.all(loss => loss.lost is not :label(_)) }
 
@@ -221,11 +220,6 @@ fn check_label(detail: Detail, field: ReadField, losses: [Loss], support: Field)
 
     expect rest.char_list().all(c => is_separator(c) or c == '/')
   }
-}
-
-fn types_of(field: ReadField) -> List<Text> {
-  types = field.parameters.get("TYPE") else return []
-  types.split(',').map(name => copy name)
 }
 
 // The positions of the details of a kind that should be written, from the most preferred.
@@ -275,11 +269,7 @@ fn is_fax(detail: Detail, recipient: Profile) -> Bool {
     and words.all(word => beside_fax.words().has(word) or word.bytes.all(byte => byte.is_digit()))
 }
 
-fn is_separator(c: Char) -> Bool {
-  c.is_space()
-    or c is ',' | '-' | '_' | '(' | ')' | ':' | '.' | '#' | '–' | '—'
-    or (Int(c) >= 0x80 and invisible_characters.contains("{c}"))
-}
+fn is_separator(c: Char) -> Bool { is_blank("{c}") or separating_punctuation.contains("{c}") }
 
 // The name to show for a contact that has no display name, whatever the recipient takes.
 fn stand_in_name(details: [Detail]) -> Text? {
@@ -341,9 +331,6 @@ fn cleaned(text: Str) -> Text {
 
   kept.utf8_lossy().replace("\u{85}", "\n").replace("\u{2028}", "\n").replace("\u{2029}", "\n")
 }
-
-const invisible_characters = "\u{200b}\u{200c}\u{200d}\u{200e}\u{200f}\u{202a}\u{202b}\u{202c}"
-  + "\u{202d}\u{202e}\u{2060}\u{2066}\u{2067}\u{2068}\u{2069}\u{feff}"
 
 fn is_blank(text: Str) -> Bool {
   text.char_list().all(c => c.is_space() or invisible_characters.contains("{c}"))

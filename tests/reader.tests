@@ -1,6 +1,6 @@
 // A strict vCard reader, which follows the RFCs and vCard 2.1, and shares no code with the package.
 
-import cardwriter { Kind, Version }
+import cardwriter { Kind, Label, Version }
 import codec
 
 pub data ReadField {
@@ -9,6 +9,18 @@ pub data ReadField {
   parameters: Map<Text, Text>,
   parts: List<Text>,
   custom_label: Text? = none,
+}
+
+// The values of the TYPE parameter.
+pub fn ReadField.types(self) -> List<Text> {
+  types = @parameters.get("TYPE") else return []
+  types.split(',').map(name => copy name)
+}
+
+pub fn ReadField.labels(self) -> List<Label> {
+  @types()
+    .filter(name => name != "pref")
+    .map(name => Label.from_name(name) else panic("an unknown type"))
 }
 
 // The name of the field that a reader looks in for a kind of value.

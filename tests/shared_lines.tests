@@ -1,18 +1,12 @@
 // A shared line takes both calls and something silent, such as faxes.
 
-import cardwriter { Card, Contact, Field, Label, Lost, Profile, write }
-import ./helpers { body, lost, taking }
-
-fn card_for(label: Str, recipient: Profile) -> Card {
-  var ada = Contact.new("Ada")
-  ada.add(:phone("111"), label)
-  write(ada, recipient)
-}
+import cardwriter { Field, Label, Lost, Profile, write }
+import ./helpers { ada_with_phones, body, lost, taking }
 
 // The one line and the losses of a phone with this label.
 fn outcome(label: Str, recipient: Profile) -> (Text, List<(Int, Lost)>) {
-  card = card_for(label, recipient)
-  [line] = body(card).filter(line => line != "N:;Ada;;;") else panic("a phone has one line")
+  card = write(ada_with_phones([label]), recipient)
+  [line] = body(card) else panic("a phone has one line")
   (line, lost(card))
 }
 
@@ -50,7 +44,7 @@ test "a shared line that's left with no label falls back to `other`" {
 
 test "a shared line takes calls beside its custom label too" {
   recipient = taking(:phone, Field { labels: [:voice, :fax], takes_custom_labels: true })
-  card = card_for("Phone/fax", recipient)
+  card = write(ada_with_phones(["Phone/fax"]), recipient)
   expect body(card) == ["item1.TEL;TYPE=voice,fax:111", "item1.X-ABLabel:Phone/fax"]
   expect card.losses.is_empty()
 }
@@ -64,9 +58,8 @@ test "a label's entry alone says whether it's shared" {
 }
 
 test "an entry for a shared line applies even if the recipient knows all of its words" {
-  var ada = Contact.new("Ada"), recipient = Profile.standard(:v4)
-  ada.add(:phone("111"), "Work/fax")
-  ada.add(:phone("222"), "Home")
+  ada = ada_with_phones(["Work/fax", "Home"])
+  var recipient = Profile.standard(:v4)
   recipient.broader_labels["Work/fax"] = [:work, :voice, :fax]
   recipient.broader_labels["Home"] = [:work]
   card = write(ada, recipient)
@@ -82,7 +75,7 @@ test "an entry for a shared line applies even if the recipient knows all of its 
 test "a label that such an entry replaces is kept as a custom one" {
   var recipient = taking(:phone, Field { labels: [:voice, :fax], takes_custom_labels: true })
   recipient.broader_labels["Fax"] = [:voice, :fax]
-  card = card_for("FAX", recipient)
+  card = write(ada_with_phones(["FAX"]), recipient)
   expect body(card) == ["item1.TEL;TYPE=voice,fax:111", "item1.X-ABLabel:FAX"]
   expect card.losses.is_empty()
 }

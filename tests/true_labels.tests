@@ -1,9 +1,9 @@
 // Builds a label from words that are all true of a known number, and checks that the card says
 // nothing false of it. The words are sorted by what they mean in English, and not by the code.
 
-import cardwriter { Contact, Field, Label, Version, write }
+import cardwriter { Field, Label, Version, write }
 import sim
-import ./helpers { taking }
+import ./helpers { ada_with_phones, taking }
 import ./reader { read_card }
 
 // Each of these words says where a number is.
@@ -88,10 +88,8 @@ fn described(telling: Str, others: Str, count: WordCount) -> Text {
 }
 
 fn labels_for(typed: Str, field: Field, version: Version) -> List<Label> {
-  var ada = Contact.new("Ada")
-  ada.add(:phone("111"), typed)
-  card = write(ada, taking(:phone, field, version))
+  card = write(ada_with_phones([typed]), taking(:phone, field, version))
   phone = read_card(card.text).first_where(read => read.name == "TEL") else panic("it has no phone")
-  types = phone.parameters.get("TYPE") else return []
-  types.split(',').map(name => Label.from_name(name) else panic("an unknown type"))
+  expect not phone.types().has("pref")
+  phone.labels()
 }
