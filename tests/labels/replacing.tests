@@ -1,8 +1,31 @@
-// Checks exactly which labels a card has in place of a typed one, for every kind of detail.
+// What a card has in place of a label that the recipient doesn't know: a custom label, the nearest
+// broader one, or none.
 
-import cardwriter { Contact, Detail, Field, Kind, Label, Version, write }
-import ./helpers { lost, sample, taking }
-import ./reader { name_of, read_card }
+import cardwriter { Contact, Detail, Field, Kind, Label, Profile, Version, write }
+import ../helpers { ada_with_phones, body, lost, sample, taking }
+import ../reader { name_of, read_card }
+
+const mixed_labels: List<Text> = ["Work fax", "iPhone", "Boat; aft\ncabin", " "]
+
+test "a label that is broadened or dropped is reported" {
+  card = write(ada_with_phones(mixed_labels), Profile.standard(each(:v3, :v4)))
+  expect body(card) == ["TEL;TYPE=cell:222", "TEL:333", "TEL:444", "TEL;TYPE=work,fax:111"]
+  expect lost(card) == [(2, :label([:cell])), (3, :label([]))]
+}
+
+test "a recipient that takes custom labels loses none" {
+  field = Field { labels: [:work, :fax, :cell], takes_custom_labels: true }
+  card = write(ada_with_phones(mixed_labels), taking(:phone, field))
+  expect card.losses.is_empty()
+  expect body(card) == [
+    "item1.TEL;TYPE=cell:222",
+    "item1.X-ABLabel:iPhone",
+    "item2.TEL:333",
+    `item2.X-ABLabel:Boat\; aft\ncabin`,
+    "TEL:444",
+    "TEL;TYPE=work,fax:111",
+  ]
+}
 
 const listed: Map<Text, List<Label>> =
   Map.of_pairs([("Desk", [:home]), ("Büro", [:work]), ("Handy", [:cell]), ("Job", [])])
@@ -24,7 +47,7 @@ test "a label becomes the nearest broader one that the field knows, and no other
   (version, kind, takes_custom_labels) = (each(Version.all), each(Kind.all), each(false, true))
   for labels in label_sets() {
     for typed in Typed.all {
-      check_label(typed, kind, Field { labels, takes_custom_labels }, version)
+      check_replacement(typed, kind, Field { labels, takes_custom_labels }, version)
     }
   }
 }
@@ -37,7 +60,7 @@ fn label_sets() -> List<List<Label>> {
   sets
 }
 
-fn check_label(typed: Typed, kind: Kind, field: Field, version: Version) {
+fn check_replacement(typed: Typed, kind: Kind, field: Field, version: Version) {
   var recipient = taking(kind, field, version)
   recipient.broader_labels = listed
   card = write(Contact { details: [Detail { value: sample(kind), label: typed.label }] }, recipient)

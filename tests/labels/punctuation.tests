@@ -2,9 +2,9 @@
 
 import cardwriter { Card, Field, Profile, Version, write }
 import sim
-import ./characters { invisible_characters, separating_punctuation }
-import ./helpers { ada_with_phones, body, lost, taking }
-import ./reader { read_card }
+import ../characters { invisible_characters, separating_punctuation }
+import ../helpers { ada_with_phones, body, lost, taking }
+import ../reader { read_card }
 
 fn car_kit() -> Profile {
   taking(:phone, Field { max_values: 1, labels: [:cell, :fax] })

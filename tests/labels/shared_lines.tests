@@ -1,7 +1,8 @@
 // A shared line takes both calls and something silent, such as faxes.
 
-import cardwriter { Field, Label, Lost, Profile, write }
-import ./helpers { ada_with_phones, body, lost, taking }
+import cardwriter { Field, Label, Lost, Profile, Version, write }
+import ../helpers { ada_with_phones, body, lost, taking }
+import ./wording { Service, WordCount, described, labels_for }
 
 // The one line and the losses of a phone with this label.
 fn outcome(label: Str, recipient: Profile) -> (Text, List<(Int, Lost)>) {
@@ -93,4 +94,27 @@ test with_entry {
   "Work", [:voice, :fax]       => ("TEL;TYPE=work:111", [])
   "Fax", [:voice]              => ("TEL;TYPE=fax:111", [])
   "Fax", [:cell, :fax]         => ("TEL;TYPE=fax:111", [])
+}
+
+// By itself, each of these words says that a number takes calls.
+const for_calls =
+  "Phone telephone voice landline mobile cell cellular smartphone Android iPhone car"
+
+// These say nothing of what a number is for.
+const any_use = "Work home office private main direct line number 2"
+
+test "a shared line is labeled for calls, or else isn't labeled for its other use" (
+  service: Service,
+  count: WordCount,
+  has_calls_first: Bool,
+  field: Field,
+  version: Version,
+) {
+  calls = described(for_calls, any_use, count)
+  silent = described(service.words, any_use, count)
+  typed = if has_calls_first { "{calls}/{silent}" } else { "{silent} / {calls}" }
+  written = labels_for(typed, field, version)
+  can_be_called = written.any(label => label is :voice | :cell | :car | :iphone)
+  if field.labels.has(:voice) { expect can_be_called }
+  expect written.has(service.label) == (can_be_called and field.labels.has(service.label))
 }

@@ -1,5 +1,7 @@
+// Which numbers are faxes, and how they give way to ones that can be called.
+
 import cardwriter { Contact, Field, Preference, Profile, Version, write }
-import ./helpers { ada_with_phones, body, lines_of, lost, taking }
+import ../helpers { ada_with_phones, body, lines_of, lost, taking }
 
 test "a car kit that takes one number gets the mobile, and not the fax" {
   car_kit = taking(:phone, Field { max_values: 1, labels: [:home, :work, :cell] }, :v2_1)
