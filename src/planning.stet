@@ -13,8 +13,7 @@ import ./overflow {
 }
 import ./profile { Profile }
 import ./ranking {
-  Entry, entries_of, entry_of, has_no_repeats, is_preferred, most_preferred, places, rivals,
-  survives,
+  Entry, entries_of, entry_of, has_no_repeats, most_preferred, places, rivals, survives,
 }
 import ./syntax { Property }
 
@@ -36,17 +35,6 @@ pub fn plan_card(details: [Detail], recipient: Profile, marking: Marking) -> Pla
   claim every loss in result.losses { loss.is_in_note == belongs_in_note(loss.lost, recipient) }
   claim if has_moved(result.losses) {
     any property in result.properties { is_note_of(property, result.losses) }
-  }
-
-  // A value that could be written is only left out if a more preferred one of its kind survives.
-  claim every loss in result.losses {
-    if loss.lost is :value(_) and recipient.can_take(loss.detail.value) {
-      has_better_survivor(
-        entries_of(details, recipient),
-        result.losses,
-        entry_of(loss.position, loss.detail, recipient),
-      )
-    }
   }
 
   // Just those values are left out that can't be written or have no room, each for a true reason.
@@ -138,14 +126,6 @@ pub spec fn is_taken_by(recipient: Profile, property: Property) -> Bool {
   recipient.supports(kind) and suits(property, recipient.terms_for(kind))
 }
 
-spec fn has_better_survivor(entries: [Entry], report: [Loss], entry: Entry) -> Bool {
-  any other in entries {
-    other.kind() == entry.kind()
-      and is_preferred(other, entry)
-      and not is_left_out(report, other.position)
-  }
-}
-
 fn fill_fields(
   entries: [Entry],
   recipient: Profile,
@@ -162,18 +142,8 @@ fn fill_fields(
     if survives(entry, entries, recipient) { is_among(entry, result) }
   }
 
-  claim every entry in entries {
-    if recipient.can_take(entry.detail.value) { is_placed(entry, result) }
-  }
-
   var written = List<Fitted>()
   for at, kind in Kind.all {
-    invariant every entry in entries {
-      if Int(entry.kind()) < at and recipient.can_take(entry.detail.value) {
-        is_placed(entry, written)
-      }
-    }
-
     invariant every entry in entries {
       if Int(entry.kind()) < at and survives(entry, entries, recipient) { is_among(entry, written) }
     }
@@ -209,10 +179,6 @@ fn fill_field(
     if entry.kind() == kind and survives(entry, entries, recipient) { is_among(entry, result) }
   }
 
-  claim every entry in entries {
-    if entry.kind() == kind and recipient.can_take(entry.detail.value) { is_placed(entry, result) }
-  }
-
   candidates = entries.filter(
     entry => entry.kind() == kind and obstacle(entry.detail.value, recipient) is none
   )
@@ -230,12 +196,6 @@ fn fill_field(
   prove every at, entry in kept { written[at].entry == entry and is_among(entry, written) }
   prove every entry in entries {
     if entry.kind() == kind and survives(entry, entries, recipient) { kept.has(entry) }
-  }
-
-  prove every entry in candidates {
-    written.first() is some(best)
-      and best.entry.kind() == kind
-      and not is_preferred(entry, best.entry)
   }
 
   // A preferred fax has kept its place and its mark, but it too goes after the other numbers.

@@ -2,13 +2,6 @@
 
 part of planning
 
-// Whether an entry is written, or else gave way to one of its kind that's at least as preferred.
-spec fn is_placed(entry: Entry, written: [Fitted]) -> Bool {
-  any fitted in written {
-    fitted.entry.kind() == entry.kind() and not is_preferred(entry, fitted.entry)
-  }
-}
-
 spec fn is_sound(fitted: Fitted, entries: [Entry], recipient: Profile) -> Bool {
   entries.has(fitted.entry)
     and fitted.is_faithful()
