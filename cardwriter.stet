@@ -3,17 +3,14 @@
 pub module
 
 import ./src/contact as contacts
-import ./src/escaping { has_unicode_break, is_printable }
 import ./src/expected { card_fields }
 import ./src/fitting { marking_of }
-import ./src/folding { is_well_folded, split_lines, unfolded }
 import ./src/labels/standard
 import ./src/losses { is_left_out }
 import ./src/naming { is_named, stands_in }
 import ./src/overflow { belongs_in_note, has_moved, is_needed_for }
 import ./src/planning { is_true_of }
 import ./src/profile
-import ./src/quoting { continues_safely, is_well_quoted }
 import ./src/ranking { entries_of, entry_of, places, survives }
 import ./src/reading { ReadField, read_card }
 import ./src/rules {
@@ -21,6 +18,9 @@ import ./src/rules {
   is_shown_as, is_written, lists_a_name, shows_a_name,
 }
 import ./src/syntax
+import ./src/text/cleaning { has_unicode_break, is_printable }
+import ./src/text/folding { is_well_folded, split_lines, unfolded }
+import ./src/text/quoting { continues_safely, is_well_quoted }
 
 pub type Contact = contacts.Contact
 pub type Detail = contacts.Detail

@@ -3,8 +3,9 @@
 part proofs/contact
 
 import time
-import ./containing { includes_all, includes_around, join_includes }
-import ./escaping
+import ./text/cleaning { cleaned, cleaned_keeps_start, has_unwritable, loses_characters, writable }
+import ./text/containing { includes_all, includes_around, join_includes }
+import ./text/urls { percent_encoded }
 
 pub data Contact { details: List<Detail> }
 
@@ -119,7 +120,7 @@ internal fn Detail.has_unwritable(self) -> Bool {
   claim if @loses_characters() { result }
   claim if result and @value.date() is none { @loses_characters() }
 
-  escaping.has_unwritable(@label) or @value.parts().any(part => escaping.has_unwritable(part))
+  has_unwritable(@label) or @value.parts().any(part => has_unwritable(part))
 }
 
 // Shows a detail as "Phone (Boat): 555 0100".
@@ -227,10 +228,10 @@ fn starts_with_digit(text: Str) -> Bool {
 }
 
 fn first_visible(text: Str) -> Char? {
-  spec code = first_visible_char(escaping.cleaned(text))
+  spec code = first_visible_char(cleaned(text))
   claim if result is some(c) { code == Int(c) } else { code is none }
 
-  shown = escaping.writable(text)
+  shown = writable(text)
   for c in shown.chars {
     invariant first_visible_char(shown) == first_visible_char(_rest)
 
@@ -255,7 +256,7 @@ internal fn Value.lacks_year(self) -> Bool {
 internal spec fn is_visible(text: [u8]) -> Bool {
   opaque
 
-  has_visible_char(escaping.cleaned(text))
+  has_visible_char(cleaned(text))
 }
 
 internal spec fn has_visible_char(text: [u8]) -> Bool {
@@ -304,14 +305,13 @@ internal spec fn Value.texts(self) -> [Text] {
 internal spec fn Detail.loses_characters(self) -> Bool {
   opaque
 
-  escaping.loses_characters(@label)
-    or any text in @value.texts() { escaping.loses_characters(text) }
+  loses_characters(@label) or any text in @value.texts() { loses_characters(text) }
 }
 
 internal spec fn Value.is_respelled(self) -> Bool {
   opaque
 
-  self is :url(url) and escaping.percent_encoded(escaping.cleaned(url)) != escaping.cleaned(url)
+  self is :url(url) and percent_encoded(cleaned(url)) != cleaned(url)
 }
 
 // What a person has to be able to read, for a detail to count as kept in a text.
@@ -341,7 +341,7 @@ spec fn is_numbered(text: [u8]) -> Bool {
 
   claim if result { is_visible(text) }
 
-  first_visible_char(escaping.cleaned(text)) is some(code) and code is 0x30..=0x39
+  first_visible_char(cleaned(text)) is some(code) and code is 0x30..=0x39
 }
 
 spec fn first_visible_char(text: [u8]) -> Int? {

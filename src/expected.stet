@@ -2,9 +2,10 @@
 // It repeats facts from syntax.stet on purpose, so that a slip there can't change both.
 
 import ./contact { Date, Kind, Value }
-import ./escaping { cleaned, percent_encoded }
 import ./reading { Parameter, ReadField }
 import ./syntax { Property, Version }
+import ./text/cleaning { cleaned }
+import ./text/urls { percent_encoded }
 
 pub spec fn card_fields(properties: [Property], version: Version) -> [ReadField] {
   opening_fields(version)

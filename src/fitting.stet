@@ -1,8 +1,6 @@
 // Finds the nearest representation of one detail, in the field that it has been given.
 
 import ./contact { Address, Name, Organization, Preference, Value, is_visible }
-import ./containing { includes_all }
-import ./escaping { url_value, writable }
 import ./labels/choosing { nearest_match }
 import ./labels/glossary { Glossary }
 import ./labels/standard { Label }
@@ -11,6 +9,9 @@ import ./losses { Lost }
 import ./profile { Field }
 import ./ranking { Entry }
 import ./syntax { Property, Version }
+import ./text/cleaning { writable }
+import ./text/containing { includes_all }
+import ./text/urls { url_value }
 
 // An entry, the property that stands for it, and whatever that leaves out.
 pub data Fitted { entry: Entry, property: Property, lost: List<Lost> = [] }

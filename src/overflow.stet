@@ -1,11 +1,11 @@
 // Keeps what a recipient has no field for in the card's note, where a person can still read it.
 
 import ./contact { Kind, Value }
-import ./containing { includes_all, includes_around, includes_inner, join_includes }
 import ./expected { count_kind }
 import ./losses { Loss, Lost }
 import ./profile { Profile }
 import ./syntax { Property }
+import ./text/containing { includes_all, includes_around, includes_inner, join_includes }
 
 pub fn goes_in_note(lost: Lost, recipient: Profile) -> Bool {
   claim result == belongs_in_note(lost, recipient)

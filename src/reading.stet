@@ -1,10 +1,11 @@
 // What a receiving program finds in a card's text. Only claims use this, and it shares nothing with
 // the code that writes a card.
 
-import ./escaping { read_parts, read_parts_2_1 }
-import ./folding { split_lines, unfolded }
-import ./quoting { unquoted_lines }
 import ./syntax { Version }
+import ./text/escaping { read_parts }
+import ./text/escaping_2_1 { read_parts_2_1 }
+import ./text/folding { split_lines, unfolded }
+import ./text/quoting { unquoted_lines }
 
 // A line such as `item1.TEL;TYPE=work,fax:111`. The group is empty if it has none.
 pub spec data ReadField {

@@ -4,8 +4,6 @@
 part proofs/rules
 
 import ./contact { Detail, Kind, Value, has_visible_char }
-import ./containing { cleaned_includes, includes }
-import ./escaping { cleaned, cleaned_keeps_start }
 import ./expected {
   body_fields, card_fields, count_kind, field_for, first_shown, label_field, name_field, name_for,
   opening_fields, parts_for, placeholders,
@@ -20,6 +18,8 @@ import ./profile { Profile }
 import ./ranking { Entry, entry_of }
 import ./reading { ReadField }
 import ./syntax { Property, Version }
+import ./text/cleaning { cleaned, cleaned_keeps_start }
+import ./text/containing { cleaned_includes, includes }
 
 // Whether some field of a card has a detail, apart from what the losses say of it.
 pub spec fn is_written(

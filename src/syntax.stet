@@ -3,18 +3,18 @@
 part proofs/syntax
 
 import ./contact { Date, Kind, Name, Preference, Value }
-import ./escaping {
-  cleaned, has_unicode_break, is_printable, read_parts, structured_value, structured_value_2_1,
-  text_value, url_value, writable,
-}
 import ./expected {
   body_fields, card_fields, digits_for, field_for, first_shown, group_name, label_field, name_for,
   parameters_for, parts_for, placeholders, types_for,
 }
-import ./folding { ContentLine, Line, fold_lines, is_well_folded, split_lines, unfolded }
 import ./labels/standard { Label }
-import ./quoting { continues_safely, is_head, is_well_quoted, quote_lines }
 import ./reading { Parameter, ReadField, read_card, read_field, read_parameters, read_value }
+import ./text/cleaning { cleaned, has_unicode_break, is_printable, writable }
+import ./text/escaping { read_parts, structured_value, text_value }
+import ./text/escaping_2_1 { structured_value_2_1 }
+import ./text/folding { ContentLine, Line, fold_lines, is_well_folded, split_lines, unfolded }
+import ./text/quoting { continues_safely, is_head, is_well_quoted, quote_lines }
+import ./text/urls { url_value }
 
 pub table Version | number: Str {
   v3              | "3.0"

@@ -6,7 +6,7 @@ proof fn starts_visibly(text: Str) {
   require text.size > 0 and ' ' < text[0] < 0x7f
   claim is_visible(text)
 
-  escaping.cleaned_keeps_start(text.bytes[..1], text)
+  cleaned_keeps_start(text.bytes[..1], text)
 }
 
 proof fn chars_keep_start(start: [u8], whole: [u8]) {
@@ -33,6 +33,6 @@ proof fn joins_visibly(texts: [Text], separator: [u8]) {
 
   first = texts.first() else return
   join_keeps_start(texts.map(text => text.bytes), separator)
-  escaping.cleaned_keeps_start(first, whole)
-  chars_keep_start(escaping.cleaned(first), escaping.cleaned(whole))
+  cleaned_keeps_start(first, whole)
+  chars_keep_start(cleaned(first), cleaned(whole))
 }

@@ -1,49 +1,6 @@
-// Turns any text into a value that is safe on a line of a card (section 3.4 of RFC 6350).
+// Decides which characters a card can hold, and which end a line, in every version.
 
-part proofs/escaping
-
-pub fn text_value(text: Str) -> Text {
-  claim is_printable(result) and read_parts(result) == [cleaned(text)] by {
-    reads_back(cleaned(text), [])
-  }
-
-  claim result.bytes == escaped(cleaned(text))
-
-  escape(writable(text))
-}
-
-// A value with several parts, such as a name or an address.
-pub fn structured_value(parts: [Text]) -> Text {
-  claim is_printable(result)
-  claim if not parts.is_empty() { read_parts(result) == parts.map(part => cleaned(part)) }
-
-  values = parts.map(part => text_value(part))
-  proof parts_read_back(values.map(value => value.bytes), parts.map(part => cleaned(part)))
-  values.join(";")
-}
-
-// The same for vCard 2.1, which escapes only what could end a part. Line breaks are left as LFs.
-pub fn structured_value_2_1(parts: [Text]) -> Text {
-  claim if not parts.is_empty() { read_parts_2_1(result) == parts.map(part => cleaned(part)) }
-
-  values = parts.map(part => escape_2_1(writable(part)))
-  prove if not parts.is_empty() {
-    read_parts_2_1(values.join(";")) == parts.map(part => cleaned(part))
-  } by {
-    parts_read_back_2_1(values.map(value => value.bytes), parts.map(part => cleaned(part)), [])
-  }
-
-  values.join(";")
-}
-
-// A URL is written without escapes, though some readers undo them anyway. So a backslash is
-// percent-encoded, like a line break, and both kinds of reader get the same link.
-pub fn url_value(url: Str) -> Text {
-  claim result.bytes == percent_encoded(cleaned(url)) by { encodes_by_replacing(cleaned(url)) }
-  claim is_printable(result) by { encoding_adds_no_break(cleaned(url)) }
-
-  writable(url).replace(`\`, "%5C").replace("\n", "%0A")
-}
+part proofs/cleaning
 
 // Returns as much of a text as a card can hold. The format has just one kind of line break, and no
 // way to write any other control character but a tab.
@@ -94,64 +51,6 @@ fn is_unwritable(c: Char) -> Bool {
   c is '\u{0}'..='\u{1f}' | '\u{7f}' and c is not '\t' | '\n' | '\u{b}' | '\u{c}' | '\r'
 }
 
-fn escape(text: Str) -> Text {
-  // Whatever follows the value on its line, a reader gets the whole text back, and then goes on
-  // from the value's end.
-  claim every rest: List<u8> {
-    read_parts(result.bytes + rest) == prefixed(text, read_parts(rest))
-  } by {
-    reads_back(text, rest)
-  }
-
-  claim not result.has('\n')
-  claim result.bytes == escaped(text)
-
-  var bytes = List<u8>()
-  for at, byte in text.bytes {
-    invariant bytes == escaped(text.bytes[..at])
-
-    if byte is '\\' | ',' | ';' | '\n' { bytes.push('\\') }
-    bytes.push(if byte == '\n' { 'n' } else { byte })
-  }
-
-  bytes.into_text() else panic("escaping changes only ASCII characters")
-}
-
-fn escape_2_1(text: Str) -> Text {
-  claim result.bytes == escaped_2_1(text) by { escapes_by_replacing(text) }
-
-  text.replace(`\`, `\\`).replace(";", `\;`)
-}
-
-// What a reader makes of a value: it undoes each escape, and starts a part at each bare separator.
-pub spec fn read_parts(value: [u8]) -> [[u8]] {
-  claim result.size > 0
-
-  first = value.first() else return [[]]
-  if first is ',' | ';' | '\n' { return [[]] + read_parts(value[1..]) }
-  if first != '\\' or value.size == 1 { return prefixed([first], read_parts(value[1..])) }
-  prefixed([if value[1] is 'n' | 'N' { '\n' } else { value[1] }], read_parts(value[2..]))
-}
-
-// The same for a reader of 2.1, which knows only `\;` and `\\`.
-pub spec fn read_parts_2_1(value: [u8]) -> [[u8]] {
-  claim result.size > 0
-
-  first = value.first() else return [[]]
-  if first == ';' { return [[]] + read_parts_2_1(value[1..]) }
-  if first == '\\' and value.size > 1 and value[1] is ';' | '\\' {
-    prefixed([value[1]], read_parts_2_1(value[2..]))
-  } else {
-    prefixed([first], read_parts_2_1(value[1..]))
-  }
-}
-
-spec fn prefixed(start: [u8], parts: [[u8]]) -> [[u8]] {
-  require parts.size > 0
-
-  [start + parts[0]] + parts[1..]
-}
-
 // What a reader should get back for a text. Each line break is an LF, and any other control
 // character but a tab is gone.
 pub spec fn cleaned(text: [u8]) -> [u8] {
@@ -199,14 +98,6 @@ pub spec fn loses_characters(text: [u8]) -> Bool {
   }
 }
 
-pub spec fn percent_encoded(url: [u8]) -> [u8] {
-  url.flat_map(byte => match byte {
-    '\\' => ['%', '5', 'C']
-    '\n' => ['%', '0', 'A']
-    else => [byte]
-  })
-}
-
 pub spec fn is_control(byte: u8) -> Bool { (byte < ' ' and byte != '\t') or byte == 0x7f }
 
 // Whether a text can be on one line, for every reader.
@@ -231,6 +122,6 @@ pub spec fn unicode_break_size(text: [u8], last: Int) -> Int {
   }
 }
 
-spec fn is_clean(text: [u8]) -> Bool {
+pub spec fn is_clean(text: [u8]) -> Bool {
   every byte in text { byte == '\n' or not is_control(byte) }
 }

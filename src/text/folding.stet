@@ -2,7 +2,7 @@
 
 part proofs/folding
 
-import ./escaping { has_unicode_break }
+import ./cleaning { has_unicode_break }
 
 // A field of a card before it's laid out. The head is its group, its name and its parameters.
 pub data ContentLine { head: Text, value: Text }

@@ -3,8 +3,8 @@
 
 part proofs/quoting
 
-import ./escaping { replaces_each }
 import ./folding { ContentLine, Line, end_lines, max_line_size, split_lines, unfolded }
+import ./replacing { replaces_each }
 
 const encoding_parameters = ";CHARSET=UTF-8;ENCODING=QUOTED-PRINTABLE"
 const hex_digits = "0123456789ABCDEF"

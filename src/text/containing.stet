@@ -1,6 +1,6 @@
 // Terms and lemmas for claims that one text is inside another.
 
-import ./escaping { cleaned, cleaned_keeps_start, unicode_break_size }
+import ./cleaning { cleaned, cleaned_keeps_start, unicode_break_size }
 
 pub spec fn includes(whole: [u8], part: [u8]) -> Bool {
   opaque
