@@ -1,5 +1,3 @@
-import /tests/characters { invisible_characters }
-
 test "a date has to be on the calendar, with a year that a card can hold" {
   expect Date.checked(none, 2, 29) == Date { month: 2, day: 29 }
   expect Date.checked(2024, 2, 29) is not none
@@ -13,14 +11,4 @@ test "each month is shown by its own name" {
   names = List.filled_by(12, at => "{Date { month: at + 1, day: 1 }}".replace("1 ", ""))
   expect names.join(" ")
     == "January February March April May June July August September October November December"
-}
-
-test "besides whitespace and control characters, just the listed ones are blank" {
-  var found = ""
-  for code in 0x80..=0x10_ffff {
-    c = Char.of(u32(code)) else continue
-    if is_blank("{c}") and not c.is_space() { found.push_char(c) }
-  }
-
-  expect found == invisible_characters
 }

@@ -1,6 +1,6 @@
 // Finds the nearest representation of one detail, in the field that it has been given.
 
-import ./contact { Address, Name, Organization, Preference, Value, is_visible }
+import ./contact { Address, Name, Organization, Preference, Value }
 import ./labels/choosing { nearest_match }
 import ./labels/glossary { Glossary }
 import ./labels/standard { Label }
@@ -9,6 +9,7 @@ import ./losses { Lost }
 import ./profile { Field }
 import ./ranking { Entry }
 import ./syntax { Property, Version }
+import ./text/blanks { is_visible }
 import ./text/cleaning { writable }
 import ./text/containing { includes_all }
 import ./text/urls { url_value }

@@ -2,11 +2,12 @@
 
 part proofs/ranking
 
-import ./contact { Detail, Kind, is_visible }
+import ./contact { Detail, Kind }
 import ./labels/faxes { means_fax }
 import ./labels/glossary { Glossary }
 import ./labels/terms { is_label_of_fax }
 import ./profile { MaxValues, Profile }
+import ./text/blanks { is_visible }
 
 // A detail, with its position in the contact.
 pub data Entry { position: Size, detail: Detail, is_fax: Bool }

@@ -3,7 +3,7 @@
 
 part proofs/rules
 
-import ./contact { Detail, Kind, Value, has_visible_char }
+import ./contact { Detail, Kind, Value }
 import ./expected {
   body_fields, card_fields, count_kind, field_for, first_shown, label_field, name_field, name_for,
   opening_fields, parts_for, placeholders,
@@ -18,6 +18,7 @@ import ./profile { Profile }
 import ./ranking { Entry, entry_of }
 import ./reading { ReadField }
 import ./syntax { Property, Version }
+import ./text/blanks { has_visible_char }
 import ./text/cleaning { cleaned, cleaned_keeps_start }
 import ./text/containing { cleaned_includes, includes }
 

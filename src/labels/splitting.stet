@@ -1,7 +1,7 @@
 // Splits a typed label into its words.
 
 import unicode
-import ../contact { counts_as_space }
+import ../text/blanks { counts_as_space }
 
 // The words between slashes. Those of one phrase describe one thing, as in "private office", while
 // "work/personal" names two.

@@ -1,8 +1,8 @@
-// Lemmas about the texts of a contact.
+// Lemmas about texts that start with something visible.
 
-part of contact
+part of blanks
 
-proof fn starts_visibly(text: Str) {
+pub proof fn starts_visibly(text: Str) {
   require text.size > 0 and ' ' < text[0] < 0x7f
   claim is_visible(text)
 
@@ -27,7 +27,7 @@ proof fn join_keeps_start(parts: [[u8]], separator: [u8]) {
   if parts.size > 1 { join_keeps_start(parts[..parts.size - 1], separator) }
 }
 
-proof fn joins_visibly(texts: [Text], separator: [u8]) {
+pub proof fn joins_visibly(texts: [Text], separator: [u8]) {
   spec whole = texts.map(text => text.bytes).join(separator)
   claim if texts.first() is some(first) and is_visible(first) { is_visible(whole) }
 
