@@ -19,7 +19,8 @@ import ./src/rules {
 }
 import ./src/syntax
 import ./src/text/cleaning { has_unicode_break, is_printable }
-import ./src/text/folding { is_well_folded, split_lines, unfolded }
+import ./src/text/folding { is_well_folded, unfolded }
+import ./src/text/lines { split_lines }
 import ./src/text/quoting { continues_safely, is_well_quoted }
 
 pub type Contact = contacts.Contact

@@ -4,7 +4,8 @@
 import ./syntax { Version }
 import ./text/escaping { read_parts }
 import ./text/escaping_2_1 { read_parts_2_1 }
-import ./text/folding { split_lines, unfolded }
+import ./text/folding { unfolded }
+import ./text/lines { split_lines }
 import ./text/quoting { unquoted_lines }
 
 // A line such as `item1.TEL;TYPE=work,fax:111`. The group is empty if it has none.

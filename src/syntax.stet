@@ -12,7 +12,8 @@ import ./reading { Parameter, ReadField, read_card, read_field, read_parameters,
 import ./text/cleaning { cleaned, has_unicode_break, is_printable, writable }
 import ./text/escaping { read_parts, structured_value, text_value }
 import ./text/escaping_2_1 { structured_value_2_1 }
-import ./text/folding { ContentLine, Line, fold_lines, is_well_folded, split_lines, unfolded }
+import ./text/folding { fold_lines, is_well_folded, unfolded }
+import ./text/lines { ContentLine, Line, split_lines }
 import ./text/quoting { continues_safely, is_head, is_well_quoted, quote_lines }
 import ./text/urls { url_value }
 

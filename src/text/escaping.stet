@@ -1,5 +1,4 @@
-// Turns any text into a value that is safe on a line of a 3.0 or 4.0 card (section 3.4 of RFC
-// 6350).
+// Escapes a value for vCard 3.0 and 4.0, as section 3.4 of RFC 6350 describes.
 
 part proofs/escaping
 

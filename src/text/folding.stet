@@ -3,19 +3,9 @@
 part proofs/folding
 
 import ./cleaning { has_unicode_break }
-
-// A field of a card before it's laid out. The head is its group, its name and its parameters.
-pub data ContentLine { head: Text, value: Text }
-
-pub spec fn ContentLine.whole(self) -> [u8] { @head.bytes + [':'] + @value.bytes }
-
-// A line of a card before it's folded, without its ending. A line break would end it early, and
-// leading whitespace would make it part of the line above.
-pub type Line = Text
-  where it.size > 0 and it[0] != ' ' and it[0] != '\t' and not it.has('\r') and not it.has('\n')
-
-// The most bytes that a folded line may have, not counting its ending.
-pub const max_line_size = 75
+import ./lines {
+  Line, is_ended, is_one_line, max_line_size, split_lines, splits_apart, splits_back,
+}
 
 // Folds each line, and ends it with CR LF.
 pub fn fold_lines(lines: [Line]) -> Text {
@@ -36,25 +26,6 @@ pub fn fold_lines(lines: [Line]) -> Text {
     proof unfolds_apart(text, folded)
     proof splits_apart(text, folded)
     text.add(folded)
-  }
-
-  text
-}
-
-// Ends each line with CR LF, and folds none.
-pub fn end_lines(lines: [Line]) -> Text {
-  claim result.bytes == lines.flat_map(line => line.bytes + ['\r', '\n'])
-  claim split_lines(result) == lines.map(line => line.bytes) by { splits_back(lines) }
-  claim unfolded(result) == result
-
-  var text = ""
-  for line in lines {
-    invariant unfolded(text) == text
-
-    proof has_no_folds(line)
-    proof unfolds_apart(line, ['\r', '\n'])
-    proof unfolds_apart(text, line.bytes + ['\r', '\n'])
-    text.add("{line}\r\n")
   }
 
   text
@@ -100,16 +71,6 @@ pub spec fn unfolded(text: [u8]) -> [u8] {
   } else {
     [first] + unfolded(text[1..])
   }
-}
-
-// The lines that a lenient reader finds. It ends one at CR LF, and at a bare CR or LF too.
-pub spec fn split_lines(text: [u8]) -> [[u8]] {
-  decreases text.size
-
-  if text.is_empty() { return [] }
-  end = text.find_where(byte => byte is '\r' | '\n') else return [text]
-  is_pair = text[end] == '\r' and end + 1 < text.size and text[end + 1] == '\n'
-  [text[..end]] + split_lines(text[end + if is_pair { 2 } else { 1 }..])
 }
 
 // Whether each line has at most the 75 bytes that the RFCs allow, and only whole characters.

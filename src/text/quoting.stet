@@ -3,7 +3,8 @@
 
 part proofs/quoting
 
-import ./folding { ContentLine, Line, end_lines, max_line_size, split_lines, unfolded }
+import ./folding { has_no_folds, unfolded, unfolds_apart }
+import ./lines { ContentLine, Line, max_line_size, split_lines, splits_back }
 import ./replacing { replaces_each }
 
 const encoding_parameters = ";CHARSET=UTF-8;ENCODING=QUOTED-PRINTABLE"
@@ -32,6 +33,25 @@ pub fn quote_lines(lines: [ContentLine]) -> Text {
   }
 
   end_lines(laid_out)
+}
+
+// Ends each line with CR LF, and folds none.
+fn end_lines(lines: [Line]) -> Text {
+  claim result.bytes == lines.flat_map(line => line.bytes + ['\r', '\n'])
+  claim split_lines(result) == lines.map(line => line.bytes) by { splits_back(lines) }
+  claim unfolded(result) == result
+
+  var text = ""
+  for line in lines {
+    invariant unfolded(text) == text
+
+    proof has_no_folds(line)
+    proof unfolds_apart(line, ['\r', '\n'])
+    proof unfolds_apart(text, line.bytes + ['\r', '\n'])
+    text.add("{line}\r\n")
+  }
+
+  text
 }
 
 // A reader may take an `=` at the end of any line for a soft break.

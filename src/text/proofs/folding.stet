@@ -1,53 +1,19 @@
-// Lemmas about unfolding a text, and splitting it into lines.
+// Lemmas about folding and unfolding a text.
 
 part of folding
 
-proof fn has_no_folds(text: [u8]) {
+pub proof fn has_no_folds(text: [u8]) {
   require not text.has('\r')
   claim unfolded(text) == text
 }
 
 // Two texts unfold separately if no fold straddles them.
-proof fn unfolds_apart(front: [u8], back: [u8]) {
+pub proof fn unfolds_apart(front: [u8], back: [u8]) {
   require back.size > 0 and back[0] != '\n' and back[0] != ' ' and back[0] != '\t'
   claim unfolded(front + back) == unfolded(front) + unfolded(back)
 
   if front.size >= 1 { unfolds_apart(front[1..], back) }
   if front.size >= 3 { unfolds_apart(front[3..], back) }
-}
-
-spec fn is_ended(text: [u8]) -> Bool { text.is_empty() or text[text.size - 1] == '\n' }
-
-proof fn is_one_line(line: [u8]) {
-  require not line.has('\r') and not line.has('\n')
-  claim split_lines(line + ['\r', '\n']) == [line]
-}
-
-proof fn splits_apart(front: [u8], back: [u8]) {
-  require is_ended(front)
-  decreases front.size
-  claim split_lines(front + back) == split_lines(front) + split_lines(back)
-
-  if front.find_where(byte => byte is '\r' | '\n') is some(end) {
-    prove (front + back).find_where(byte => byte is '\r' | '\n') == end
-    next = end + if front[end] == '\r' and front[end + 1] == '\n' { 2 } else { 1 }
-    splits_apart(front[next..], back)
-  }
-}
-
-proof fn splits_back(lines: [Line]) {
-  spec text = lines.flat_map(line => line.bytes + ['\r', '\n'])
-
-  decreases lines.size
-
-  claim is_ended(text) and split_lines(text) == lines.map(line => line.bytes)
-
-  if lines.last() is some(last) {
-    front = lines[..lines.size - 1]
-    splits_back(front)
-    is_one_line(last)
-    splits_apart(front.flat_map(line => line.bytes + ['\r', '\n']), last.bytes + ['\r', '\n'])
-  }
 }
 
 proof fn continues_well(folded: [u8], piece: Str) {
