@@ -1,5 +1,7 @@
 // A contact as the caller describes it, whoever will receive it.
 
+part proofs/contact
+
 import time
 import ./text/blanks {
   is_blank, is_numbered, is_visible, joins_visibly, starts_visibly, starts_with_digit,
@@ -70,6 +72,18 @@ pub data Address {
 // The parts in the order that both a card and an envelope have them.
 internal fn Address.parts(self) -> List<Text> {
   [@po_box, @apartment, @street, @city, @region, @postal_code, @country]
+}
+
+// Among the other parts, a box's bare number would be read as a house's. So it's named.
+fn Address.parts_for_joining(self) -> List<Text> {
+  claim result.filter(part => is_visible(part)).map(part => part.bytes)
+    == Value.address(self).readable_texts()
+
+  if not starts_with_digit(@po_box) { return @parts() }
+  parts = Address { ..self, po_box: "PO Box {@po_box}" }.parts()
+  proof starts_visibly(parts[0])
+  proof rewords_first(@parts(), parts)
+  parts
 }
 
 // A day of the calendar, whose year may be unknown.
@@ -143,14 +157,8 @@ pub Value is Shown {
     claim result.bytes == @joined()
     claim if @is_visible() { is_visible(result) }
 
-    var shown = @parts().filter(part => not is_blank(part))
-
-    // Without its name, a box's number would be read as a house's.
-    if self is :address(address) and starts_with_digit(address.po_box) {
-      shown[0] = "PO Box {address.po_box}"
-      proof starts_visibly(shown[0])
-    }
-
+    var shown = if self is :address(address) { address.parts_for_joining() } else { @parts() }
+    shown.retain(part => not is_blank(part))
     separator = if self is :name(_) { " " } else { ", " }
     proof join_includes(@readable_texts(), separator)
     proof joins_visibly(shown, separator)
