@@ -101,7 +101,7 @@ pub fn fit(
   }
 
   claim every broader_labels: Map<Text, List<Label>> {
-    if glossary.is_made_from(broader_labels) {
+    if glossary.has_entries_of(broader_labels) {
       follow_from(result.property.labels, entry.detail.label, broader_labels)
     }
   }

@@ -11,7 +11,7 @@ pub fn stand_in(entries: [Entry]) -> Property? {
   claim if result is some(property) { is_plain_name(property) and property.value.is_visible() }
   claim every entry in entries {
     if stands_in(entry, entries) {
-      result is some(property) and is_made_from(property, entry.detail.value)
+      result is some(property) and is_display_name_for(property, entry.detail.value)
     }
   }
 
@@ -62,7 +62,7 @@ spec fn is_visible_as(entry: Entry, kind: Kind) -> Bool {
   entry.kind() == kind and entry.detail.value.is_visible()
 }
 
-pub spec fn is_made_from(property: Property, value: Value) -> Bool {
+pub spec fn is_display_name_for(property: Property, value: Value) -> Bool {
   is_plain_name(property) and property.value is :display_name(text) and text.bytes == value.joined()
 }
 

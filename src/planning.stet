@@ -7,7 +7,7 @@ import ./expected { count_kind }
 import ./fitting { Fitted, Marking, fit, follow_from, is_joined_from, keeps_label, place_of, suits }
 import ./labels/glossary { Glossary }
 import ./losses { Loss, Lost, Reason, is_left_out, is_reported }
-import ./naming { has_visible, is_made_from, is_named, stand_in, stands_in }
+import ./naming { has_visible, is_display_name_for, is_named, stand_in, stands_in }
 import ./overflow {
   add_to_note, belongs_in_note, goes_in_note, has_moved, is_needed_for, is_note_of, starts_as,
 }
@@ -66,7 +66,7 @@ pub fn plan_card(details: [Detail], recipient: Profile, marking: Marking) -> Pla
 
   claim every entry in entries_of(details, recipient) {
     if stands_in(entry, entries_of(details, recipient)) {
-      any property in result.properties { is_made_from(property, entry.detail.value) }
+      any property in result.properties { is_display_name_for(property, entry.detail.value) }
     }
   }
 
@@ -132,7 +132,7 @@ fn fill_fields(
   marking: Marking,
   glossary: Glossary,
 ) -> List<Fitted> {
-  proved require has_no_repeats(entries) and glossary.is_made_from(recipient.broader_labels)
+  proved require has_no_repeats(entries) and glossary.has_entries_of(recipient.broader_labels)
   claim every fitted in result { is_sound(fitted, entries, recipient) }
   claim every kind: Kind {
     count_fitted(result, kind) == places(kind, entries, recipient)
@@ -167,7 +167,7 @@ fn fill_field(
   glossary: Glossary,
 ) -> List<Fitted> {
   proved require has_no_repeats(entries)
-  claim if glossary.is_made_from(recipient.broader_labels) {
+  claim if glossary.has_entries_of(recipient.broader_labels) {
     every fitted in result { is_sound(fitted, entries, recipient) }
   }
 

@@ -14,7 +14,7 @@ pub data Entry { position: Size, detail: Detail, is_fax: Bool }
 
 pub fn Entry.new(position: Size, detail: Detail, glossary: Glossary) -> Entry {
   claim every recipient: Profile {
-    if glossary.is_made_from(recipient.broader_labels) {
+    if glossary.has_entries_of(recipient.broader_labels) {
       result == entry_of(position, detail, recipient)
     }
   }

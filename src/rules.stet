@@ -11,7 +11,7 @@ import ./expected {
 import ./fitting { are_as_typed, follow_from, is_joined_from }
 import ./labels/standard { Label }
 import ./losses { Loss, is_left_out, is_reported }
-import ./naming { is_made_from }
+import ./naming { is_display_name_for }
 import ./overflow { has_moved, is_note_of }
 import ./planning { is_taken_by, reports_spelling, stands_for }
 import ./profile { Profile }

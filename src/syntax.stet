@@ -53,7 +53,7 @@ pub fn card_text(properties: [Property], version: Version) -> Text {
   lines.append(placeholder_lines(properties, version))
   lines.append(body_lines(properties, version))
   lines.push(ContentLine { head: "END", value: "VCARD" })
-  prove spell(lines, card_fields(properties, version), version)
+  prove spells_each_field(lines, card_fields(properties, version), version)
   match version {
     :v2_1 => quote_lines(lines)
     :v3 | :v4 => fold_lines(lines.map(line => Line("{line.head}:{line.value}")))
@@ -62,7 +62,7 @@ pub fn card_text(properties: [Property], version: Version) -> Text {
 
 // Lines for the missing fields without which a card is invalid.
 fn placeholder_lines(properties: [Property], version: Version) -> List<ContentLine> {
-  claim spell(result, placeholders(properties, version), version)
+  claim spells_each_field(result, placeholders(properties, version), version)
 
   var lines = List<ContentLine>()
   if not properties.any(property => property.value.kind() == :display_name) {
@@ -90,12 +90,12 @@ fn first_display_name(properties: [Property]) -> Text {
 }
 
 fn body_lines(properties: [Property], version: Version) -> List<ContentLine> {
-  claim spell(result, body_fields(properties, version), version)
+  claim spells_each_field(result, body_fields(properties, version), version)
 
   var lines = List<ContentLine>(), groups = 0
   for at, property in properties {
     // The lines so far read back as the properties so far, and each group has its own number.
-    invariant spell(lines, body_fields(properties[..at], version), version)
+    invariant spells_each_field(lines, body_fields(properties[..at], version), version)
     invariant groups == properties[..at].count(done => done.custom_label is not none)
 
     line = property_line(property, version)
@@ -117,9 +117,9 @@ fn body_lines(properties: [Property], version: Version) -> List<ContentLine> {
 
 fn property_line(property: Property, version: Version) -> ContentLine {
   // It reads back, both by itself and after a group's name.
-  claim spells(result.head, result.value, field_for(property, version, []), version)
+  claim spells_field(result.head, result.value, field_for(property, version, []), version)
   claim every number: Int {
-    spells(
+    spells_field(
       group_name(number) + ['.'] + result.head.bytes,
       result.value,
       field_for(property, version, group_name(number)),
@@ -133,7 +133,7 @@ fn property_line(property: Property, version: Version) -> ContentLine {
   proof reads_line(field_for(property, version, []), middle, value, version)
   line = ContentLine { head: "{name}{middle}", value }
   prove every number: Int {
-    spells(
+    spells_field(
       group_name(number) + ['.'] + line.head.bytes,
       line.value,
       field_for(property, version, group_name(number)),
@@ -226,8 +226,8 @@ fn value_of_parts(parts: [Text], version: Version) -> Text {
 }
 
 fn date_value(date: Date, version: Version) -> Text {
-  claim is_plain(result) and result.bytes == digits_for(date, version)
-  claim read_parts(result) == [digits_for(date, version)] by { reads_plain_value(result) }
+  claim needs_no_escapes(result) and result.bytes == digits_for(date, version)
+  claim read_parts(result) == [digits_for(date, version)] by { reads_unescaped_value(result) }
 
   separator = match version {
     :v3 => "-"

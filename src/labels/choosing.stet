@@ -25,7 +25,7 @@ pub fn nearest_match(typed: Str, supported: [Label], glossary: Glossary) -> Matc
   // shared line takes calls. It then has just those labels.
   claim every broader_labels: Map<Text, List<Label>> {
     words = words_in(phrases_of(unicode.name_key(typed)))
-    if glossary.is_made_from(broader_labels) {
+    if glossary.has_entries_of(broader_labels) {
       result.is_exact
         == (has_every_word(supported, words)
           and not (is_label_of_shared_line(typed, broader_labels)
@@ -37,14 +37,14 @@ pub fn nearest_match(typed: Str, supported: [Label], glossary: Glossary) -> Matc
 
   // Otherwise each label is a broader one.
   claim every broader_labels: Map<Text, List<Label>> {
-    if glossary.is_made_from(broader_labels) and not result.is_exact {
+    if glossary.has_entries_of(broader_labels) and not result.is_exact {
       are_broader(result.labels, typed, broader_labels)
     }
   }
 
   // Exact or not, the labels never make a shared line look as if it took no calls.
   claim every broader_labels: Map<Text, List<Label>> {
-    if glossary.is_made_from(broader_labels) {
+    if glossary.has_entries_of(broader_labels) {
       not hides_calls(result.labels, typed, broader_labels)
     }
   }

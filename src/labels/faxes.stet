@@ -11,7 +11,7 @@ import ./vocabulary { are_built_in }
 // "phone/fax", and an unknown word may mean anything, as in "not fax".
 pub fn means_fax(typed: Str, glossary: Glossary) -> Bool {
   claim every broader_labels: Map<Text, List<Label>> {
-    if glossary.is_made_from(broader_labels) { result == is_label_of_fax(typed, broader_labels) }
+    if glossary.has_entries_of(broader_labels) { result == is_label_of_fax(typed, broader_labels) }
   }
 
   key = unicode.name_key(typed)

@@ -8,7 +8,7 @@ import ./terms { last_listed }
 pub type Glossary { by_key: Map<Text, List<Label>> }
 
 pub fn Glossary.new(broader_labels: Map<Text, List<Label>>) -> Glossary {
-  claim result.is_made_from(broader_labels)
+  claim result.has_entries_of(broader_labels)
 
   entries = broader_labels.entry_list()
   var by_key = Map<Text, List<Label>>()
@@ -24,14 +24,14 @@ pub fn Glossary.new(broader_labels: Map<Text, List<Label>>) -> Glossary {
 // The entry for a whole label, given that label's `unicode.name_key`.
 pub fn Glossary.entry_for(self, key: Str) -> [Label]? {
   claim every broader_labels: Map<Text, List<Label>> {
-    if @is_made_from(broader_labels) { result == last_listed(broader_labels.entry_list(), key) }
+    if @has_entries_of(broader_labels) { result == last_listed(broader_labels.entry_list(), key) }
   }
 
   @by_key.get(key)
 }
 
 // Whether a glossary has the caller's last entry for each label, and nothing else.
-pub spec fn Glossary.is_made_from(self, broader_labels: Map<Text, List<Label>>) -> Bool {
+pub spec fn Glossary.has_entries_of(self, broader_labels: Map<Text, List<Label>>) -> Bool {
   opaque
 
   every key: Text {

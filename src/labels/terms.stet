@@ -63,7 +63,7 @@ pub spec fn phrases_imply(phrases: [List<Str>], meaning: Label) -> Bool {
 }
 
 // In a label with a word for a silent one, a phone is a line for calls.
-pub spec fn implies_in(phrases: [List<Str>], word: Str, meaning: Label) -> Bool {
+spec fn implies_in(phrases: [List<Str>], word: Str, meaning: Label) -> Bool {
   implies(word, meaning)
     or (is_phone(word) and meaning is :voice and any words in phrases { words_imply_silent(words) })
 }
@@ -91,7 +91,7 @@ pub spec fn are_broader(
 
 // A label that the caller lists means only what it's listed under. Any other means what its words
 // do.
-pub spec fn is_meant(
+spec fn is_meant(
   meaning: Label,
   key: Str,
   phrases: [List<Str>],

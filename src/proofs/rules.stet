@@ -52,7 +52,7 @@ pub proof fn names_carry_over(properties: [Property], version: Version) {
 
   claim every property in properties {
     every value: Value {
-      if is_made_from(property, value) { is_shown_as(fields, value) }
+      if is_display_name_for(property, value) { is_shown_as(fields, value) }
     }
   } by {
     body_has(properties, property, version)

@@ -28,24 +28,24 @@ spec fn spells_words(text: [u8], words: [[u8]]) -> Bool {
 }
 
 // Whether a head and a value can be laid out, and are then read as this field.
-spec fn spells(head: [u8], value: [u8], field: ReadField, version: Version) -> Bool {
+spec fn spells_field(head: [u8], value: [u8], field: ReadField, version: Version) -> Bool {
   line = head + [':'] + value
   read_field(line, version) == field
     and if version is :v2_1 { is_head(head) } else { line[0] > ' ' and is_printable(line) }
 }
 
-spec fn spell(lines: [ContentLine], fields: [ReadField], version: Version) -> Bool {
+spec fn spells_each_field(lines: [ContentLine], fields: [ReadField], version: Version) -> Bool {
   lines.size == fields.size
-    and every at, line in lines { spells(line.head, line.value, fields[at], version) }
+    and every at, line in lines { spells_field(line.head, line.value, fields[at], version) }
 }
 
 // Whether a text needs no escapes in a value.
-spec fn is_plain(text: [u8]) -> Bool {
+spec fn needs_no_escapes(text: [u8]) -> Bool {
   is_printable(text) and every byte in text { byte is not '\\' | ',' | ';' }
 }
 
-proof fn reads_plain_value(value: [u8]) {
-  require is_plain(value)
+proof fn reads_unescaped_value(value: [u8]) {
+  require needs_no_escapes(value)
   claim read_parts(value) == [value]
 }
 
@@ -90,7 +90,7 @@ proof fn reads_line(field: ReadField, middle: [u8], value: [u8], version: Versio
   require spells_parameters(middle, field.parameters, version)
   require version is :v2_1 or is_printable(value)
   require read_value(field.name, value, version) == field.parts
-  claim spells(grouped(field.group, field.name + middle), value, field, version)
+  claim spells_field(grouped(field.group, field.name + middle), value, field, version)
 
   start = grouped(field.group, field.name)
   line = start + middle + [':'] + value
@@ -99,11 +99,11 @@ proof fn reads_line(field: ReadField, middle: [u8], value: [u8], version: Versio
 }
 
 proof fn reads_plain_line(name: [u8], value: [u8], version: Version) {
-  require is_token(name) and name.size > 0 and is_plain(value)
+  require is_token(name) and name.size > 0 and needs_no_escapes(value)
   require name != "N" and name != "ORG" and name != "ADR"
-  claim spells(name, value, ReadField { name, parts: [value] }, version)
+  claim spells_field(name, value, ReadField { name, parts: [value] }, version)
 
-  reads_plain_value(value)
+  reads_unescaped_value(value)
 }
 
 proof fn label_is_word(label: Label) { claim is_word(label.name) }

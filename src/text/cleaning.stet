@@ -98,7 +98,7 @@ pub spec fn loses_characters(text: [u8]) -> Bool {
   }
 }
 
-pub spec fn is_control(byte: u8) -> Bool { (byte < ' ' and byte != '\t') or byte == 0x7f }
+spec fn is_control(byte: u8) -> Bool { (byte < ' ' and byte != '\t') or byte == 0x7f }
 
 // Whether a text can be on one line, for every reader.
 pub spec fn is_printable(text: [u8]) -> Bool {
