@@ -1,5 +1,6 @@
 // A slow model of vCard 2.1. It reads the 3.0 card for the same recipient, and spells each field
-// again by the rules in NOTES.md. The 2.1 card has to be exactly that text, with the same losses.
+// again by the rules in README.md and NOTES.md. The 2.1 card has to be exactly that text, with the
+// same losses.
 
 import cardwriter {
   Address, Contact, Field, Kind, Label, Name, Organization, Preference, Profile, Value, write,
